@@ -1,0 +1,36 @@
+# Notes
+
+## Open questions
+The brief is silent on these. Each has the answer that the app gives today.
+
+- **Which load counts for a box that has been on several?** The latest, since that's where it was last seen.
+- **Does a companion count if it's missing too, or has been moved again?** Yes. It counts for the room where a mover recorded leaving it from that load.
+- **Is a box still on a load once it has been left in a room?** Yes, until a mover closes the load. So a box that was left in the wrong room waits for that before it's ticked onto another.
+- **What is name order?** A person's: capitals and accents make no difference, and Room 2 comes before Room 10.
+- **Who may join?** Anyone who can reach the app and confirms their email address. They join as staff. share/joining.stet can make it by invitation only.
+
+## Rules that always hold
+
+### What each person may see and do
+- **A visitor** can only join, sign in or reset their password.
+- **Staff** see the rooms' names and their own boxes. They add, edit and remove their boxes, report them missing and confirm them found. They can say where they've seen anyone's box, by its number.
+- **A mover** can do what staff can. They also see every box and load, start and close loads, tick boxes onto them, record where each was left, and help to search.
+- **The coordinator** can do what a mover can, and what an owner can for any box. They also keep the list of rooms, see which are complete, invite people and give out roles.
+
+### Boxes
+- Only a box's owner or the coordinator can confirm it found, report it missing, or take either back.
+- Only a box's owner or the coordinator can edit or remove it.
+- A box belongs to whoever added it, for good.
+- No two boxes have the same number.
+- Only its owner can read or change the note of what's in a box. The coordinator can't.
+
+### Loads
+- A box is never on two open loads.
+- Only a mover or the coordinator can start or close a load, tick a box onto one, or record where it was left.
+- A closed load stays closed.
+
+### Rooms
+- Rooms to search are ranked by how many of the box's companions they received, with ties in name order.
+- A room is complete when it has boxes, and all of them are confirmed found.
+- Only the coordinator can add, edit or remove a room.
+- No two rooms have the same name, and every box belongs in a room that exists.
