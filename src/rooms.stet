@@ -1,0 +1,42 @@
+// The rooms of the new office. Everyone chooses from them, and the coordinator keeps the list.
+import calls
+import unicode
+import extra/text_order
+import server/backend { Staff, Tx, User }
+import ./state { Floor, Room, RoomName, State }
+
+pub data RoomDetails { name: RoomName, floor: Floor }
+pub data ListedRoom { key id: Text, name: RoomName, floor: Floor }
+
+pub fn ListedRoom.new(id: Str, room: Room) -> ListedRoom {
+  ListedRoom { id, name: room.name, floor: room.floor }
+}
+
+pub fn in_name_order(db: State) -> List<ListedRoom> {
+  var listed = db.rooms.all().map(row => ListedRoom(row.key(), row.value()))
+  text_order.sort_by(edit listed, room => room.name)
+  listed
+}
+
+export query list(_: User, db: State) -> List<ListedRoom> { in_name_order(db) }
+
+export mutation add(_: Staff, edit db: State, edit tx: Tx, details: RoomDetails) -> Text {
+  id = tx.new_id()
+  save(edit db, id, details)
+  id
+}
+
+fn save(edit db: State, id: Str, details: RoomDetails) {
+  if db.rooms.find(it => it.name, unicode.name_key(details.name)) is some((other_id, other))
+      and other_id != id {
+    fail calls.invalid("There's already a room called {other.name}.", field: "name")
+  }
+
+  // A space in front of a name would put it first in name order.
+  name = RoomName.of(Text(unicode.trim(details.name)))
+    else fail calls.invalid("Enter the room's name.", field: "name")
+  db.rooms.put(id, Room {
+    name,
+    floor: Floor.of(Text(unicode.trim(details.floor))) else details.floor,
+  })
+}
