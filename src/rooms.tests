@@ -7,7 +7,7 @@ with scenarios
 
 test "rooms are listed in a person's name order, and no name is used twice" with test_tabs {
   play(() => {
-    tab = signed_in("admin").open_tab("/")
+    tab = signed_in("coordinator").open_tab("/rooms")
     for name in ["Room 10", "  Studio ", "atrium", "Room 2", "STUDIO"] {
       tab.type("Room name", name)
       tab.click("Add room")

@@ -37,30 +37,27 @@ pub const store_options: saved_state.Options = saved_state.Options {
   members: members.Options {
     token_transport: :cookie,
     names: :confirmed_emails,
-    // So that an admin who leaves can be removed by another. Any admin can then demote or disable
-    // the rest, so say that in your README.
-    top_role: Role.admin.rank(),
+    top_role: Role.coordinator.rank,  // so that a coordinator who leaves can be removed by another
   },
 }
 
 pub State is saved_state.Stored {
   keeps_members = true
   keeps_jobs = true
-  staff_role = Role.staff.rank()  // The lowest rank for an export that takes `Staff`.
+  staff_role = Role.coordinator.rank  // The lowest rank for an export that takes `Staff`.
 
-  // This runs after every change, whichever mutation, job or sign-up made it. If a rule is broken,
-  // nothing is saved. To add a rule, copy one of these, and test it in state.tests.
+  // These say who may change what. They run after every change, and nothing is saved if one is
+  // broken. Each `proved require` also has `stet prove` show that no mutation can break its rule.
   fn rules(before: State, after: State, edit tx: saved_state.Tx) {
-    // A new table won't compile until it's listed here. Give it a rule, or write `name: _`.
     State { names, rooms } = after
+    is_coordinator = tx.role >= Role.coordinator.rank
 
-    only_own_name = names.all_changes(before.names, (member_id, _, _) => member_id == tx.user_id)
-    tx.guard_rule(
-      "only staff can set someone else's name",
-      only_own_name or tx.role >= Role.staff.rank(),
-    )
+    only_own_name = names.all_changes(before.names, (id, _, _) => id == tx.user_id)
+    tx.guard_rule("only the coordinator names someone else", is_coordinator or only_own_name)
 
-    rooms_are_same = rooms.all_changes(before.rooms, (_, _, _) => false)
-    tx.guard_rule("only staff can change the rooms", rooms_are_same or tx.role >= Role.staff.rank())
+    same_rooms = rooms.all_changes(before.rooms, (_, _, _) => false)
+    kept_rooms =
+      tx.keeps_rule("only the coordinator changes the rooms", is_coordinator or same_rooms)
+    proved require kept_rooms
   }
 }

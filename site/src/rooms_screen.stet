@@ -1,20 +1,19 @@
 // The rooms of the new office.
 import ../../src/account
 import ../../src/rooms
-import ./layout { Field, Layout }
+import ./layout { Field, Shell }
 
-view RoomsScreen() at "/" in Layout {
+view RoomsScreen() at "/rooms" in Shell {
   live all_rooms = await Server.rooms.list()
-  live may_add = await Server.account.is_staff()
+  live me = await Server.account.me()
 
   <header>
     <h1>"Rooms"</h1>
-    <button on.click={Server.sign_out("/")}>"Sign out"</button>
   </header>
   <ul class="list">
     for room in @all_rooms { <li><h3>{room.name}</h3><small>{room.floor}</small></li> }
   </ul>
-  if @may_add {
+  if @me.is_coordinator {
     <form
       on.submit={
         _ = await Server.rooms.add(form)
