@@ -3,7 +3,8 @@ import calls
 import unicode
 import extra/text_order
 import server/backend { Staff, Tx, User }
-import ./state { Floor, Room, RoomName, State }
+import ./records { Floor, Room, RoomName }
+import ./state { State }
 
 pub data RoomDetails { name: RoomName, floor: Floor }
 pub data ListedRoom { key id: Text, name: RoomName, floor: Floor }

@@ -1,22 +1,105 @@
 // These tests break each rule on purpose. The mutations never do, so nothing else would notice if
 // a rule were weakened or removed.
+import ./records { Placing, Stamp, Trip, Verdict }
 
-fn is_allowed(user_id: Str, role: Role, make_edit: fn(edit State)) -> Bool {
-  before = State {}
-  var after = copy before, tx = saved_state.fake_tx(user_id, Moment.epoch(), role.rank)
+const stamp = Stamp { user_id: "mo", at: Moment.epoch() }
+const open_load = Load { cart: "", started: stamp }
+const closed_load = Load { cart: "", started: stamp, closed: stamp }
+
+fn new_box(owner_id: Str, number: records.BoxNumber = 9) -> Box {
+  Box { number, owner_id, room_id: "den", packed_at: Moment.epoch() }
+}
+
+// Load 1 is closed, and 2 and 3 are open. Ann has two boxes for the den. One hasn't moved, and the
+// other was left in the hall by load 1.
+fn sample_state() -> State {
+  var sample = State {}
+  sample.rooms.insert("den", Room { name: "Den", floor: "" })
+  sample.rooms.insert("hall", Room { name: "Hall", floor: "" })
+  sample.rooms.insert("loft", Room { name: "Loft", floor: "" })
+  sample.loads.insert(1, closed_load)
+  for number in [2, 3] { sample.loads.insert(number, open_load) }
+  trip = Trip { load: 1, loaded: stamp, left: Placing { room_id: "hall", stamp } }
+  sample.boxes.insert("packed", new_box("ann", number: 1))
+  sample.boxes.insert("moved", Box { ..new_box("ann", number: 2), trips: [trip] })
+  sample
+}
+
+table role_of(user_id: Str) -> Role {
+  "cora" => :coordinator
+  "mo"   => :mover
+  else   => :staff
+}
+
+fn is_allowed(user_id: Str, make_edit: fn(edit State)) -> Bool {
+  before = sample_state()
+  var after = copy before, tx = saved_state.fake_tx(user_id, Moment.epoch(), role_of(user_id).rank)
   make_edit(edit after)
   saved_state.run_rules(before, after, edit tx)
   tx.broken_rule is none
 }
 
+fn may_change_box(user_id: Str, make_edit: fn(edit Box)) -> Bool {
+  is_allowed(user_id, db => { _ = db.boxes.update("moved", make_edit) })
+}
+
 test "only the coordinator names someone else" {
-  expect is_allowed("ann", :staff, current => current.names.put("ann", "Ann"))
-  expect not is_allowed("bo", :mover, current => current.names.put("ann", "Ann"))
-  expect is_allowed("bo", :coordinator, current => current.names.put("ann", "Ann"))
+  expect is_allowed(each("ann", "cora"), db => db.names.put("ann", "Ann"))
+  expect not is_allowed(each("bo", "mo"), db => db.names.put("ann", "Ann"))
 }
 
 test "only the coordinator changes the rooms" {
-  den = Room { name: "Den", floor: "" }
-  expect is_allowed("bo", :coordinator, current => current.rooms.put("den", den))
-  expect not is_allowed("ann", :staff, current => current.rooms.put("den", den))
+  lab = Room { name: "Lab", floor: "" }
+  expect is_allowed("cora", db => db.rooms.put("lab", lab))
+  expect not is_allowed(each("ann", "mo"), db => db.rooms.put(each("lab", "den"), lab))
+  expect not is_allowed("mo", db => db.rooms.remove("loft"))
+}
+
+test "a box belongs to whoever added it" {
+  expect is_allowed("bo", db => db.boxes.put("new", new_box("bo")))
+  expect not is_allowed("bo", db => db.boxes.put("new", new_box("ann")))
+  expect not may_change_box(each("ann", "bo", "cora"), box => { box.owner_id = "bo" })
+}
+
+test "only its owner or the coordinator says that a box is found or missing" {
+  verdict = each(Verdict.found(stamp), Verdict.missing(stamp))
+  expect may_change_box(each("ann", "cora"), box => { box.verdict = verdict })
+  expect not may_change_box(each("bo", "mo", ""), box => { box.verdict = verdict })
+}
+
+test "only its owner or the coordinator edits or removes a box" {
+  (allowed, other) = (each("ann", "cora"), each("bo", "mo"))
+  expect may_change_box(allowed, box => { box.room_id = "loft" })
+  expect is_allowed(allowed, db => db.boxes.remove("packed"))
+  expect not may_change_box(other, box => { box.room_id = "loft" })
+  expect not may_change_box(other, box => { box.number = 7 })
+  expect not may_change_box(other, box => { box.is_fragile = true })
+  expect not is_allowed(other, db => db.boxes.remove("packed"))
+}
+
+test "only the crew change a load" {
+  trip = Trip { load: 2, loaded: stamp }
+  expect may_change_box(each("mo", "cora"), box => box.trips.push(trip))
+  expect is_allowed("mo", db => db.loads.put(2, closed_load))
+  expect not may_change_box("ann", box => box.trips.push(trip))
+  expect not may_change_box("ann", box => { box.trips[0].left = none })
+  expect not is_allowed("ann", db => db.loads.put(each(2, 4), closed_load))
+  expect not is_allowed("ann", db => db.boxes.remove("moved"))
+}
+
+test "a closed load stays closed" {
+  expect not is_allowed("cora", db => db.loads.put(1, open_load))
+  expect not is_allowed("cora", db => db.loads.remove(1))
+}
+
+test "a box is never on two open loads" {
+  expect not may_change_box("mo", box => {
+    for load in [2, 3] { box.trips.push(Trip { load, loaded: stamp }) }
+  })
+}
+
+test "a box belongs in a room that exists" {
+  expect not may_change_box("ann", box => { box.room_id = "nowhere" })
+  expect not is_allowed("cora", db => db.rooms.remove(each("den", "hall")))
+  expect is_allowed("cora", db => db.rooms.remove("loft"))
 }

@@ -1,0 +1,41 @@
+// The rows that the server saves. A form shows the message that follows each `where`.
+
+pub type UserName = Text
+  where not it.is_blank() and it.char_count() <= 100, "Enter a name of up to 100 characters."
+
+pub type RoomName = Text
+  where not it.is_blank() and it.char_count() <= 60, "Enter a name of up to 60 characters."
+
+pub type Floor = Text where it.char_count() <= 60, "Keep this to 60 characters."
+pub type CartName = Text where it.char_count() <= 40, "Keep this to 40 characters."
+pub type BoxNumber = Int where 1 <= it <= 99_999, "Enter a number from 1 to 99,999."
+pub type Contents = Text where it.char_count() <= 500, "Keep this to 500 characters."
+
+// Who did something, and when.
+pub data Stamp { user_id: Text, at: Moment }
+
+pub data Room { name: RoomName, floor: Floor }
+
+// One cartload. Its boxes are those that have a Trip with its number.
+pub data Load { cart: CartName, started: Stamp, closed: Stamp? = none }
+
+// Someone's word that a box is in a room.
+pub data Placing { room_id: Text, stamp: Stamp }
+
+// A box's ride on one load. `left` is none until a mover records where they left it.
+pub data Trip { load: Int, loaded: Stamp, left: Placing? = none }
+
+// What a box's owner or the coordinator has said about it.
+pub type Verdict = awaited | missing(Stamp) | found(Stamp)
+
+pub data Box {
+  number: BoxNumber,
+  owner_id: Text,
+  room_id: Text,  // where it belongs
+  is_fragile: Bool = false,
+  packed_at: Moment,
+  trips: List<Trip> = [],  // oldest first
+  verdict: Verdict = :awaited,
+}
+
+pub fn Box.trip_on(self, load: Int) -> Trip? { @trips.first_where(trip => trip.load == load) }

@@ -1,0 +1,118 @@
+// The rules that every change has to follow. They run before a change is saved, and each
+// `proved require` also has `stet prove` show that no mutation can break its rule.
+part of state
+
+pub State is saved_state.Stored {
+  keeps_members = true
+  keeps_jobs = true
+  staff_role = Role.coordinator.rank  // The lowest rank for an export that takes `Staff`.
+
+  // Who may change what.
+  fn rules(before: State, after: State, edit tx: saved_state.Tx) {
+    State { names, rooms, boxes, loads } = after
+    is_coordinator = tx.role >= Role.coordinator.rank
+    is_crew = tx.role >= Role.mover.rank
+
+    only_own_name = names.all_changes(before.names, (id, _, _) => id == tx.user_id)
+    tx.guard_rule("only the coordinator names someone else", is_coordinator or only_own_name)
+
+    same_rooms = rooms.all_changes(before.rooms, (_, _, _) => false)
+    kept_rooms =
+      tx.keeps_rule("only the coordinator changes the rooms", is_coordinator or same_rooms)
+    proved require kept_rooms
+
+    same_owners = boxes.all_changes(before.boxes, (_, was, now) => {
+      now is none or now?.owner_id == (was?.owner_id else tx.user_id)
+    })
+
+    kept_owners = tx.keeps_rule("a box belongs to whoever added it", same_owners)
+    proved require kept_owners
+
+    own_verdicts = boxes.all_changes(before.boxes, (_, was, now) => {
+      box = now else return true
+      box.owner_id == tx.user_id or box.verdict == (was?.verdict else :awaited)
+    })
+
+    kept_verdicts = tx.keeps_rule(
+      "only its owner or the coordinator says that a box is found or missing",
+      is_coordinator or own_verdicts,
+    )
+    proved require kept_verdicts
+
+    own_labels = boxes.all_changes(before.boxes, (_, was, now) => {
+      box = was else return true
+      box.owner_id == tx.user_id or (now is some(changed) and has_same_label(box, changed))
+    })
+
+    kept_labels = tx.keeps_rule(
+      "only its owner or the coordinator edits or removes a box",
+      is_coordinator or own_labels,
+    )
+    proved require kept_labels
+
+    same_loads = loads.all_changes(before.loads, (_, _, _) => false)
+      and boxes.all_changes(before.boxes, (_, was, now) => has_same_trips(was, now))
+    kept_loads = tx.keeps_rule("only the crew change a load", is_crew or same_loads)
+    proved require kept_loads
+  }
+
+  // How the rows agree with each other. A new release also tests these on the rows that it finds.
+  fn invariants(before: State, after: State, edit checks: saved_state.Checks) {
+    State { rooms, boxes, loads, .. } = after
+
+    stays_closed = loads.all_old_rows(before.loads, load => load.closed is none)
+    kept_closed = checks.keeps_rule("a closed load stays closed", stays_closed)
+    proved require kept_closed
+
+    one_at_a_time = boxes.all_changes(before.boxes, (_, _, now) => {
+      after.earlier_loads_are_closed(now else return true)
+    })
+
+    checks.guard_rule("a box is never on two open loads", one_at_a_time)
+    proved require if before.is_valid() and checks.have_passed() { after.is_valid() }
+
+    rooms_exist = boxes.all_new_values(before.boxes, box => box.room_id, id => rooms.has(id))
+    kept_rooms_exist = checks.keeps_rule("a box belongs in a room that exists", rooms_exist)
+    proved require kept_rooms_exist
+
+    used_rooms_stay = rooms.all_changes(before.rooms, (id, _, _) => {
+      rooms.has(id) or boxes.count_by(it => it.room, id) + boxes.count_by(it => it.visited, id) == 0
+    })
+
+    kept_used_rooms = checks.keeps_rule("a room that has boxes isn't removed", used_rooms_stay)
+    proved require kept_used_rooms
+  }
+}
+
+fn has_same_label(was: Box, now: Box) -> Bool {
+  was.number == now.number and was.room_id == now.room_id and was.is_fragile == now.is_fragile
+}
+
+// A box has no trips before it's added, or after it's removed.
+fn has_same_trips(was: Box?, now: Box?) -> Bool { (was?.trips else []) == (now?.trips else []) }
+
+// Whether every load that a box has been on is closed, apart from its latest.
+fn State.earlier_loads_are_closed(self, box: Box) -> Bool {
+  box.trips.is_empty()
+    or box.trips[..box.trips.size - 1].all(trip => @loads.get(trip.load)?.closed is not none)
+}
+
+spec fn State.is_valid(self) -> Bool {
+  every id: Text {
+    if @boxes.row(id) is some(box) { @earlier_loads_are_closed(box) }
+  }
+}
+
+pub proof fn new_state_is_valid() { claim State {}.is_valid() }
+
+// The rule as the brief gives it: of any two trips that a box has made, one is on a closed load.
+pub proof fn never_on_two_open_loads(state: State, id: Text) {
+  require state.is_valid()
+  claim if state.boxes.row(id) is some(box) {
+    every i in 0..box.trips.size {
+      every j in 0..box.trips.size {
+        i == j or not (state.is_open(box.trips[i].load) and state.is_open(box.trips[j].load))
+      }
+    }
+  }
+}
