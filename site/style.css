@@ -8,6 +8,7 @@
   --cardboard: #e2bd8c;
   --tape: #c99d63;
   --marker: #2c1e10;
+  --moving: #3d82d6;
   --paper: color-mix(in srgb, var(--cardboard) 16%, var(--background));
 }
 
@@ -20,6 +21,27 @@ main { overflow-wrap: anywhere }
 @media (min-width: 56rem) {
   .with-aside { grid-template-columns: minmax(0, 1fr) 22rem }
 }
+
+/* A box is a piece of cardboard, with a strip of tape at the top. */
+.carton {
+  display: inline-grid;
+  flex: none;
+  place-items: center;
+  min-width: 2.7em;
+  height: 2.4em;
+  padding: .45em .4em 0;
+  border-radius: .2em;
+  background: linear-gradient(var(--tape), var(--tape)) top / .7em .5em no-repeat var(--cardboard);
+  box-shadow: inset 0 -.12em var(--tape);
+  color: var(--marker);
+  font-size: 1.1rem;
+  font-weight: 800;
+  line-height: 1;
+  white-space: nowrap;
+}
+
+.fragile { display: inline-flex; align-items: center; gap: .15em; margin-inline-start: .6em; color: var(--destructive); font-size: .85em; font-weight: 600; vertical-align: middle }
+.stage.moving { background: color-mix(in srgb, var(--moving) 20%, var(--background)); color: color-mix(in srgb, var(--moving) 55%, var(--foreground)) }
 
 /* Signing in */
 .welcome { display: flex; flex-wrap: wrap; gap: 2rem 4rem; place-content: center; align-items: center; min-height: 100dvh; padding: 1.5rem; background: var(--paper) }

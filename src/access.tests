@@ -2,8 +2,11 @@ import server/access_test { Customer }
 import server/scenarios { anonymous }
 import server/two_worlds
 import ./account { joined, signed_in }
+import ./boxes { Label }
 import ./main { play }
+import ./office { Office }
 import ./people { invited }
+import ./rooms { RoomDetails }
 
 // This finds every export by itself. It fails if one lets someone see or change what's another's,
 // or use what's only for a higher role.
@@ -13,6 +16,7 @@ test "each route keeps users apart" with scenarios {
     :shared("/_calls/account/join"),
     :shared("/_calls/reset/*"),
     :shared("/_calls/rooms/list"),
+    :shared_reply("/_calls/boxes/next_number"),
   ])
 }
 
@@ -31,12 +35,29 @@ test "only the coordinator can tell what someone's email address is" with scenar
   })
 }
 
+test "only its owner can tell what's in a box" with scenarios {
+  set_time_limit(5m)
+  two_worlds.run(play, worlds => {
+    move = Office()
+    label = Label { number: 1, room_id: move.room_id("Studio") }
+    _ = worlds.secretly_either(
+      owner: move.ann,
+      outsiders: [move.coordinator, move.mo, move.bo],
+      () => move.ann.post_call(Server.boxes.add(label, "Diaries")),
+      () => move.ann.post_call(Server.boxes.add(label, "Letters")),
+    )
+  })
+}
+
 // This is called for each of two members of staff, on one server.
 fn set_up_users(name: Str) -> Customer {
   (user, signed_out, coordinator) = (joined(name), joined("old-{name}"), signed_in("coordinator"))
   expect signed_out.post("/_calls/sign_out", "").status() == 204
   (mover, _) = invited("mover-{name}", :mover)
   (leaver, leaver_id) = invited("left-{name}", :mover)
+  number = 1 + (access_test.names.find(name) else 0)
+  room_id = coordinator.send(Server.rooms.add(RoomDetails { name: "Room {number}", floor: "" }))
+  _ = user.send(Server.boxes.add(Label { number, room_id }, "{name}'s books"))
   Customer {
     people: [user],
     staff: [copy coordinator, copy mover],

@@ -13,6 +13,11 @@ pub fn ListedRoom.new(id: Str, room: Room) -> ListedRoom {
   ListedRoom { id, name: room.name, floor: room.floor }
 }
 
+// A room that's named in a box's record.
+pub fn in_use(db: State, id: Str) -> ListedRoom {
+  ListedRoom(id, db.rooms.get(id) else panic("a room that has boxes isn't removed"))
+}
+
 pub fn in_name_order(db: State) -> List<ListedRoom> {
   var listed = db.rooms.all().map(row => ListedRoom(row.key(), row.value()))
   text_order.sort_by(edit listed, room => room.name)

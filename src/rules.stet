@@ -9,7 +9,7 @@ pub State is saved_state.Stored {
 
   // Who may change what.
   fn rules(before: State, after: State, edit tx: saved_state.Tx) {
-    State { names, rooms, boxes, loads } = after
+    State { names, rooms, boxes, contents, loads } = after
     is_coordinator = tx.role >= Role.coordinator.rank
     is_crew = tx.role >= Role.mover.rank
 
@@ -49,6 +49,13 @@ pub State is saved_state.Stored {
       is_coordinator or own_labels,
     )
     proved require kept_labels
+
+    own_notes = contents.all_changes(before.contents, (id, was, now) => {
+      note = now else return not boxes.has(id)
+      note.owner == tx.user_id and (was is none or was?.owner == tx.user_id)
+    })
+
+    tx.guard_rule("only its owner changes the note of what's in a box", own_notes)
 
     same_loads = loads.all_changes(before.loads, (_, _, _) => false)
       and boxes.all_changes(before.boxes, (_, was, now) => has_same_trips(was, now))

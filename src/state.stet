@@ -4,9 +4,10 @@ part rules
 
 import unicode
 import server/members
+import server/private_rows { Private }
 import server/saved_state
 import server/store
-import ./records { Box, Load, Room, UserName }
+import ./records { Box, Contents, Load, Room, UserName }
 import ./roles { Role }
 
 pub data RoomIndexes { name: store.Index<Text> }
@@ -40,7 +41,8 @@ pub type State {
   pub names: store.Table<Text, UserName> = store.Table(),  // by user id
   pub rooms: store.Table<Text, Room, store.InMemory, RoomIndexes> = store.Table(),
   pub boxes: store.Table<Text, Box, store.InMemory, BoxIndexes> = store.Table(),
-  pub loads: store.Table<Int, Load> = store.Table(),  // by number, counting from 1
+  pub contents: store.Table<Text, Private<Contents>> = store.Table(),  // by the box's id
+  pub loads: store.Table<Int, Load> = store.Table(),                   // by number, counting from 1
 }
 
 pub State is store.Tables

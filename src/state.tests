@@ -22,8 +22,11 @@ fn sample_state() -> State {
   trip = Trip { load: 1, loaded: stamp, left: Placing { room_id: "hall", stamp } }
   sample.boxes.insert("packed", new_box("ann", number: 1))
   sample.boxes.insert("moved", Box { ..new_box("ann", number: 2), trips: [trip] })
+  sample.contents.insert("packed", note_by("ann", "Mugs"))
   sample
 }
+
+fn note_by(owner_id: Str, text: Contents) -> Private<Contents> { Private(owner_id, text) }
 
 table role_of(user_id: Str) -> Role {
   "cora" => :coordinator
@@ -75,6 +78,14 @@ test "only its owner or the coordinator edits or removes a box" {
   expect not may_change_box(other, box => { box.number = 7 })
   expect not may_change_box(other, box => { box.is_fragile = true })
   expect not is_allowed(other, db => db.boxes.remove("packed"))
+}
+
+test "only its owner changes the note of what's in a box" {
+  other = each("bo", "cora")
+  expect is_allowed("ann", db => db.contents.put("packed", note_by("ann", "Cups")))
+  expect not is_allowed(other, db => db.contents.put("packed", note_by("ann", "Cups")))
+  expect not is_allowed(other, db => db.contents.put("packed", note_by(other, "Cups")))
+  expect not is_allowed(other, db => db.contents.remove("packed"))
 }
 
 test "only the crew change a load" {

@@ -5,6 +5,7 @@ import site
 import ../../src/account
 import ./layout { Layout, Shell }
 import ./account_screen
+import ./my_boxes_screen
 import ./people_screen
 import ./reset_screens
 import ./rooms_screen
@@ -15,7 +16,14 @@ const config = site.Config {}
 
 // Sends each person on to the screen that they'll use most.
 view Home() at "/" in Shell {
-  task go_on { router.replace("/rooms") }
+  live me = await Server.account.me()
+
+  task go_on {
+    match @me.role {
+      :staff | :mover => router.replace("/my-boxes")
+      :coordinator => router.replace("/rooms")
+    }
+  }
 }
 
 // This takes a screen's place if there's no such address, or if a query that the screen awaits is

@@ -36,6 +36,7 @@ pub view Shell(children: view()) in Layout {
         if @me.is_coordinator {
           <NavLink section="rooms"><Icon name={icons.door_open}/>"Rooms"</NavLink>
         }
+        <NavLink section="my-boxes"><Icon name={icons.package}/>"My boxes"</NavLink>
       </nav>
       <AccountMenu me={@me}/>
     </header>

@@ -1,0 +1,33 @@
+// The pieces that a box is drawn with, on every screen.
+import icons { Icon }
+import ../../src/boxes { ListedBox }
+import ../../src/rooms { ListedRoom }
+import ../../src/stages { Stage }
+
+// A box's number, as if it were written on cardboard.
+pub view Carton(number: Int) { <span class="carton">"{number}"</span> }
+
+pub view StageBadge(stage: Stage) {
+  <span class="badge stage {stage.tone}">{stage.label}</span>
+}
+
+pub view FragileMark() {
+  <span class="fragile"><Icon name={icons.wine}/>"Fragile"</span>
+}
+
+// The options of a select that has no room chosen at first.
+pub view RoomOptions(rooms: [ListedRoom]) {
+  <option value="">"Choose a room"</option>
+  for room in rooms { <option value={room.id}>{room.name}</option> }
+}
+
+// What the movers have recorded about a box.
+pub fn whereabouts(box: ListedBox) -> Text {
+  load = box.load else return "Not ticked onto any load"
+  if box.left_in is some(room) { return "Left in {room} from load {load}" }
+  if box.stage is :on_cart {
+    "On load {load}"
+  } else {
+    "Went on load {load}, with no room recorded"
+  }
+}

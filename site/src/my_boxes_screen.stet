@@ -1,0 +1,98 @@
+// Someone's own boxes, and the form that adds one.
+import icons { Icon }
+import ../../src/boxes { OwnBox }
+import ../../src/records { Contents }
+import ../../src/rooms { ListedRoom }
+import ./box_parts { Carton, FragileMark, RoomOptions, StageBadge, whereabouts }
+import ./layout { Field, Shell }
+
+view MyBoxesScreen() at "/my-boxes" in Shell {
+  live mine = await Server.boxes.mine()
+  live all_rooms = await Server.rooms.list()
+  live free_number = await Server.boxes.next_number()
+  live found = @mine.count(own => own.box.stage is :found)
+
+  <title>"My boxes"</title>
+  <main class="flow">
+    <header>
+      <hgroup>
+        <h1>"My boxes"</h1>
+        if not @mine.is_empty() { <p>"{@found} of {@mine.size} found"</p> }
+      </hgroup>
+    </header>
+    <div class="with-aside">
+      if @mine.is_empty() {
+        <div class="empty">
+          <Icon name={icons.package_open}/>
+          <p>"Write a number on each box that you pack, and add it here for the movers."</p>
+        </div>
+      } else {
+        <ul class="list boxes">
+          for own in @mine key own.box.id { <OwnBoxRow own={own}/> }
+        </ul>
+      }
+      <aside class="stack">
+        if @all_rooms.is_empty() {
+          <p class="alert">"You can add boxes once the coordinator has listed the new rooms."</p>
+        } else {
+          <NewBoxForm rooms={@all_rooms} free_number={@free_number}/>
+        }
+      </aside>
+    </div>
+  </main>
+}
+
+view OwnBoxRow(own: OwnBox) {
+  live box = own.box
+
+  <li tabindex="-1">
+    <Carton number={@box.number}/>
+    <div>
+      <strong>"For {@box.room.name}"</strong>
+      if @box.is_fragile { <FragileMark/> }
+      if not own.contents.is_blank() { <p>{own.contents}</p> }
+      <small>{whereabouts(@box)}</small>
+    </div>
+    <StageBadge stage={@box.stage}/>
+  </li>
+}
+
+// The free number is only a hint. As the field's value, it could change unnoticed when someone else
+// takes it, after it has been written on the box.
+view NewBoxForm(rooms: [ListedRoom], free_number: Int) {
+  var last_room_id = ""
+
+  fn add(label: boxes.Label, contents: Contents) {
+    _ = await Server.boxes.add(label, contents)
+    @last_room_id = label.room_id
+  }
+
+  <form
+    class="card"
+    on.submit={
+      await add(form)
+      form.reset()
+      Window.focus("new-number")
+    }
+  >
+    <h2>"Add a box"</h2>
+    <Field
+      label="Number on the box"
+      id="new-number"
+      name="number"
+      inputmode="numeric"
+      placeholder="{free_number} is free"
+      autocomplete="off"
+      required
+    />
+    <div>
+      <label>
+        "Room it belongs in"
+        <select name="room_id" value={@last_room_id} required><RoomOptions rooms={rooms}/></select>
+      </label>
+    </div>
+    <Field label="What's in it" name="contents" placeholder="Only you can see this"/>
+    <label><input type="checkbox" name="is_fragile"/>"Fragile"</label>
+    <button class="primary">"Add box"</button>
+  </form>
+}

@@ -1,0 +1,94 @@
+// Boxes, as their owners add them and look after them.
+import calls
+import server/backend { Tx, User }
+import server/private_rows { Private }
+import ./access
+import ./account
+import ./records { Box, BoxNumber, Contents }
+import ./rooms { ListedRoom }
+import ./stages { Stage }
+import ./state { State }
+
+// What's written on the outside of a box.
+pub data Label { number: BoxNumber, room_id: Text, is_fragile: Bool = false }
+
+// `load` and `left_in` are about its latest trip.
+pub data ListedBox {
+  key id: Text,
+  number: BoxNumber,
+  owner: Text,
+  room: ListedRoom,
+  is_fragile: Bool,
+  stage: Stage,
+  load: Int?,
+  left_in: Text?,
+}
+
+pub fn ListedBox.new(db: State, id: Str, box: Box) -> ListedBox {
+  trip = box.trips.last()
+  ListedBox {
+    id,
+    number: box.number,
+    owner: account.name_of(db, box.owner_id),
+    room: rooms.in_use(db, box.room_id),
+    is_fragile: box.is_fragile,
+    stage: stages.stage_of(box, is_load_open: trip is some(latest) and db.is_open(latest.load)),
+    load: trip?.load,
+    left_in: if trip?.left is some(left) { rooms.in_use(db, left.room_id).name } else { none },
+  }
+}
+
+pub fn in_number_order(db: State, rows: [(Text, Box)]) -> List<ListedBox> {
+  rows.map(((id, box)) => ListedBox(db, id, box)).sorted_by(box => box.number)
+}
+
+pub data OwnBox { box: ListedBox, contents: Contents }
+
+export query mine(user: User, db: State) -> List<OwnBox> {
+  listed = in_number_order(db, access.own_boxes(db, user))
+  listed.map(box => OwnBox { box, contents: access.contents(db, user, box.id) else "" })
+}
+
+// A number for the user's next box. Which numbers are taken is no secret.
+export query next_number(user: User, db: State) -> Int {
+  own_numbers = access.own_boxes(db, user).map(((_, box)) => box.number)
+  free_number(db, after: own_numbers.max() else 0)
+}
+
+export mutation add(
+  user: User,
+  edit db: State,
+  edit tx: Tx,
+  label: Label,
+  contents: Contents,
+) -> Text {
+  id = tx.new_id()
+  check_label(db, id, label)
+  Label { number, room_id, is_fragile } = label
+  db.boxes.insert(id, Box { number, owner_id: user.id, room_id, is_fragile, packed_at: tx.now })
+  db.contents.insert(id, Private(user.id, contents))
+  id
+}
+
+fn check_label(db: State, id: Str, label: Label) {
+  if not db.rooms.has(label.room_id) {
+    fail calls.invalid("That room has been removed. Choose another.", field: "room_id")
+  }
+
+  if db.boxes.find(it => it.number, label.number) is some((other_id, _)) and other_id != id {
+    free = free_number(db, after: label.number)
+    fail calls.invalid("There's already a box {label.number}. {free} is free.", field: "number")
+  }
+}
+
+// The next number that no box has. Past the highest that's allowed, it starts again from 1.
+fn free_number(db: State, after: Int) -> Int {
+  next = first_unused(db, from: after + 1)
+  if BoxNumber.of(next) is none { first_unused(db, from: 1) } else { next }
+}
+
+fn first_unused(db: State, from: Int) -> Int {
+  var number = from
+  while db.boxes.count_by(it => it.number, number) > 0 { number += 1 }
+  number
+}

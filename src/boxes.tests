@@ -1,0 +1,70 @@
+import tasks
+import test_tabs { css }
+import server/scenarios
+import ./account { joined }
+import ./main { play }
+import ./office { Office }
+
+with scenarios
+
+test "someone adds boxes, and sees only their own, in number order" with test_tabs {
+  play(() => {
+    move = Office()
+    _ = move.pack(move.bo, 11, "Atrium")
+    tab = move.ann.open_tab("/")
+    tab.type("Number on the box", "10")
+    tab.type("Room it belongs in", "Studio")
+    tab.type("What's in it", "Mugs")
+    tab.click("Fragile")
+    tab.click("Add box")
+
+    // The room stays for the next box, and the rest is cleared.
+    tab.type("Number on the box", "9")
+    tab.click("Add box")
+    expect tab.texts(css(".boxes .carton")) == ["9", "10"]
+    expect tab.texts(css(".boxes strong")) == ["For Studio", "For Studio"]
+    expect tab.texts(css(".boxes p")) == ["Mugs"] and tab.count(css(".boxes .fragile")) == 1
+    expect tab.is_visible("0 of 2 found")
+    expect tab.attribute("Number on the box", "placeholder") == "12 is free"
+  })
+}
+
+test "a number that's taken or out of range is explained, and the typing stays" with test_tabs {
+  play(() => {
+    move = Office()
+    for number in [1, 7, 8, 99_999] { _ = move.pack(move.bo, number, "Atrium") }
+    tab = move.ann.open_tab("/my-boxes")
+    tab.type("Room it belongs in", "Studio")
+    for (number, refusal) in [
+      ("7", "There's already a box 7. 9 is free."),
+      ("99999", "There's already a box 99999. 2 is free."),
+      ("0", "Enter a number from 1 to 99,999."),
+    ] {
+      tab.type("Number on the box", number)
+      tab.click("Add box")
+      expect tab.is_visible(refusal) and tab.value("Number on the box") == number
+    }
+  })
+}
+
+test "before there are rooms, staff are told what they're waiting for" with test_tabs {
+  play(() => {
+    ann = joined("ann")
+    expect ann.open_tab("/").has_text(css("aside"), "once the coordinator has listed the new rooms")
+    expect ann.send(Server.boxes.add(Label { number: 1, room_id: "den" }, "")) fails e
+      and e.message == "That room has been removed. Choose another."
+  })
+}
+
+test "of three people who take one number at once, just one gets it" {
+  play(() => {
+    move = Office()
+    owners = [copy move.ann, copy move.bo, copy move.mo]
+    adding = Server.boxes.add(Label { number: 5, room_id: move.room_id("Studio") }, "")
+    simulate(only: [], () => {
+      replies = tasks.map_index(owners.size, i => owners[i].post_call(adding))
+      expect replies.count(reply => reply.status() == 200) == 1
+      expect replies.count(reply => reply.contains("There's already a box 5.")) == 2
+    })
+  })
+}

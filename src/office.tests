@@ -1,0 +1,41 @@
+// A small office for scenes to play in.
+import server/scenarios { TestClient }
+import ./account { joined, signed_in }
+import ./boxes { Label }
+import ./people { invited }
+import ./records { BoxNumber }
+import ./rooms { RoomDetails }
+
+// Mo is a mover, and Ann and Bo are staff.
+pub data Office {
+  coordinator: TestClient,
+  mo: TestClient,
+  ann: TestClient,
+  bo: TestClient,
+  room_ids: Map<Text, Text>,
+}
+
+// The rooms are added out of name order, so that a list which forgets to sort them is noticed.
+pub fn Office.new() -> Office {
+  coordinator = signed_in("coordinator")
+  var room_ids = Map<Text, Text>()
+  for name in ["Studio", "Room 10", "kitchen", "Room 2", "Atrium"] {
+    floor = if name.starts_with("Room") { "Upstairs" } else { "Ground floor" }
+    room_ids[name] = coordinator.send(Server.rooms.add(RoomDetails { name, floor }))
+  }
+
+  Office {
+    coordinator,
+    mo: invited("mo", :mover).0,
+    ann: joined("ann"),
+    bo: joined("bo"),
+    room_ids,
+  }
+}
+
+pub fn Office.room_id(self, name: Str) -> Text { @room_ids.get(name) else panic("no such room") }
+
+// Adds a box, and returns its id.
+pub fn Office.pack(self, owner: TestClient, number: BoxNumber, room: Str) -> Text {
+  owner.send(Server.boxes.add(Label { number, room_id: @room_id(room) }, ""))
+}

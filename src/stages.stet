@@ -1,0 +1,27 @@
+// How far along a box is. This is worked out from its record, and is never saved.
+import ./records { Box }
+
+pub table Stage | label: Str          | tone: Literal {
+  packed        | "Packed"            | "neutral"
+  on_cart       | "On a cart"         | "moving"
+  delivered     | "Delivered"         | "primary"
+  wrong_room    | "In the wrong room" | "warning"
+  unrecorded    | "No room recorded"  | "warning"
+  missing       | "Missing"           | "danger"
+  found         | "Found"             | "success"
+}
+
+// `is_load_open` is about the box's latest load.
+pub fn stage_of(box: Box, is_load_open: Bool) -> Stage {
+  // Nothing that a mover records makes a box count as found, or hides that it's missing.
+  claim (result is :found) == (box.verdict is :found(_))
+  claim (result is :missing) == (box.verdict is :missing(_))
+
+  if box.verdict is :found(_) { return :found }
+  if box.verdict is :missing(_) { return :missing }
+  trip = box.trips.last() else return :packed
+  match trip.left {
+    some(left) => if left.room_id == box.room_id { :delivered } else { :wrong_room }
+    none => if is_load_open { :on_cart } else { :unrecorded }
+  }
+}
