@@ -34,3 +34,7 @@ The brief is silent on these. Each has the answer that the app gives today.
 - A room is complete when it has boxes, and all of them are confirmed found.
 - Only the coordinator can add, edit or remove a room.
 - No two rooms have the same name, and every box belongs in a room that exists.
+
+## Other rules
+- Box numbers go from 1 to 99,999, and are shared by the whole office. Anyone who has signed in can tell which are taken.
+- A box can't be edited while it's confirmed found, or removed once it has been on a load.

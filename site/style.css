@@ -43,6 +43,16 @@ main { overflow-wrap: anywhere }
 .fragile { display: inline-flex; align-items: center; gap: .15em; margin-inline-start: .6em; color: var(--destructive); font-size: .85em; font-weight: 600; vertical-align: middle }
 .stage.moving { background: color-mix(in srgb, var(--moving) 20%, var(--background)); color: color-mix(in srgb, var(--moving) 55%, var(--foreground)) }
 
+.box-heading .carton { font-size: 1.75rem; margin-inline-end: .5rem }
+.standing { background: var(--paper) }
+.standing > p { flex: 1 1 12rem }
+
+/* A link that makes its whole row clickable, apart from the row's buttons. */
+li:has(.covers-row), li:has(.covers-row) button { position: relative }
+.covers-row { color: inherit; text-decoration: none }
+.covers-row:hover { text-decoration: underline }
+.covers-row::after { content: ""; position: absolute; inset: 0 }
+
 /* Signing in */
 .welcome { display: flex; flex-wrap: wrap; gap: 2rem 4rem; place-content: center; align-items: center; min-height: 100dvh; padding: 1.5rem; background: var(--paper) }
 .welcome > .stack:first-child { flex: 0 1 26rem }

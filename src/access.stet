@@ -1,5 +1,6 @@
 // Who may see and do what. Queries and mutations get their rows from these functions, and don't
 // test the user themselves.
+import calls
 import server/backend { User }
 import server/private_rows
 import ./records { Box, Contents }
@@ -9,6 +10,37 @@ import ./state { State }
 // The crew are the movers and the coordinator.
 pub fn is_crew(user: User) -> Bool { user.role >= Role.mover.rank }
 pub fn is_coordinator(user: User) -> Bool { user.role >= Role.coordinator.rank }
+
+// Whether the user may edit or remove this box, and say that it's found or missing.
+pub fn is_in_charge(user: User, box: Box) -> Bool {
+  box.owner_id == user.id or is_coordinator(user)
+}
+
+// Staff get the same answer for someone else's box as for one that doesn't exist.
+pub const no_such_box = "That box has been removed, or it isn't yours."
+
+pub fn box_to_see(db: State, user: User, id: Str) -> Box {
+  claim succeeds
+    == (db.boxes.row(id) is some(saved)
+      and (saved.owner_id == user.id or user.role >= Role.mover.rank))
+
+  if db.boxes.get(id) is some(box) and (box.owner_id == user.id or is_crew(user)) { return box }
+  fail calls.not_found(no_such_box)
+}
+
+pub fn box_to_change(db: State, user: User, id: Str) -> Box {
+  // The store's rules would hold even if everyone were refused, so this also says who isn't.
+  claim succeeds
+    == (db.boxes.row(id) is some(saved)
+      and (saved.owner_id == user.id or user.role >= Role.coordinator.rank))
+
+  box = box_to_see(db, user, id)
+  if not is_in_charge(user, box) {
+    fail calls.forbidden("Only the box's owner or the coordinator can do that.")
+  }
+
+  box
+}
 
 pub fn own_boxes(db: State, user: User) -> List<(Text, Box)> {
   db.boxes.all_with_key(it => it.owner, user.id).to_list()

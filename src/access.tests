@@ -1,3 +1,4 @@
+import calls { Edit }
 import server/access_test { Customer }
 import server/scenarios { anonymous }
 import server/two_worlds
@@ -39,13 +40,17 @@ test "only its owner can tell what's in a box" with scenarios {
   set_time_limit(5m)
   two_worlds.run(play, worlds => {
     move = Office()
-    label = Label { number: 1, room_id: move.room_id("Studio") }
+    id = move.pack(move.ann, 1, "Studio")
+    outsiders = [copy move.coordinator, copy move.mo, copy move.bo]
     _ = worlds.secretly_either(
       owner: move.ann,
-      outsiders: [move.coordinator, move.mo, move.bo],
-      () => move.ann.post_call(Server.boxes.add(label, "Diaries")),
-      () => move.ann.post_call(Server.boxes.add(label, "Letters")),
+      outsiders: outsiders,
+      () => move.ann.post_call(Server.boxes.set_contents(id, Edit.of("", "Diaries"))),
+      () => move.ann.post_call(Server.boxes.set_contents(id, Edit.of("", "Letters"))),
     )
+
+    guess = Server.boxes.set_contents(id, Edit.of("Diaries", "Pens"))
+    for outsider in outsiders { _ = outsider.post_call(guess) }
   })
 }
 
@@ -57,7 +62,9 @@ fn set_up_users(name: Str) -> Customer {
   (leaver, leaver_id) = invited("left-{name}", :mover)
   number = 1 + (access_test.names.find(name) else 0)
   room_id = coordinator.send(Server.rooms.add(RoomDetails { name: "Room {number}", floor: "" }))
-  _ = user.send(Server.boxes.add(Label { number, room_id }, "{name}'s books"))
+  label = Label { number, room_id }
+  box_id = user.send(Server.boxes.add(label, "{name}'s books"))
+  _ = user.send(Server.boxes.relabel(box_id, Edit.of(label, Label { ..label, is_fragile: true })))
   Customer {
     people: [user],
     staff: [copy coordinator, copy mover],

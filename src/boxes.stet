@@ -1,5 +1,5 @@
 // Boxes, as their owners add them and look after them.
-import calls
+import calls { Edit, Seen }
 import server/backend { Tx, User }
 import server/private_rows { Private }
 import ./access
@@ -68,6 +68,48 @@ export mutation add(
   db.boxes.insert(id, Box { number, owner_id: user.id, room_id, is_fragile, packed_at: tx.now })
   db.contents.insert(id, Private(user.id, contents))
   id
+}
+
+export mutation relabel(user: User, edit db: State, id: Text, change: Edit<Label>) -> Label {
+  box = access.box_to_change(db, user, id)
+
+  // Otherwise a room could become complete through a box that never reached it.
+  if box.verdict is :found(_) {
+    fail calls.invalid("Box {box.number} has been confirmed found. Take that back to edit it.")
+  }
+
+  label =
+    change.over(Label { number: box.number, room_id: box.room_id, is_fragile: box.is_fragile })
+  check_label(db, id, label)
+  Label { number, room_id, is_fragile } = label
+  db.boxes.put(id, Box { ..box, number, room_id, is_fragile })
+  label
+}
+
+export mutation set_contents(
+  user: User,
+  edit db: State,
+  id: Text,
+  change: Edit<Contents>,
+) -> Contents {
+  saved = access.contents(db, user, id) else fail calls.not_found(access.no_such_box)
+  contents = change.over(saved)
+  db.contents.put(id, Private(user.id, contents))
+  contents
+}
+
+export mutation remove(user: User, edit db: State, seen: Seen<ListedBox>) {
+  id = seen.value.id
+  box = access.box_to_change(db, user, id)
+
+  // Its trips may be needed to find another box.
+  if not box.trips.is_empty() {
+    fail calls.invalid("Box {box.number} has been on a load, so it can't be removed.")
+  }
+
+  seen.check_unchanged(ListedBox(db, id, box))
+  db.boxes.remove(id)
+  db.contents.remove(id)
 }
 
 fn check_label(db: State, id: Str, label: Label) {

@@ -4,6 +4,7 @@ import server/scenarios
 import ./account { joined }
 import ./main { play }
 import ./office { Office }
+import ./box_details
 
 with scenarios
 
@@ -15,7 +16,7 @@ test "someone adds boxes, and sees only their own, in number order" with test_ta
     tab.type("Number on the box", "10")
     tab.type("Room it belongs in", "Studio")
     tab.type("What's in it", "Mugs")
-    tab.click("Fragile")
+    tab.click("It's fragile")
     tab.click("Add box")
 
     // The room stays for the next box, and the rest is cleared.
@@ -66,5 +67,70 @@ test "of three people who take one number at once, just one gets it" {
       expect replies.count(reply => reply.status() == 200) == 1
       expect replies.count(reply => reply.contains("There's already a box 5.")) == 2
     })
+  })
+}
+
+test "an owner edits a box and its note, and then removes it" with test_tabs {
+  play(() => {
+    move = Office()
+    (id, _) = (move.pack(move.ann, 1, "Studio"), move.pack(move.bo, 2, "Studio"))
+    tab = move.ann.open_tab("/my-boxes")
+    tab.click("Box 1, for Studio")
+    tab.click("Edit")
+    tab.type("Number on the box", "2")
+    tab.click("Save")
+    expect tab.is_visible("There's already a box 2. 3 is free.")
+    tab.type("Number on the box", "3")
+    tab.type("Room it belongs in", "Atrium")
+    tab.click("It's fragile")
+    tab.click("Save")
+    expect tab.is_visible("For Atrium") and move.box(id).number == 3 and move.box(id).is_fragile
+
+    tab.type("Your note", "Lamp")
+    tab.click("Save note")
+    expect move.ann.send(Server.boxes.mine())[0].contents == "Lamp"
+
+    tab.click("Remove")
+    tab.click("Remove it")
+    expect tab.address() == "/my-boxes" and tab.count(css(".boxes li")) == 0
+  })
+}
+
+test "a mover can see a box but not change it, and other staff can do neither" with test_tabs {
+  play(() => {
+    move = Office()
+    id = move.pack(move.ann, 1, "Studio")
+    tab = move.mo.open_tab("/box/{id}")
+    expect tab.is_visible("For Studio")
+    for control in ["Edit", "Remove", "Your note"] { expect not tab.is_visible(control) }
+
+    label = Label { number: 1, room_id: move.room_id("Studio") }
+    editing = Server.boxes.relabel(id, Edit.of(label, Label { ..label, number: 2 }))
+    removing = Server.boxes.remove(Seen.of(move.box(id)))
+    expect move.mo.send(editing) fails e and e.kind is :forbidden
+    expect move.mo.send(removing) fails e and e.kind is :forbidden
+    expect move.bo.send(editing) fails e and e.kind is :not_found
+    expect move.bo.send(removing) fails e and e.kind is :not_found
+    expect move.bo.send(Server.box_details.get(id)) fails e and e.kind is :not_found
+  })
+}
+
+test "the coordinator can edit a box but not its note, and an old screen can't undo that" {
+  play(() => {
+    move = Office()
+    id = move.pack(move.ann, 1, "Studio")
+    (as_it_was, label) = (move.box(id), Label { number: 1, room_id: move.room_id("Studio") })
+    _ = move.coordinator.send(Server.boxes.relabel(id, Edit.of(label, Label {
+      ..label,
+      number: 2,
+    })))
+
+    expect move.coordinator.send(Server.boxes.set_contents(id, Edit.of("", "Pens"))) fails e
+      and e.kind is :not_found
+
+    late_edit = Server.boxes.relabel(id, Edit.of(label, Label { ..label, is_fragile: true }))
+    expect move.ann.send(late_edit) fails e and e.code == "changed_elsewhere"
+    expect move.ann.send(Server.boxes.remove(Seen.of(as_it_was))) fails e
+      and e.code == "changed_elsewhere"
   })
 }

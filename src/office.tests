@@ -1,10 +1,11 @@
 // A small office for scenes to play in.
 import server/scenarios { TestClient }
 import ./account { joined, signed_in }
-import ./boxes { Label }
+import ./boxes { Label, ListedBox }
 import ./people { invited }
 import ./records { BoxNumber }
 import ./rooms { RoomDetails }
+import ./box_details
 
 // Mo is a mover, and Ann and Bo are staff.
 pub data Office {
@@ -39,3 +40,5 @@ pub fn Office.room_id(self, name: Str) -> Text { @room_ids.get(name) else panic(
 pub fn Office.pack(self, owner: TestClient, number: BoxNumber, room: Str) -> Text {
   owner.send(Server.boxes.add(Label { number, room_id: @room_id(room) }, ""))
 }
+
+pub fn Office.box(self, id: Str) -> ListedBox { @coordinator.send(Server.box_details.get(id)).box }

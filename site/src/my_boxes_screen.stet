@@ -48,7 +48,13 @@ view OwnBoxRow(own: OwnBox) {
   <li tabindex="-1">
     <Carton number={@box.number}/>
     <div>
-      <strong>"For {@box.room.name}"</strong>
+      <a
+        class="covers-row"
+        href="/box/{@box.id}"
+        aria-label="Box {@box.number}, for {@box.room.name}"
+      >
+        <strong>"For {@box.room.name}"</strong>
+      </a>
       if @box.is_fragile { <FragileMark/> }
       if not own.contents.is_blank() { <p>{own.contents}</p> }
       <small>{whereabouts(@box)}</small>
@@ -92,7 +98,7 @@ view NewBoxForm(rooms: [ListedRoom], free_number: Int) {
       </label>
     </div>
     <Field label="What's in it" name="contents" placeholder="Only you can see this"/>
-    <label><input type="checkbox" name="is_fragile"/>"Fragile"</label>
+    <label><input type="checkbox" name="is_fragile"/>"It's fragile"</label>
     <button class="primary">"Add box"</button>
   </form>
 }
