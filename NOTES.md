@@ -38,3 +38,6 @@ The brief is silent on these. Each has the answer that the app gives today.
 ## Other rules
 - Box numbers go from 1 to 99,999, and are shared by the whole office. Anyone who has signed in can tell which are taken.
 - A box can't be edited while it's confirmed found, or removed once it has been on a load.
+- Any mover can work any load, since crews work together.
+- A box that's confirmed found can't be ticked onto a load.
+- A load can be closed with boxes that have no room recorded, after a warning. Its boxes can't change after that, but their rooms can still be recorded or corrected.

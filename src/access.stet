@@ -3,13 +3,21 @@
 import calls
 import server/backend { User }
 import server/private_rows
-import ./records { Box, Contents }
+import ./records { Box, Contents, Load }
 import ./roles { Role }
 import ./state { State }
 
 // The crew are the movers and the coordinator.
 pub fn is_crew(user: User) -> Bool { user.role >= Role.mover.rank }
 pub fn is_coordinator(user: User) -> Bool { user.role >= Role.coordinator.rank }
+
+pub fn check_is_crew(user: User) {
+  if not is_crew(user) {
+    fail calls.forbidden("That's only for movers and the coordinator.")
+  }
+}
+
+// ## Boxes
 
 // Whether the user may edit or remove this box, and say that it's found or missing.
 pub fn is_in_charge(user: User, box: Box) -> Bool {
@@ -52,4 +60,16 @@ pub fn contents(db: State, user: User, box_id: Str) -> Contents? {
 
   note = try db.contents.get(box_id)
   note.read(private_rows.read_as(user.id))
+}
+
+// ## Loads
+
+pub fn load(db: State, user: User, number: Int) -> Load {
+  check_is_crew(user)
+  db.loads.get(number) else fail calls.not_found("There's no load {number}.")
+}
+
+pub fn boxes_on(db: State, user: User, load_number: Int) -> List<(Text, Box)> {
+  check_is_crew(user)
+  db.boxes.all_with_key(it => it.load, load_number).to_list()
 }

@@ -1,9 +1,10 @@
-import calls { Edit }
+import calls { Edit, Seen }
 import server/access_test { Customer }
 import server/scenarios { anonymous }
 import server/two_worlds
 import ./account { joined, signed_in }
 import ./boxes { Label }
+import ./loads { Closing, Drop }
 import ./main { play }
 import ./office { Office }
 import ./people { invited }
@@ -65,10 +66,18 @@ fn set_up_users(name: Str) -> Customer {
   label = Label { number, room_id }
   box_id = user.send(Server.boxes.add(label, "{name}'s books"))
   _ = user.send(Server.boxes.relabel(box_id, Edit.of(label, Label { ..label, is_fragile: true })))
+
+  load = mover.send(Server.loads.start("Cart"))
+  mover.send(Server.loads.set_aboard(box_id, load, true))
+  mover.send(Server.loads.record_room(Seen.of(Drop { load, box_id, room_id: none }), room_id))
+  mover.send(Server.loads.close(Seen.of(Closing { load, unrecorded: [] })))
+
+  // This one stays off the loads, so that it can be removed.
+  _ = user.send(Server.boxes.add(Label { number: number + 10, room_id }, "{name}'s mugs"))
   Customer {
     people: [user],
     staff: [copy coordinator, copy mover],
-    staff_only: ["/_calls/people/*", "/_calls/rooms/add"],
+    staff_only: ["/_calls/people/*", "/_calls/rooms/add", "/_calls/loads/*"],
     refused: [(signed_out, "/_calls/account/me"), (mover, not_for_movers)],
     leavers: [(leaver, coordinator.new_call(Server.people.set_disabled(leaver_id, true)))],
   }

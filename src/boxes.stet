@@ -113,10 +113,7 @@ export mutation remove(user: User, edit db: State, seen: Seen<ListedBox>) {
 }
 
 fn check_label(db: State, id: Str, label: Label) {
-  if not db.rooms.has(label.room_id) {
-    fail calls.invalid("That room has been removed. Choose another.", field: "room_id")
-  }
-
+  rooms.check_exists(db, label.room_id)
   if db.boxes.find(it => it.number, label.number) is some((other_id, _)) and other_id != id {
     free = free_number(db, after: label.number)
     fail calls.invalid("There's already a box {label.number}. {free} is free.", field: "number")

@@ -1,7 +1,9 @@
 // A small office for scenes to play in.
+import calls { Seen }
 import server/scenarios { TestClient }
 import ./account { joined, signed_in }
 import ./boxes { Label, ListedBox }
+import ./loads { Closing, Drop }
 import ./people { invited }
 import ./records { BoxNumber }
 import ./rooms { RoomDetails }
@@ -42,3 +44,19 @@ pub fn Office.pack(self, owner: TestClient, number: BoxNumber, room: Str) -> Tex
 }
 
 pub fn Office.box(self, id: Str) -> ListedBox { @coordinator.send(Server.box_details.get(id)).box }
+
+// ## What Mo does
+
+pub fn Office.start_load(self) -> Int { @mo.send(Server.loads.start("")) }
+
+pub fn Office.tick(self, box_id: Str, load: Int) {
+  @mo.send(Server.loads.set_aboard(box_id, load, true))
+}
+
+pub fn Office.leave(self, box_id: Str, load: Int, room: Str) {
+  @mo.send(Server.loads.record_room(Seen.of(Drop { load, box_id, room_id: none }), @room_id(room)))
+}
+
+pub fn Office.close(self, load: Int, unrecorded: List<BoxNumber> = []) {
+  @mo.send(Server.loads.close(Seen.of(Closing { load, unrecorded })))
+}

@@ -18,6 +18,12 @@ pub fn in_use(db: State, id: Str) -> ListedRoom {
   ListedRoom(id, db.rooms.get(id) else panic("a room that has boxes isn't removed"))
 }
 
+pub fn check_exists(db: State, id: Str) {
+  if not db.rooms.has(id) {
+    fail calls.invalid("That room has been removed. Choose another.", field: "room_id")
+  }
+}
+
 pub fn in_name_order(db: State) -> List<ListedRoom> {
   var listed = db.rooms.all().map(row => ListedRoom(row.key(), row.value()))
   text_order.sort_by(edit listed, room => room.name)

@@ -7,7 +7,7 @@ import server/members
 import server/private_rows { Private }
 import server/saved_state
 import server/store
-import ./records { Box, Contents, Load, Room, UserName }
+import ./records { Box, Contents, Load, Room, Stamp, UserName }
 import ./roles { Role }
 
 pub data RoomIndexes { name: store.Index<Text> }
@@ -50,6 +50,8 @@ pub State is store.Tables
 pub fn State.is_open(self, load_number: Int) -> Bool {
   @loads.get(load_number) is some(load) and load.closed is none
 }
+
+pub fn stamp(tx: saved_state.Tx) -> Stamp { Stamp { user_id: tx.user_id, at: tx.now } }
 
 pub const database = saved_state.Database<State>.new()
 

@@ -1,10 +1,10 @@
 // These tests break each rule on purpose. The mutations never do, so nothing else would notice if
 // a rule were weakened or removed.
-import ./records { Placing, Stamp, Trip, Verdict }
+import ./records { Placing, Trip, Verdict }
 
-const stamp = Stamp { user_id: "mo", at: Moment.epoch() }
-const open_load = Load { cart: "", started: stamp }
-const closed_load = Load { cart: "", started: stamp, closed: stamp }
+const by_mo = Stamp { user_id: "mo", at: Moment.epoch() }
+const open_load = Load { cart: "", started: by_mo }
+const closed_load = Load { cart: "", started: by_mo, closed: by_mo }
 
 fn new_box(owner_id: Str, number: records.BoxNumber = 9) -> Box {
   Box { number, owner_id, room_id: "den", packed_at: Moment.epoch() }
@@ -19,7 +19,7 @@ fn sample_state() -> State {
   sample.rooms.insert("loft", Room { name: "Loft", floor: "" })
   sample.loads.insert(1, closed_load)
   for number in [2, 3] { sample.loads.insert(number, open_load) }
-  trip = Trip { load: 1, loaded: stamp, left: Placing { room_id: "hall", stamp } }
+  trip = Trip { load: 1, loaded: by_mo, left: Placing { room_id: "hall", stamp: by_mo } }
   sample.boxes.insert("packed", new_box("ann", number: 1))
   sample.boxes.insert("moved", Box { ..new_box("ann", number: 2), trips: [trip] })
   sample.contents.insert("packed", note_by("ann", "Mugs"))
@@ -65,7 +65,7 @@ test "a box belongs to whoever added it" {
 }
 
 test "only its owner or the coordinator says that a box is found or missing" {
-  verdict = each(Verdict.found(stamp), Verdict.missing(stamp))
+  verdict = each(Verdict.found(by_mo), Verdict.missing(by_mo))
   expect may_change_box(each("ann", "cora"), box => { box.verdict = verdict })
   expect not may_change_box(each("bo", "mo", ""), box => { box.verdict = verdict })
 }
@@ -89,7 +89,7 @@ test "only its owner changes the note of what's in a box" {
 }
 
 test "only the crew change a load" {
-  trip = Trip { load: 2, loaded: stamp }
+  trip = Trip { load: 2, loaded: by_mo }
   expect may_change_box(each("mo", "cora"), box => box.trips.push(trip))
   expect is_allowed("mo", db => db.loads.put(2, closed_load))
   expect not may_change_box("ann", box => box.trips.push(trip))
@@ -105,7 +105,7 @@ test "a closed load stays closed" {
 
 test "a box is never on two open loads" {
   expect not may_change_box("mo", box => {
-    for load in [2, 3] { box.trips.push(Trip { load, loaded: stamp }) }
+    for load in [2, 3] { box.trips.push(Trip { load, loaded: by_mo }) }
   })
 }
 

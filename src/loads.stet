@@ -1,0 +1,99 @@
+// What movers do: start a load, tick boxes onto it, record where each was left, and close it.
+import calls { Seen }
+import server/backend { Tx, User }
+import ./access
+import ./records { Box, BoxNumber, CartName, Load, Placing, Trip }
+import ./rooms
+import ./state { State, stamp }
+
+// The room that's recorded for a box on a load, if there is one.
+pub data Drop { load: Int, box_id: Text, room_id: Text? }
+
+// What a mover agrees to when they close a load.
+pub data Closing { load: Int, unrecorded: List<BoxNumber> }
+
+export mutation start(user: User, edit db: State, edit tx: Tx, cart: CartName) -> Int {
+  access.check_is_crew(user)
+  number = db.loads.size() + 1
+  db.loads.insert(number, Load { cart, started: stamp(tx) })
+  number
+}
+
+// This takes the tick's new value, so two movers who tick the same box don't cancel each other.
+export mutation set_aboard(
+  user: User,
+  edit db: State,
+  edit tx: Tx,
+  box_id: Text,
+  load: Int,
+  is_aboard: Bool,
+) {
+  if access.load(db, user, load).closed is not none {
+    fail calls.invalid("Load {load} has been closed, so its boxes can't change.")
+  }
+
+  var box = access.box_to_see(db, user, box_id)
+  if is_aboard == (box.trips.last()?.load == load) { return }
+  if is_aboard {
+    if why_not_loadable(db, box) is some(reason) { fail calls.invalid(reason) }
+    box.trips.push(Trip { load, loaded: stamp(tx) })
+  } else {
+    if box.trips.last()?.left is not none {
+      fail calls.invalid("Box {box.number} has been left in a room. Undo that first.")
+    }
+
+    _ = box.trips.pop()
+  }
+
+  db.boxes.put(box_id, box)
+}
+
+// Why a box can't be ticked onto another load, or none if it can.
+pub fn why_not_loadable(db: State, box: Box) -> Text? {
+  if box.trips.last() is some(trip) and db.is_open(trip.load) {
+    return "Box {box.number} is already on load {trip.load}, which is still open."
+  }
+
+  if box.verdict is :found(_) { "Box {box.number} has been confirmed found." } else { none }
+}
+
+// This works on a closed load too, since a mover may remember a room later. None takes it back.
+export mutation record_room(
+  user: User,
+  edit db: State,
+  edit tx: Tx,
+  seen: Seen<Drop>,
+  room_id: Text?,
+) {
+  Drop { load, box_id, .. } = seen.value
+  access.check_is_crew(user)
+  var box = access.box_to_see(db, user, box_id)
+  at = box.trips.find_where(trip => trip.load == load)
+    else fail calls.invalid("Box {box.number} isn't on load {load}.")
+  seen.check_unchanged(
+    Drop { load, box_id, room_id: box.trips[at].left?.room_id },
+    message: "Someone else has just changed where box {box.number} was left.",
+  )
+
+  if room_id is some(id) { rooms.check_exists(db, id) }
+  box.trips[at].left = room_id.map(id => Placing { room_id: id, stamp: stamp(tx) })
+  db.boxes.put(box_id, box)
+}
+
+// A load can close with boxes that have no room, since a guess would mislead whoever searches.
+export mutation close(user: User, edit db: State, edit tx: Tx, seen: Seen<Closing>) {
+  number = seen.value.load
+  load = access.load(db, user, number)
+  if load.closed is not none { return }
+  seen.check_unchanged(
+    closing(number, access.boxes_on(db, user, number)),
+    message: "Someone else has just changed this load. Check it before you close it.",
+  )
+
+  db.loads.put(number, Load { ..load, closed: stamp(tx) })
+}
+
+pub fn closing(load: Int, aboard: [(Text, Box)]) -> Closing {
+  unrecorded = aboard.filter(((_, box)) => box.trip_on(load)?.left is none)
+  Closing { load, unrecorded: unrecorded.map(((_, box)) => box.number).sorted() }
+}
