@@ -53,6 +53,18 @@ li:has(.covers-row), li:has(.covers-row) button { position: relative }
 .covers-row:hover { text-decoration: underline }
 .covers-row::after { content: ""; position: absolute; inset: 0 }
 
+.tiles { display: grid; gap: 1rem; grid-template-columns: repeat(auto-fill, minmax(min(17rem, 100%), 1fr)); padding: 0; list-style: none }
+.tiles progress { width: 100% }
+
+/* A mover has a phone in one hand, so these rows are large targets. */
+.ticks { padding: 0; list-style: none }
+.ticks li { padding-bottom: .4rem }
+.ticks label { display: flex; align-items: center; gap: .8rem; width: 100%; padding: .55rem .8rem; border: 1px solid var(--border); border-radius: var(--radius); cursor: pointer }
+.ticks label:has(:checked) { border-color: var(--tape); background: var(--paper) }
+.ticks label:has(:disabled) { cursor: default; opacity: .65 }
+.ticks input { flex: none; width: 1.5rem; height: 1.5rem }
+.ticks .about { display: grid; flex: 1 }
+
 /* Signing in */
 .welcome { display: flex; flex-wrap: wrap; gap: 2rem 4rem; place-content: center; align-items: center; min-height: 100dvh; padding: 1.5rem; background: var(--paper) }
 .welcome > .stack:first-child { flex: 0 1 26rem }

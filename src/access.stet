@@ -50,6 +50,11 @@ pub fn box_to_change(db: State, user: User, id: Str) -> Box {
   box
 }
 
+pub fn all_boxes(db: State, user: User) -> List<(Text, Box)> {
+  check_is_crew(user)
+  db.boxes.all().to_list()
+}
+
 pub fn own_boxes(db: State, user: User) -> List<(Text, Box)> {
   db.boxes.all_with_key(it => it.owner, user.id).to_list()
 }
@@ -67,6 +72,11 @@ pub fn contents(db: State, user: User, box_id: Str) -> Contents? {
 pub fn load(db: State, user: User, number: Int) -> Load {
   check_is_crew(user)
   db.loads.get(number) else fail calls.not_found("There's no load {number}.")
+}
+
+pub fn all_loads(db: State, user: User) -> List<(Int, Load)> {
+  check_is_crew(user)
+  db.loads.all().to_list()
 }
 
 pub fn boxes_on(db: State, user: User, load_number: Int) -> List<(Text, Box)> {

@@ -74,10 +74,13 @@ fn set_up_users(name: Str) -> Customer {
 
   // This one stays off the loads, so that it can be removed.
   _ = user.send(Server.boxes.add(Label { number: number + 10, room_id }, "{name}'s mugs"))
+  user.send(Server.boxes.remove(Seen.of(user.send(Server.boxes.mine())[1].box)))
   Customer {
     people: [user],
     staff: [copy coordinator, copy mover],
-    staff_only: ["/_calls/people/*", "/_calls/rooms/add", "/_calls/loads/*"],
+    staff_only: [
+      "/_calls/people/*", "/_calls/rooms/add", "/_calls/loads/*", "/_calls/load_sheets/*",
+    ],
     refused: [(signed_out, "/_calls/account/me"), (mover, not_for_movers)],
     leavers: [(leaver, coordinator.new_call(Server.people.set_disabled(leaver_id, true)))],
   }

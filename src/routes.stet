@@ -5,6 +5,7 @@ import ./account
 import ./account_mail
 import ./box_details
 import ./boxes
+import ./load_sheets
 import ./loads
 import ./people
 import ./reset
@@ -23,6 +24,7 @@ pub fn add(edit router: backend.Router) {
   account.add_routes(edit router)
   box_details.add_routes(edit router)
   boxes.add_routes(edit router)
+  load_sheets.add_routes(edit router)
   loads.add_routes(edit router)
   people.add_routes(edit router)
   reset.add_routes(edit router)

@@ -6,6 +6,8 @@ import ../../src/account
 import ./layout { Layout, Shell }
 import ./account_screen
 import ./box_screen
+import ./load_screen
+import ./loads_screen
 import ./my_boxes_screen
 import ./people_screen
 import ./reset_screens
@@ -21,7 +23,8 @@ view Home() at "/" in Shell {
 
   task go_on {
     match @me.role {
-      :staff | :mover => router.replace("/my-boxes")
+      :staff => router.replace("/my-boxes")
+      :mover => router.replace("/loads")
       :coordinator => router.replace("/rooms")
     }
   }

@@ -36,6 +36,9 @@ pub view Shell(children: view()) in Layout {
         if @me.is_coordinator {
           <NavLink section="rooms"><Icon name={icons.door_open}/>"Rooms"</NavLink>
         }
+        if @me.is_crew {
+          <NavLink section="loads"><Icon name={icons.baggage_claim}/>"Loads"</NavLink>
+        }
         <NavLink section="my-boxes"><Icon name={icons.package}/>"My boxes"</NavLink>
       </nav>
       <AccountMenu me={@me}/>

@@ -73,6 +73,7 @@ view NewBoxForm(rooms: [ListedRoom], free_number: Int) {
     @last_room_id = label.room_id
   }
 
+  // allow(unchecked-edit): this only adds a box, and the last one's room is a suggestion.
   <form
     class="card"
     on.submit={

@@ -1,0 +1,57 @@
+// What the crew see of the loads.
+import server/backend { User }
+import ./access
+import ./account
+import ./boxes { ListedBox }
+import ./loads
+import ./records { Box, Load }
+import ./state { State }
+
+pub data ListedLoad {
+  key number: Int,
+  cart: Text,
+  mover: Text,
+  started_at: Moment,
+  is_open: Bool,
+  box_count: Int,
+  left_count: Int,
+}
+
+fn ListedLoad.new(db: State, number: Int, load: Load, aboard: [(Text, Box)]) -> ListedLoad {
+  ListedLoad {
+    number,
+    cart: load.cart,
+    mover: account.name_of(db, load.started.user_id),
+    started_at: load.started.at,
+    is_open: load.closed is none,
+    box_count: aboard.size,
+    left_count: aboard.count(((_, box)) => box.trip_on(number)?.left is not none),
+  }
+}
+
+// The newest come first. One that was closed with nothing on it is left out.
+export query list(user: User, db: State) -> List<ListedLoad> {
+  listed = access.all_loads(db, user).map(((number, load)) => {
+    ListedLoad(db, number, load, access.boxes_on(db, user, number))
+  })
+
+  listed.filter(load => load.is_open or load.box_count > 0).reversed()
+}
+
+pub data LoadSheet { load: ListedLoad }
+
+export query get(user: User, db: State, number: Int) -> LoadSheet {
+  (load, aboard) = (access.load(db, user, number), access.boxes_on(db, user, number))
+  LoadSheet { load: ListedLoad(db, number, load, aboard) }
+}
+
+// `obstacle` says why the box can't be ticked onto another load.
+pub data Candidate { box: ListedBox, obstacle: Text? }
+
+export query candidates(user: User, db: State) -> List<Candidate> {
+  unsorted = access.all_boxes(db, user).map(((id, box)) => {
+    Candidate { box: ListedBox(db, id, box), obstacle: loads.why_not_loadable(db, box) }
+  })
+
+  unsorted.sorted_by(candidate => candidate.box.number)
+}

@@ -1,0 +1,80 @@
+// The loads, through the page.
+import test_tabs { css }
+import server/scenarios { becomes_true, wait }
+import ./main { play }
+import ./office { Office }
+
+with scenarios
+
+test "a mover starts a load, finds boxes and ticks them onto it" with test_tabs {
+  play(() => {
+    move = Office()
+    (mugs, files) = (move.pack(move.ann, 31, "Studio"), move.pack(move.bo, 4, "Atrium"))
+    _ = move.pack(move.ann, 13, "kitchen")
+    tab = move.mo.open_tab("/")
+    tab.type("Which cart", "Blue dolly")
+    tab.click("Start a load")
+    expect tab.address() == "/loads/1" and tab.has_text(css("hgroup"), "Blue dolly · mo")
+    expect tab.texts(css(".ticks .carton")) == ["4", "13", "31"]
+
+    for (typed, number) in [("3", "31"), ("BO", "4"), ("kit", "13")] {
+      tab.type("Find a box", typed)
+      expect tab.texts(css(".ticks .carton")) == [number]
+      tab.click("Box {number}")
+    }
+
+    tab.type("Find a box", "")
+    tab.click("Box 4")
+    expect move.box(mugs).stage is :on_cart and move.box(files).stage is :packed
+  })
+}
+
+test "a mover who is beaten to a box is told where it is, and the tick goes back" with test_tabs {
+  play(() => {
+    move = Office()
+    (id, first, second) = (move.pack(move.ann, 7, "Studio"), move.start_load(), move.start_load())
+    tab = move.coordinator.open_tab("/loads/{second}")
+    tab.set_network(:late_request(2s))
+    tab.click("Box 7")
+    expect tab.is_checked("Box 7")
+    move.tick(id, first)
+    expect becomes_true(20s, () => tab.is_disabled("Box 7") and not tab.is_checked("Box 7"))
+    expect tab.is_visible("Box 7 is already on load 1, which is still open.")
+  })
+}
+
+test "a load is started once, whatever the network does" with test_tabs {
+  play(() => {
+    move = Office()
+    tab = move.mo.open_tab("/loads")
+    tab.set_network(each(:lost_request(1), :lost_reply(1), :repeat(5s)))
+    tab.click("Start a load")
+    wait(45s)
+    expect move.mo.send(Server.load_sheets.list()).size == 1 and tab.address() == "/loads/1"
+  })
+}
+
+test "the list counts each load's own boxes and drops, newest first" with test_tabs {
+  play(() => {
+    move = Office()
+    ids = [1, 2, 3].map(number => move.pack(move.ann, number, "Studio"))
+    (first, empty, third, _) =
+      (move.start_load(), move.start_load(), move.start_load(), move.start_load())
+    for id in ids { move.tick(id, first) }
+    move.leave(ids[0], first, "Atrium")
+    move.close(first, unrecorded: [2, 3])
+    move.close(empty)
+    for id in ids[1..] { move.tick(id, third) }
+    move.leave(ids[1], third, "Studio")
+
+    tab = move.mo.open_tab("/loads")
+    expect tab.texts(css("li a")) == ["Load 4", "Load 3", "Load 1"]
+    expect tab.texts(css("li strong")) == ["0 of 0 dropped off", "1 of 2 dropped off", "3 boxes"]
+    expect tab.is_visible("2 with no room")
+
+    // Box 2 has been delivered, so it isn't offered again.
+    tab.click("Load 4")
+    expect tab.texts(css(".ticks .carton")) == ["1", "3"] and tab.is_disabled("Box 3")
+    expect move.ann.open_tab("/loads").is_visible("That's only for movers and the coordinator.")
+  })
+}
