@@ -65,6 +65,9 @@ li:has(.covers-row), li:has(.covers-row) button { position: relative }
 .ticks input { flex: none; width: 1.5rem; height: 1.5rem }
 .ticks .about { display: grid; flex: 1 }
 
+.drops { --gap: 1.75rem }
+.room-menu { max-height: 20rem; overflow-y: auto }
+
 /* Signing in */
 .welcome { display: flex; flex-wrap: wrap; gap: 2rem 4rem; place-content: center; align-items: center; min-height: 100dvh; padding: 1.5rem; background: var(--paper) }
 .welcome > .stack:first-child { flex: 0 1 26rem }

@@ -3,8 +3,9 @@ import server/backend { User }
 import ./access
 import ./account
 import ./boxes { ListedBox }
-import ./loads
+import ./loads { Closing, Drop }
 import ./records { Box, Load }
+import ./rooms { ListedRoom }
 import ./state { State }
 
 pub data ListedLoad {
@@ -38,11 +39,28 @@ export query list(user: User, db: State) -> List<ListedLoad> {
   listed.filter(load => load.is_open or load.box_count > 0).reversed()
 }
 
-pub data LoadSheet { load: ListedLoad }
+// A box on one load, which may not be its latest.
+pub data Rider { box: ListedBox, drop: Drop, left_in: ListedRoom? }
+
+fn Rider.new(db: State, load: Int, box_id: Str, box: Box) -> Rider {
+  room_id = box.trip_on(load)?.left?.room_id
+  Rider {
+    box: ListedBox(db, box_id, box),
+    drop: Drop { load, box_id, room_id },
+    left_in: room_id.map(id => rooms.in_use(db, id)),
+  }
+}
+
+pub data LoadSheet { load: ListedLoad, riders: List<Rider>, closing: Closing }
 
 export query get(user: User, db: State, number: Int) -> LoadSheet {
   (load, aboard) = (access.load(db, user, number), access.boxes_on(db, user, number))
-  LoadSheet { load: ListedLoad(db, number, load, aboard) }
+  riders = aboard.map(((id, box)) => Rider(db, number, id, box))
+  LoadSheet {
+    load: ListedLoad(db, number, load, aboard),
+    riders: riders.sorted_by(rider => rider.box.number),
+    closing: loads.closing(number, aboard),
+  }
 }
 
 // `obstacle` says why the box can't be ticked onto another load.

@@ -78,3 +78,41 @@ test "the list counts each load's own boxes and drops, newest first" with test_t
     expect move.ann.open_tab("/loads").is_visible("That's only for movers and the coordinator.")
   })
 }
+
+test "a mover records each box's room, undoes a slip, and is warned before closing" with test_tabs {
+  play(() => {
+    move = Office()
+    load = move.start_load()
+    ids = [(9, "Studio"), (5, "Atrium"), (2, "Studio")].map(
+      ((number, room)) => move.pack(move.ann, number, room)
+    )
+    for id in ids { move.tick(id, load) }
+    tab = move.mo.open_tab("/loads/1")
+    expect tab.texts(css(".drops h2, .drops .carton"))
+      == ["For Atrium", "5", "For Studio", "2", "9"]
+
+    for step in [
+      "Left here: box 9", "Left here: box 2", "Undo box 2", "Elsewhere: box 5", "kitchen",
+    ] {
+      tab.click(step)
+    }
+
+    expect tab.texts(css(".drops .badge")) == ["Left in kitchen", "Left in Studio"]
+    expect tab.texts(css(".drops .warning")) == ["Left in kitchen"]
+    expect tab.is_visible("Load the cart (3)") and tab.is_visible("Drop off (2 of 3)")
+
+    tab.click("Close load")
+    expect tab.has_text(css("dialog"), "No room is recorded for box 2.")
+    tab.click("Close it anyway")
+    expect ids.map(id => move.box(id).stage) == [:delivered, :wrong_room, :unrecorded]
+  })
+}
+
+test "an old load still shows where it left a box that has moved on" with test_tabs {
+  play(() => {
+    move = Office()
+    id = move.pack(move.ann, 1, "Studio")
+    for room in ["Atrium", "Studio"] { move.deliver([(id, room)]) }
+    expect move.mo.open_tab("/loads/1").texts(css(".drops .badge")) == ["Left in Atrium"]
+  })
+}

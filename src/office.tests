@@ -60,3 +60,14 @@ pub fn Office.leave(self, box_id: Str, load: Int, room: Str) {
 pub fn Office.close(self, load: Int, unrecorded: List<BoxNumber> = []) {
   @mo.send(Server.loads.close(Seen.of(Closing { load, unrecorded })))
 }
+
+// Makes a whole trip, from starting a load to closing it. Each drop is a box's id and a room.
+pub fn Office.deliver(self, drops: List<(Text, Text)>) {
+  load = @start_load()
+  for (box_id, room) in drops {
+    @tick(box_id, load)
+    @leave(box_id, load, room)
+  }
+
+  @close(load)
+}
