@@ -41,3 +41,5 @@ The brief is silent on these. Each has the answer that the app gives today.
 - Any mover can work any load, since crews work together.
 - A box that's confirmed found can't be ticked onto a load.
 - A load can be closed with boxes that have no room recorded, after a warning. Its boxes can't change after that, but their rooms can still be recorded or corrected.
+- A box can be confirmed found or reported missing at any stage, since owners carry boxes themselves and movers forget to tick.
+- A missing box stays missing, whatever the movers record, until its owner or the coordinator says otherwise.

@@ -13,6 +13,8 @@
 }
 
 h1 { font-weight: 750 }
+.roomy { --gap: 1.75rem }
+.roomy > * { --gap: .75rem }
 main { overflow-wrap: anywhere }
 .shell > header { background: var(--paper); border-bottom: 3px solid var(--cardboard) }
 
@@ -47,6 +49,15 @@ main { overflow-wrap: anywhere }
 .standing { background: var(--paper) }
 .standing > p { flex: 1 1 12rem }
 
+.boxes .stage { margin-inline-start: .6em }
+.verdicts:empty { display: none }
+
+/* A box's journey is a line with a dot for each step. */
+.journey { margin-inline-start: .3rem; padding: 0; list-style: none }
+.journey li { position: relative; display: grid; margin: 0; padding: 0 1.2rem 1rem; border-inline-start: 2px solid var(--cardboard); line-height: 1.3 }
+.journey li:last-child { border-color: transparent }
+.journey li::before { content: ""; position: absolute; inset-inline-start: calc(-.45rem - 1px); width: .9rem; height: .9rem; border-radius: 50%; background: var(--tape) }
+
 /* A link that makes its whole row clickable, apart from the row's buttons. */
 li:has(.covers-row), li:has(.covers-row) button { position: relative }
 .covers-row { color: inherit; text-decoration: none }
@@ -65,7 +76,6 @@ li:has(.covers-row), li:has(.covers-row) button { position: relative }
 .ticks input { flex: none; width: 1.5rem; height: 1.5rem }
 .ticks .about { display: grid; flex: 1 }
 
-.drops { --gap: 1.75rem }
 .room-menu { max-height: 20rem; overflow-y: auto }
 
 /* Signing in */

@@ -8,6 +8,7 @@ import ./records { Box, BoxNumber, Contents }
 import ./rooms { ListedRoom }
 import ./stages { Stage }
 import ./state { State }
+import ./verdicts { Standing }
 
 // What's written on the outside of a box.
 pub data Label { number: BoxNumber, room_id: Text, is_fragile: Bool = false }
@@ -38,15 +39,19 @@ pub fn ListedBox.new(db: State, id: Str, box: Box) -> ListedBox {
   }
 }
 
-pub fn in_number_order(db: State, rows: [(Text, Box)]) -> List<ListedBox> {
-  rows.map(((id, box)) => ListedBox(db, id, box)).sorted_by(box => box.number)
+// A box in a list where it can be confirmed. `note` helps to tell it from the others there.
+pub data BoxRow { box: ListedBox, standing: Standing, note: Text }
+
+pub fn BoxRow.new(db: State, id: Str, box: Box, note: Str) -> BoxRow {
+  BoxRow { box: ListedBox(db, id, box), standing: Standing(id, box), note }
 }
 
-pub data OwnBox { box: ListedBox, contents: Contents }
+export query mine(user: User, db: State) -> List<BoxRow> {
+  rows = access.own_boxes(db, user).map(((id, box)) => {
+    BoxRow(db, id, box, note: access.contents(db, user, id) else "")
+  })
 
-export query mine(user: User, db: State) -> List<OwnBox> {
-  listed = in_number_order(db, access.own_boxes(db, user))
-  listed.map(box => OwnBox { box, contents: access.contents(db, user, box.id) else "" })
+  rows.sorted_by(row => row.box.number)
 }
 
 // A number for the user's next box. Which numbers are taken is no secret.

@@ -7,6 +7,7 @@ import ./loads { Closing, Drop }
 import ./people { invited }
 import ./records { BoxNumber }
 import ./rooms { RoomDetails }
+import ./verdicts { Standing }
 import ./box_details
 
 // Mo is a mover, and Ann and Bo are staff.
@@ -70,4 +71,14 @@ pub fn Office.deliver(self, drops: List<(Text, Text)>) {
   }
 
   @close(load)
+}
+
+// ## What the coordinator does
+
+pub fn Office.standing(self, id: Str) -> Seen<Standing> {
+  Seen.of(@coordinator.send(Server.box_details.get(id)).standing)
+}
+
+pub fn Office.confirm(self, id: Str) {
+  @coordinator.send(Server.verdicts.confirm_found(@standing(id)))
 }

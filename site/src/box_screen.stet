@@ -3,47 +3,75 @@ import calls
 import icons { Icon }
 import router
 import widgets/dialog
-import ../../src/box_details
+import widgets/relative_time { RelativeTime }
+import ../../src/box_details { BoxDetails }
 import ../../src/boxes { ListedBox }
-import ../../src/rooms
+import ../../src/journeys { Step }
+import ../../src/rooms { ListedRoom }
 import ./box_forms { ContentsEditor, LabelEditor }
 import ./box_parts { Carton, FragileMark, StageBadge, whereabouts }
 import ./layout { Shell }
+import ./verdict_buttons { VerdictButtons }
 
 view BoxScreen(id: Text) at "/box/{id}" in Shell {
   live details = await Server.box_details.get(id)
   live all_rooms = await Server.rooms.list()
-  live box = @details.box
+
+  <title>"Box {@details.box.number}"</title>
+  <main class="flow">
+    <Heading details={@details} rooms={@all_rooms}/>
+    <div class="with-aside">
+      <div class="stack roomy">
+        <div class="card row standing">
+          <StageBadge stage={@details.box.stage}/>
+          <p>{whereabouts(@details.box)}</p>
+          if @details.may_confirm { <VerdictButtons standing={@details.standing}/> }
+        </div>
+        if @details.contents is some(contents) { <ContentsEditor box_id={id} contents={contents}/> }
+      </div>
+      <Journey steps={@details.journey}/>
+    </div>
+  </main>
+}
+
+view Heading(details: BoxDetails, rooms: [ListedRoom]) {
+  live box = details.box
   var is_editing = false
 
-  <title>"Box {@box.number}"</title>
-  <main class="flow">
-    <header class="box-heading">
-      <Carton number={@box.number}/>
-      <hgroup>
-        <h1>"For {@box.room.name}"</h1>
-        <p>
-          "{@box.owner}'s box"
-          if not @box.room.floor.is_empty() { " · {@box.room.floor}" }
-          if @box.is_fragile { <FragileMark/> }
-        </p>
-      </hgroup>
-      if @details.may_edit {
-        <button class="ghost" on.click={@is_editing = true}>
-          <Icon name={icons.pencil}/>"Edit"
-        </button>
-      }
-      if @details.may_remove { <RemoveButton box={@box}/> }
-    </header>
-    <div class="card row standing">
-      <StageBadge stage={@box.stage}/>
-      <p>{whereabouts(@box)}</p>
-    </div>
-    if @details.contents is some(contents) { <ContentsEditor box_id={id} contents={contents}/> }
-    if @is_editing {
-      <LabelEditor box={@box} rooms={@all_rooms} on.close={@is_editing = false}/>
+  <header class="box-heading">
+    <Carton number={@box.number}/>
+    <hgroup>
+      <h1>"For {@box.room.name}"</h1>
+      <p>
+        "{@box.owner}'s box"
+        if not @box.room.floor.is_empty() { " · {@box.room.floor}" }
+        if @box.is_fragile { <FragileMark/> }
+      </p>
+    </hgroup>
+    if details.may_edit {
+      <button class="ghost" on.click={@is_editing = true}><Icon name={icons.pencil}/>"Edit"</button>
     }
-  </main>
+    if details.may_remove { <RemoveButton box={@box}/> }
+  </header>
+  if @is_editing {
+    <LabelEditor box={@box} rooms={rooms} on.close={@is_editing = false}/>
+  }
+}
+
+view Journey(steps: [Step]) {
+  <aside class="stack">
+    <h2>"Its journey"</h2>
+    <ol class="journey">
+      for i, step in steps key i {
+        <li>
+          <strong>{step.what}</strong>
+          <small class="muted">
+            <span class="who">{step.who}</span>" · "<RelativeTime at={step.at} is_past={true}/>
+          </small>
+        </li>
+      }
+    </ol>
+  </aside>
 }
 
 view RemoveButton(box: ListedBox) {

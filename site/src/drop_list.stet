@@ -8,7 +8,7 @@ import ../../src/rooms { ListedRoom }
 import ./box_parts { Carton, FragileMark }
 
 pub view DropList(riders: [Rider], rooms: [ListedRoom]) {
-  <div class="stack drops">
+  <div class="stack roomy drops">
     if riders.is_empty() { <p class="empty">"There are no boxes on this load."</p> }
     for room in rooms if riders.any(rider => rider.box.room.id == room.id) {
       <div>
@@ -37,8 +37,12 @@ view DropRow(rider: Rider, rooms: [ListedRoom]) {
     </div>
     <span class="row">
       if rider.left_in is some(room) {
-        <span class="badge {if room.id == @box.room.id { "primary" } else { "warning" }}">"Left in {room.name}"</span>
-        <button class="ghost" aria-label="Undo box {@box.number}" on.click={await record(none)}>"Undo"</button>
+        <span class="badge {if room.id == @box.room.id { "primary" } else { "warning" }}">
+          "Left in {room.name}"
+        </span>
+        <button class="ghost" aria-label="Undo box {@box.number}" on.click={await record(none)}>
+          "Undo"
+        </button>
       } else {
         <button aria-label="Left here: box {@box.number}" on.click={await record(@box.room.id)}>
           <Icon name={icons.check}/>"Left here"

@@ -22,7 +22,10 @@ view LoadScreen(number: Int) at "/loads/{number}" in Shell {
     <header>
       <hgroup><h1>"Load {number}"</h1><p><Byline load={@load}/></p></hgroup>
       if @load.is_open {
-        <CloseButton closing={@sheet.closing} is_done={0 < @load.box_count and @load.left_count == @load.box_count}/>
+        <CloseButton
+          closing={@sheet.closing}
+          is_done={0 < @load.box_count and @load.left_count == @load.box_count}
+        />
       } else {
         <span class="badge">"Closed"</span>
       }

@@ -1,16 +1,17 @@
 // Someone's own boxes, and the form that adds one.
 import icons { Icon }
-import ../../src/boxes { OwnBox }
+import ../../src/boxes
 import ../../src/records { Contents }
 import ../../src/rooms { ListedRoom }
-import ./box_parts { Carton, FragileMark, RoomOptions, StageBadge, whereabouts }
+import ./box_list { BoxList }
+import ./box_parts { RoomOptions }
 import ./layout { Field, Shell }
 
 view MyBoxesScreen() at "/my-boxes" in Shell {
   live mine = await Server.boxes.mine()
   live all_rooms = await Server.rooms.list()
   live free_number = await Server.boxes.next_number()
-  live found = @mine.count(own => own.box.stage is :found)
+  live found = @mine.count(row => row.box.stage is :found)
 
   <title>"My boxes"</title>
   <main class="flow">
@@ -27,9 +28,7 @@ view MyBoxesScreen() at "/my-boxes" in Shell {
           <p>"Write a number on each box that you pack, and add it here for the movers."</p>
         </div>
       } else {
-        <ul class="list boxes">
-          for own in @mine key own.box.id { <OwnBoxRow own={own}/> }
-        </ul>
+        <BoxList rows={@mine}/>
       }
       <aside class="stack">
         if @all_rooms.is_empty() {
@@ -40,27 +39,6 @@ view MyBoxesScreen() at "/my-boxes" in Shell {
       </aside>
     </div>
   </main>
-}
-
-view OwnBoxRow(own: OwnBox) {
-  live box = own.box
-
-  <li tabindex="-1">
-    <Carton number={@box.number}/>
-    <div>
-      <a
-        class="covers-row"
-        href="/box/{@box.id}"
-        aria-label="Box {@box.number}, for {@box.room.name}"
-      >
-        <strong>"For {@box.room.name}"</strong>
-      </a>
-      if @box.is_fragile { <FragileMark/> }
-      if not own.contents.is_blank() { <p>{own.contents}</p> }
-      <small>{whereabouts(@box)}</small>
-    </div>
-    <StageBadge stage={@box.stage}/>
-  </li>
 }
 
 // The free number is only a hint. As the field's value, it could change unnoticed when someone else

@@ -1,0 +1,32 @@
+// Boxes to confirm, as an owner sees theirs and the coordinator sees a room's.
+import ../../src/boxes { BoxRow }
+import ./box_parts { Carton, FragileMark, StageBadge, whereabouts }
+import ./verdict_buttons { VerdictButtons }
+
+pub view BoxList(rows: [BoxRow]) {
+  <ul class="list boxes">
+    for row in rows key row.box.id { <Row row={row}/> }
+  </ul>
+}
+
+view Row(row: BoxRow) {
+  live box = row.box
+
+  <li tabindex="-1">
+    <Carton number={@box.number}/>
+    <div>
+      <a
+        class="covers-row"
+        href="/box/{@box.id}"
+        aria-label="Box {@box.number}, for {@box.room.name}"
+      >
+        <strong>"For {@box.room.name}"</strong>
+      </a>
+      <StageBadge stage={@box.stage}/>
+      if @box.is_fragile { <FragileMark/> }
+      if not row.note.is_blank() { <p>{row.note}</p> }
+      if @box.stage is not :found { <small>{whereabouts(@box)}</small> }
+    </div>
+    <VerdictButtons standing={row.standing} is_in_list={true}/>
+  </li>
+}

@@ -1,0 +1,25 @@
+// What has happened to a box, told from its record.
+import ./account
+import ./records { Box, Stamp }
+import ./rooms
+import ./state { State }
+
+pub data Step { what: Text, who: Text, at: Moment }
+
+fn Step.new(db: State, what: Str, stamp: Stamp) -> Step {
+  Step { what, who: account.name_of(db, stamp.user_id), at: stamp.at }
+}
+
+pub fn journey_of(db: State, box: Box) -> List<Step> {
+  var steps: List<Step> = [Step(db, "Packed", Stamp { user_id: box.owner_id, at: box.packed_at })]
+  for trip in box.trips {
+    steps.push(Step(db, "Ticked onto load {trip.load}", trip.loaded))
+    if trip.left is some(left) {
+      steps.push(Step(db, "Left in {rooms.in_use(db, left.room_id).name}", left.stamp))
+    }
+  }
+
+  if box.verdict is :missing(stamp) { steps.push(Step(db, "Reported missing", stamp)) }
+  if box.verdict is :found(stamp) { steps.push(Step(db, "Confirmed found", stamp)) }
+  steps.sorted_by(step => step.at)
+}
