@@ -43,3 +43,4 @@ The brief is silent on these. Each has the answer that the app gives today.
 - A load can be closed with boxes that have no room recorded, after a warning. Its boxes can't change after that, but their rooms can still be recorded or corrected.
 - A box can be confirmed found or reported missing at any stage, since owners carry boxes themselves and movers forget to tick.
 - A missing box stays missing, whatever the movers record, until its owner or the coordinator says otherwise.
+- A missing box's owner and the crew see its companions' numbers in each room, and can tick rooms off as searched. That doesn't change the order. The ticks are cleared by a new report or a new load.

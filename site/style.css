@@ -78,6 +78,24 @@ li:has(.covers-row), li:has(.covers-row) button { position: relative }
 
 .room-menu { max-height: 20rem; overflow-y: auto }
 
+/* The rooms to search. The likeliest that's left is picked out. */
+.leads { display: grid; gap: .5rem; padding: 0; list-style: none }
+.leads > li { display: flex; align-items: center; gap: 1rem; margin: 0; padding: .8rem 1rem; border: 1px solid var(--border); border-radius: var(--radius) }
+.leads > li > div { flex: 1; min-width: 0 }
+.leads > li:not(.searched) { border-color: var(--foreground); box-shadow: 0 0 0 1px var(--foreground) }
+.leads > li:not(.searched) ~ li { border-color: var(--border); box-shadow: none }
+.leads .place { flex: none; font-size: 1.6rem; font-weight: 800 }
+.leads .row { gap: .1rem .6rem }
+.leads .companions { gap: .3rem; margin-top: .3rem }
+.leads .companions strong { min-width: 6.5rem; font-weight: 400 }
+.leads .carton { font-size: .75rem }
+.leads label { flex: none; max-width: 7.5rem }
+.leads label small { display: block }
+.leads .searched > :not(label) { opacity: .55 }
+.leads .searched h3 { text-decoration: line-through }
+.report { align-content: start; justify-content: start }
+.report > .row { flex-wrap: nowrap }
+
 /* Signing in */
 .welcome { display: flex; flex-wrap: wrap; gap: 2rem 4rem; place-content: center; align-items: center; min-height: 100dvh; padding: 1.5rem; background: var(--paper) }
 .welcome > .stack:first-child { flex: 0 1 26rem }

@@ -3,8 +3,10 @@
 import calls
 import server/backend { User }
 import server/private_rows
+import ./ranking { Traveler }
 import ./records { Box, Contents, Load }
 import ./roles { Role }
+import ./rooms
 import ./state { State }
 
 // The crew are the movers and the coordinator.
@@ -82,4 +84,12 @@ pub fn all_loads(db: State, user: User) -> List<(Int, Load)> {
 pub fn boxes_on(db: State, user: User, load_number: Int) -> List<(Text, Box)> {
   check_is_crew(user)
   db.boxes.all_with_key(it => it.load, load_number).to_list()
+}
+
+// All that the owner of a missing box learns about the others on its load.
+pub fn travelers(db: State, load_number: Int) -> List<Traveler> {
+  db.boxes.all_with_key(it => it.load, load_number).values().map(box => {
+    left = box.trip_on(load_number)?.left else return Traveler { number: box.number, left_in: none }
+    Traveler { number: box.number, left_in: rooms.in_use(db, left.room_id).name }
+  })
 }

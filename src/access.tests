@@ -9,6 +9,8 @@ import ./main { play }
 import ./office { Office }
 import ./people { invited }
 import ./rooms { RoomDetails }
+import ./searches { Spot }
+import ./verdicts
 
 // This finds every export by itself. It fails if one lets someone see or change what's another's,
 // or use what's only for a higher role.
@@ -18,6 +20,7 @@ test "each route keeps users apart" with scenarios {
     :shared("/_calls/account/join"),
     :shared("/_calls/reset/*"),
     :shared("/_calls/rooms/list"),
+    :shared_input("POST /_calls/searches/set_searched", "room_id"),  // Rooms are everyone's.
     :shared_reply("/_calls/boxes/next_number"),
   ])
 }
@@ -71,6 +74,8 @@ fn set_up_users(name: Str) -> Customer {
   mover.send(Server.loads.set_aboard(box_id, load, true))
   mover.send(Server.loads.record_room(Seen.of(Drop { load, box_id, room_id: none }), room_id))
   mover.send(Server.loads.close(Seen.of(Closing { load, unrecorded: [] })))
+  user.send(Server.verdicts.report_missing(Seen.of(user.send(Server.boxes.mine())[0].standing)))
+  user.send(Server.searches.set_searched(Spot { box_id, load, room_id }, true))
 
   // This one stays off the loads, so that it can be removed.
   _ = user.send(Server.boxes.add(Label { number: number + 10, room_id }, "{name}'s mugs"))
@@ -80,6 +85,7 @@ fn set_up_users(name: Str) -> Customer {
     staff: [copy coordinator, copy mover],
     staff_only: [
       "/_calls/people/*", "/_calls/rooms/add", "/_calls/loads/*", "/_calls/load_sheets/*",
+      "/_calls/searches/missing",
     ],
     refused: [(signed_out, "/_calls/account/me"), (mover, not_for_movers)],
     leavers: [(leaver, coordinator.new_call(Server.people.set_disabled(leaver_id, true)))],

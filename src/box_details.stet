@@ -4,6 +4,7 @@ import ./access
 import ./boxes { ListedBox }
 import ./journeys { Step }
 import ./records { Contents }
+import ./searches { Search }
 import ./state { State }
 import ./verdicts { Standing }
 
@@ -12,6 +13,7 @@ pub data BoxDetails {
   box: ListedBox,
   standing: Standing,
   journey: List<Step>,
+  search: Search?,
   contents: Contents?,
   may_confirm: Bool,
   may_edit: Bool,
@@ -25,6 +27,7 @@ export query get(user: User, db: State, id: Text) -> BoxDetails {
     box: ListedBox(db, id, box),
     standing: Standing(id, box),
     journey: journeys.journey_of(db, box),
+    search: searches.search_for(db, box),
     contents: access.contents(db, user, id),
     may_confirm: is_in_charge,
     may_edit: is_in_charge and box.verdict is not :found(_),

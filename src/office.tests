@@ -82,3 +82,7 @@ pub fn Office.standing(self, id: Str) -> Seen<Standing> {
 pub fn Office.confirm(self, id: Str) {
   @coordinator.send(Server.verdicts.confirm_found(@standing(id)))
 }
+
+pub fn Office.report_missing(self, id: Str) {
+  @coordinator.send(Server.verdicts.report_missing(@standing(id)))
+}

@@ -28,6 +28,9 @@ pub data Trip { load: Int, loaded: Stamp, left: Placing? = none }
 // What a box's owner or the coordinator has said about it.
 pub type Verdict = awaited | missing(Stamp) | found(Stamp)
 
+// A room where someone has looked for a box that went missing from this load.
+pub data SearchedRoom { load: Int, room_id: Text, user_id: Text }
+
 pub data Box {
   number: BoxNumber,
   owner_id: Text,
@@ -36,6 +39,7 @@ pub data Box {
   packed_at: Moment,
   trips: List<Trip> = [],  // oldest first
   verdict: Verdict = :awaited,
+  searched: List<SearchedRoom> = [],
 }
 
 pub fn Box.trip_on(self, load: Int) -> Trip? { @trips.first_where(trip => trip.load == load) }

@@ -18,6 +18,11 @@ pub fn in_use(db: State, id: Str) -> ListedRoom {
   ListedRoom(id, db.rooms.get(id) else panic("a room that has boxes isn't removed"))
 }
 
+pub fn named(db: State, name: Str) -> ListedRoom? {
+  (id, room) = try db.rooms.find(it => it.name, unicode.name_key(name))
+  ListedRoom(id, room)
+}
+
 pub fn check_exists(db: State, id: Str) {
   if not db.rooms.has(id) {
     fail calls.invalid("That room has been removed. Choose another.", field: "room_id")
@@ -39,8 +44,7 @@ export mutation add(_: Staff, edit db: State, edit tx: Tx, details: RoomDetails)
 }
 
 fn save(edit db: State, id: Str, details: RoomDetails) {
-  if db.rooms.find(it => it.name, unicode.name_key(details.name)) is some((other_id, other))
-      and other_id != id {
+  if named(db, details.name) is some(other) and other.id != id {
     fail calls.invalid("There's already a room called {other.name}.", field: "name")
   }
 

@@ -10,6 +10,7 @@ import ./loads
 import ./people
 import ./reset
 import ./rooms
+import ./searches
 import ./state { database }
 import ./verdicts
 
@@ -30,6 +31,7 @@ pub fn add(edit router: backend.Router) {
   people.add_routes(edit router)
   reset.add_routes(edit router)
   rooms.add_routes(edit router)
+  searches.add_routes(edit router)
   verdicts.add_routes(edit router)
   backend.add_sign_out(edit router, database)
   router.background(() => account_mail.send_codes(database))

@@ -44,5 +44,5 @@ fn give(edit db: State, user: User, seen: Seen<Standing>, verdict: Verdict) {
     message: "Someone else has just changed box {box.number}. Take another look.",
   )
 
-  db.boxes.put(id, Box { ..box, verdict })
+  db.boxes.put(id, Box { ..box, verdict, searched: [] })
 }

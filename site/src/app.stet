@@ -8,6 +8,7 @@ import ./account_screen
 import ./box_screen
 import ./load_screen
 import ./loads_screen
+import ./missing_screen
 import ./my_boxes_screen
 import ./people_screen
 import ./reset_screens

@@ -11,6 +11,7 @@ import ../../src/rooms { ListedRoom }
 import ./box_forms { ContentsEditor, LabelEditor }
 import ./box_parts { Carton, FragileMark, StageBadge, whereabouts }
 import ./layout { Shell }
+import ./search_panel { SearchPanel }
 import ./verdict_buttons { VerdictButtons }
 
 view BoxScreen(id: Text) at "/box/{id}" in Shell {
@@ -27,6 +28,9 @@ view BoxScreen(id: Text) at "/box/{id}" in Shell {
           <p>{whereabouts(@details.box)}</p>
           if @details.may_confirm { <VerdictButtons standing={@details.standing}/> }
         </div>
+        if @details.standing.is_missing {
+          <SearchPanel box={@details.box} search={@details.search}/>
+        }
         if @details.contents is some(contents) { <ContentsEditor box_id={id} contents={contents}/> }
       </div>
       <Journey steps={@details.journey}/>

@@ -1,0 +1,80 @@
+// Looking for a missing box, in the rooms that received the others from its latest load.
+import calls
+import server/backend { User }
+import ./access
+import ./account
+import ./boxes { ListedBox }
+import ./ranking { Lead, Traveler }
+import ./records { Box, SearchedRoom }
+import ./rooms { ListedRoom }
+import ./state { State }
+
+// `numbers` are those of the companions that were left there.
+pub data RoomToSearch { room: ListedRoom, companions: Int, numbers: List<Int>, searched_by: Text? }
+
+// `companions` includes those that have no room recorded.
+pub data Search { load: Int, companions: Int, rooms: List<RoomToSearch> }
+
+// This is none unless the box is missing and has been on a load.
+pub fn search_for(db: State, box: Box) -> Search? {
+  if box.verdict is not :missing(_) { return none }
+  load = try box.trips.last()?.load
+  travelers = access.travelers(db, load)
+  leads = ranking.rank(box.number, travelers)
+  Search {
+    load,
+    companions: travelers.count(other => other.number != box.number),
+    rooms: leads.map(lead => describe(db, box, load, travelers, lead)),
+  }
+}
+
+fn describe(db: State, box: Box, load: Int, travelers: [Traveler], lead: Lead) -> RoomToSearch {
+  room = rooms.named(db, lead.room) else panic("a lead's room has received a box")
+  left_there = travelers.filter(other => other.number != box.number and other.left_in == lead.room)
+  searched = box.searched.first_where(it => it.load == load and it.room_id == room.id)
+  RoomToSearch {
+    room,
+    companions: lead.companions,
+    numbers: left_there.map(other => other.number).sorted(),
+    searched_by: searched.map(it => account.name_of(db, it.user_id)),
+  }
+}
+
+pub data MissingBox { box: ListedBox, reported_at: Moment, search: Search? }
+
+// The box that has been missing the longest comes first.
+export query missing(user: User, db: State) -> List<MissingBox> {
+  reports = access.all_boxes(db, user).filter_map(((id, box)) => {
+    :missing(report) = box.verdict else return none
+    some(MissingBox {
+      box: ListedBox(db, id, box),
+      reported_at: report.at,
+      search: search_for(db, box),
+    })
+  })
+
+  reports.sorted_by(report => report.reported_at)
+}
+
+// One room in the search for one box.
+pub data Spot { box_id: Text, load: Int, room_id: Text }
+
+// Ticks a room off, so that the others who are looking can skip it.
+export mutation set_searched(user: User, edit db: State, spot: Spot, is_searched: Bool) {
+  Spot { box_id, load, room_id } = spot
+  var box = access.box_to_see(db, user, box_id)
+  if box.verdict is not :missing(_) { fail calls.invalid("Box {box.number} isn't missing now.") }
+  if box.trips.last()?.load != load {
+    fail calls.invalid(
+      "Box {box.number} has been on another load since, so its rooms have changed."
+    )
+  }
+
+  rooms.check_exists(db, room_id)
+  box.searched.retain(it => it.load != load or it.room_id != room_id)
+  if is_searched {
+    box.searched.push(SearchedRoom { load, room_id, user_id: user.id })
+  }
+
+  db.boxes.put(box_id, box)
+}

@@ -1,0 +1,130 @@
+import test_tabs { css }
+import server/scenarios { becomes_true, wait }
+import ./box_details
+import ./main { play }
+import ./office { Office }
+
+with scenarios
+
+// Ann's box 1, which she reports missing, is recorded as left in the Studio. All its companions are
+// meant for the Atrium, so a ranking that went by where they belong would be noticed.
+fn lose_a_box(move: Office) -> Text {
+  (lost, load) = (move.pack(move.ann, 1, "Studio"), move.start_load())
+  move.tick(lost, load)
+  move.leave(lost, load, "Studio")
+  for (number, room) in [
+    (7, "Room 10"), (3, "Studio"), (4, "Room 2"), (5, "Room 10"), (6, "kitchen"), (2, "Room 2"),
+  ] {
+    id = move.pack(move.bo, number, "Atrium")
+    move.tick(id, load)
+    move.leave(id, load, room)
+  }
+
+  move.tick(move.pack(move.bo, 8, "Atrium"), load)
+  move.close(load, unrecorded: [8])
+  move.deliver([(move.pack(move.bo, 9, "Atrium"), "Atrium")])
+  move.report_missing(lost)
+  lost
+}
+
+test "an owner sees the rooms by companions and then by name, with each one's boxes"
+    with test_tabs {
+  play(() => {
+    move = Office()
+    tab = move.ann.open_tab("/box/{lose_a_box(move)}")
+    expect tab.texts(css(".leads h3")) == ["Room 2", "Room 10", "kitchen", "Studio"]
+    expect tab.texts(css(".leads strong"))
+      == ["2 companions", "2 companions", "1 companion", "1 companion"]
+    expect tab.texts(css(".leads .carton")) == ["2", "4", "5", "7", "6", "3"]
+    expect tab.has_text(css(".leads li", showing: "Where it belongs"), "Studio")
+    expect tab.has_text(css(".search"), "on load 1 with 7 other boxes.")
+    expect tab.is_visible("No room is recorded for 1 of its companions.")
+  })
+}
+
+test "people who search together see each other's ticks, and the order stays" with test_tabs {
+  play(() => {
+    move = Office()
+    address = "/box/{lose_a_box(move)}"
+    (ann, mo) = (move.ann.open_tab(address), move.mo.open_tab(address))
+    ann.click("Searched Room 2")
+    for room in ["kitchen", "Studio", "Studio"] { mo.click("Searched {room}") }
+    expect becomes_true(15s, () => ann.texts(css(".leads label small")) == ["by ann", "by mo"])
+    mo.visit("/missing")
+    expect mo.texts(css(".report li")) == [
+      "Room 2 · searched",
+      "Room 10 · 2 companions",
+      "kitchen · searched",
+      "Studio · 1 companion",
+    ]
+  })
+}
+
+fn rooms_to_search(move: Office, id: Str) -> List<Text> {
+  search = move.ann.send(Server.box_details.get(id)).search else return []
+  search.rooms.filter(lead => lead.searched_by is none).map(lead => "{lead.room.name}")
+}
+
+test "only a box's latest load counts, and its search starts afresh" {
+  play(() => {
+    move = Office()
+    lost = lose_a_box(move)
+    ticking = Server.searches.set_searched(
+      Spot { box_id: lost, load: 1, room_id: move.room_id("kitchen") },
+      true,
+    )
+    move.ann.send(ticking)
+    expect move.bo.send(ticking) fails e and e.kind is :not_found
+
+    // A companion that moves on still counts for the room that received it.
+    third = move.bo.send(Server.boxes.mine())[1].box.id
+    move.deliver([(third, "Atrium")])
+    expect rooms_to_search(move, lost) == ["Room 2", "Room 10", "Studio"]
+
+    move.deliver([(lost, "Studio"), (third, "kitchen")])
+    expect rooms_to_search(move, lost) == ["kitchen"]
+    expect move.ann.send(ticking) fails e and e.message.contains("has been on another load since")
+    move.confirm(lost)
+    expect rooms_to_search(move, lost).is_empty()
+    expect move.ann.send(ticking) fails e and e.message == "Box 1 isn't missing now."
+  })
+}
+
+test "a box that goes missing again has no rooms ticked off" {
+  play(() => {
+    move = Office()
+    lost = lose_a_box(move)
+    move.ann.send(
+      Server.searches.set_searched(
+        Spot { box_id: lost, load: 1, room_id: move.room_id("kitchen") },
+        true,
+      )
+    )
+    move.confirm(lost)
+    move.report_missing(lost)
+    expect rooms_to_search(move, lost).has("kitchen")
+  })
+}
+
+test "the oldest report comes first, and one with no rooms to search says why" with test_tabs {
+  play(() => {
+    move = Office()
+    expect move.mo.open_tab("/missing").is_visible("Nothing is missing.")
+    ids = [1, 2, 3, 4].map(number => move.pack(move.ann, number, "Studio"))
+    move.deliver([(ids[1], "Studio")])
+    load = move.start_load()
+    for id in ids[2..] { move.tick(id, load) }
+    for i in [1, 2, 0] {
+      move.report_missing(ids[i])
+      wait(1s)
+    }
+
+    tab = move.mo.open_tab("/missing")
+    expect tab.texts(css(".carton")) == ["2", "3", "1"]
+    expect tab.texts(css(".report > p")) == [
+      "It traveled alone on load 1.",
+      "No room is recorded for any other box on load 2.",
+      "It was never ticked onto a load, so it may still be where it was packed.",
+    ]
+  })
+}
