@@ -44,3 +44,4 @@ The brief is silent on these. Each has the answer that the app gives today.
 - A box can be confirmed found or reported missing at any stage, since owners carry boxes themselves and movers forget to tick.
 - A missing box stays missing, whatever the movers record, until its owner or the coordinator says otherwise.
 - A missing box's owner and the crew see its companions' numbers in each room, and can tick rooms off as searched. That doesn't change the order. The ticks are cleared by a new report or a new load.
+- A room can't be removed while a box belongs there or is recorded as left there. A room with no boxes counts as neither complete nor waiting.

@@ -9,6 +9,7 @@
   --tape: #c99d63;
   --marker: #2c1e10;
   --moving: #3d82d6;
+  --astray: #9a5fd0;
   --paper: color-mix(in srgb, var(--cardboard) 16%, var(--background));
 }
 
@@ -95,6 +96,30 @@ li:has(.covers-row), li:has(.covers-row) button { position: relative }
 .leads .searched h3 { text-decoration: line-through }
 .report { align-content: start; justify-content: start }
 .report > .row { flex-wrap: nowrap }
+
+/* The coordinator's overview, in which each stage has a color. */
+.is-packed { --stage: #b3aca3 }
+.is-on_cart { --stage: var(--moving) }
+.is-delivered { --stage: var(--tape) }
+.is-wrong_room, .is-unrecorded { --stage: var(--astray) }
+.is-missing { --stage: var(--destructive-fill) }
+.is-found { --stage: var(--success-mark) }
+
+.stage-bar { display: flex; gap: 2px; height: 1.1rem; border-radius: .35rem; overflow: hidden }
+.stage-bar > * { min-width: 4px; background: var(--stage) }
+.legend { display: flex; flex-wrap: wrap; gap: .5rem 2rem }
+.legend > div { display: block }
+.legend dt::before { content: ""; display: inline-block; width: .7em; height: .7em; margin-inline-end: .4em; border-radius: 2px; background: var(--stage) }
+.legend dd { margin: 0; font-size: 1.6rem; font-weight: 750; line-height: 1.2 }
+
+.room { align-content: start; justify-content: start }
+.room > .row { flex-wrap: nowrap; align-items: start }
+.room .badge { flex: none }
+.room.complete { border-color: var(--success-mark) }
+.pieces { display: flex; flex-wrap: wrap; gap: .3rem }
+.pieces:empty { display: none }
+.pieces a { position: relative; min-width: 2.2rem; padding: .2rem .35rem; border-bottom: 3px solid var(--stage); border-radius: .25rem; background: color-mix(in srgb, var(--stage) 24%, var(--card)); color: inherit; font-size: .85rem; font-weight: 700; text-align: center; text-decoration: none }
+.pieces .is-missing { background: var(--stage); color: var(--destructive-foreground) }
 
 /* Signing in */
 .welcome { display: flex; flex-wrap: wrap; gap: 2rem 4rem; place-content: center; align-items: center; min-height: 100dvh; padding: 1.5rem; background: var(--paper) }

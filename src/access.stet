@@ -1,7 +1,7 @@
 // Who may see and do what. Queries and mutations get their rows from these functions, and don't
 // test the user themselves.
 import calls
-import server/backend { User }
+import server/backend { Staff, User }
 import server/private_rows
 import ./ranking { Traveler }
 import ./records { Box, Contents, Load }
@@ -55,6 +55,10 @@ pub fn box_to_change(db: State, user: User, id: Str) -> Box {
 pub fn all_boxes(db: State, user: User) -> List<(Text, Box)> {
   check_is_crew(user)
   db.boxes.all().to_list()
+}
+
+pub fn boxes_for_room(db: State, _coordinator: Staff, room_id: Str) -> List<(Text, Box)> {
+  db.boxes.all_with_key(it => it.room, room_id).to_list()
 }
 
 pub fn own_boxes(db: State, user: User) -> List<(Text, Box)> {

@@ -83,13 +83,16 @@ fn set_up_users(name: Str) -> Customer {
   Customer {
     people: [user],
     staff: [copy coordinator, copy mover],
-    staff_only: [
-      "/_calls/people/*", "/_calls/rooms/add", "/_calls/loads/*", "/_calls/load_sheets/*",
-      "/_calls/searches/missing",
-    ],
+    staff_only: only_for_the_crew,
     refused: [(signed_out, "/_calls/account/me"), (mover, not_for_movers)],
     leavers: [(leaver, coordinator.new_call(Server.people.set_disabled(leaver_id, true)))],
   }
 }
 
-const not_for_movers = "/_calls/people/* /_calls/rooms/* except /_calls/rooms/list"
+const only_for_the_crew: List<Text> = [
+  "/_calls/load_sheets/*", "/_calls/loads/*", "/_calls/people/*", "/_calls/progress/*",
+  "/_calls/rooms/add", "/_calls/rooms/update", "/_calls/rooms/remove", "/_calls/searches/missing",
+]
+
+const not_for_movers =
+  "/_calls/people/* /_calls/progress/* /_calls/rooms/* except /_calls/rooms/list"

@@ -1,5 +1,5 @@
 // The rooms of the new office. Everyone chooses from them, and the coordinator keeps the list.
-import calls
+import calls { Edit, Seen }
 import unicode
 import extra/text_order
 import server/backend { Staff, Tx, User }
@@ -16,6 +16,10 @@ pub fn ListedRoom.new(id: Str, room: Room) -> ListedRoom {
 // A room that's named in a box's record.
 pub fn in_use(db: State, id: Str) -> ListedRoom {
   ListedRoom(id, db.rooms.get(id) else panic("a room that has boxes isn't removed"))
+}
+
+pub fn find(db: State, id: Str) -> ListedRoom {
+  ListedRoom(id, db.rooms.get(id) else fail calls.not_found("That room has been removed."))
 }
 
 pub fn named(db: State, name: Str) -> ListedRoom? {
@@ -43,6 +47,33 @@ export mutation add(_: Staff, edit db: State, edit tx: Tx, details: RoomDetails)
   id
 }
 
+export mutation update(
+  _: Staff,
+  edit db: State,
+  id: Text,
+  change: Edit<RoomDetails>,
+) -> RoomDetails {
+  save(edit db, id, change.over(details_of(db, id)))
+  details_of(db, id)
+}
+
+export mutation remove(_: Staff, edit db: State, seen: Seen<ListedRoom>) {
+  room = find(db, seen.value.id)
+  seen.check_unchanged(room)
+  if db.is_room_in_use(room.id) {
+    fail calls.invalid(
+      "{room.name} can't be removed, since boxes belong there or have been left there."
+    )
+  }
+
+  db.rooms.remove(room.id)
+}
+
+fn details_of(db: State, id: Str) -> RoomDetails {
+  room = find(db, id)
+  RoomDetails { name: room.name, floor: room.floor }
+}
+
 fn save(edit db: State, id: Str, details: RoomDetails) {
   if named(db, details.name) is some(other) and other.id != id {
     fail calls.invalid("There's already a room called {other.name}.", field: "name")
@@ -51,8 +82,5 @@ fn save(edit db: State, id: Str, details: RoomDetails) {
   // A space in front of a name would put it first in name order.
   name = RoomName.of(Text(unicode.trim(details.name)))
     else fail calls.invalid("Enter the room's name.", field: "name")
-  db.rooms.put(id, Room {
-    name,
-    floor: Floor.of(Text(unicode.trim(details.floor))) else details.floor,
-  })
+  db.rooms.put(id, Room { name, floor: details.floor })
 }

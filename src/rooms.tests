@@ -2,18 +2,21 @@ import test_tabs { css }
 import server/scenarios
 import ./account { joined, signed_in }
 import ./main { play }
+import ./office { Office }
 
 with scenarios
 
 test "rooms are listed in a person's name order, and no name is used twice" with test_tabs {
   play(() => {
     tab = signed_in("coordinator").open_tab("/rooms")
+    tab.click("Add rooms")
     for name in ["Room 10", "  Studio ", "atrium", "Room 2", "STUDIO"] {
       tab.type("Room name", name)
       tab.click("Add room")
     }
 
     expect tab.is_visible("There's already a room called Studio.")
+    tab.click("Done")
     expect tab.texts(css("li h3")) == ["atrium", "Room 2", "Room 10", "Studio"]
   })
 }
@@ -22,5 +25,25 @@ test "someone who has just joined can't add a room" {
   play(() => {
     adding = Server.rooms.add(RoomDetails { name: "Den", floor: "" })
     expect joined("ann").send(adding) fails e and e.kind is :forbidden
+  })
+}
+
+test "the coordinator renames a room, and removes one only if no box needs it" with test_tabs {
+  play(() => {
+    move = Office()
+    id = move.pack(move.ann, 1, "Studio")
+    move.deliver([(id, "Atrium")])
+    tab = move.coordinator.open_tab("/rooms/{move.room_id("Atrium")}")
+    tab.click("Edit")
+    tab.type("Room name", "Lobby")
+    tab.click("Save")
+    expect move.box(id).left_in == "Lobby"
+
+    for step in ["Rooms", "kitchen", "Remove", "Remove it"] { tab.click(step) }
+    expect tab.texts(css("#unused h3")) == ["Lobby", "Room 2", "Room 10"]
+    for room in move.ann.send(Server.rooms.list()).filter(it => not it.name.starts_with("Room")) {
+      expect move.coordinator.send(Server.rooms.remove(Seen.of(room))) fails e
+        and e.message.starts_with("{room.name} can't be removed")
+    }
   })
 }

@@ -8,6 +8,7 @@ import ./boxes
 import ./load_sheets
 import ./loads
 import ./people
+import ./progress
 import ./reset
 import ./rooms
 import ./searches
@@ -29,6 +30,7 @@ pub fn add(edit router: backend.Router) {
   load_sheets.add_routes(edit router)
   loads.add_routes(edit router)
   people.add_routes(edit router)
+  progress.add_routes(edit router)
   reset.add_routes(edit router)
   rooms.add_routes(edit router)
   searches.add_routes(edit router)

@@ -83,7 +83,7 @@ pub State is saved_state.Stored {
     proved require kept_rooms_exist
 
     used_rooms_stay = rooms.all_changes(before.rooms, (id, _, _) => {
-      rooms.has(id) or boxes.count_by(it => it.room, id) + boxes.count_by(it => it.visited, id) == 0
+      rooms.has(id) or not after.is_room_in_use(id)
     })
 
     kept_used_rooms = checks.keeps_rule("a room that has boxes isn't removed", used_rooms_stay)

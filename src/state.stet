@@ -16,12 +16,12 @@ pub RoomIndexes is store.Indexes<Text, Room> {
   fn add_keys(edit self, _id: Text, room: Room) { @name.add_unique(unicode.name_key(room.name)) }
 }
 
-// `room` is where a box belongs, and `visited` has each room that it's known to have been in.
+// `room` is where a box belongs, and `left_in` has each room that a mover has left it in.
 pub data BoxIndexes {
   number: store.Index<Int>,
   owner: store.Index<Text>,
   room: store.Index<Text>,
-  visited: store.Index<Text>,
+  left_in: store.Index<Text>,
   load: store.Index<Int>,
 }
 
@@ -32,7 +32,7 @@ pub BoxIndexes is store.Indexes<Text, Box> {
     @room.add(box.room_id)
     for trip in box.trips {
       @load.add(trip.load)
-      if trip.left is some(left) { @visited.add(left.room_id) }
+      if trip.left is some(left) { @left_in.add(left.room_id) }
     }
   }
 }
@@ -49,6 +49,10 @@ pub State is store.Tables
 
 pub fn State.is_open(self, load_number: Int) -> Bool {
   @loads.get(load_number) is some(load) and load.closed is none
+}
+
+pub fn State.is_room_in_use(self, id: Str) -> Bool {
+  @boxes.count_by(it => it.room, id) > 0 or @boxes.count_by(it => it.left_in, id) > 0
 }
 
 pub fn stamp(tx: saved_state.Tx) -> Stamp { Stamp { user_id: tx.user_id, at: tx.now } }

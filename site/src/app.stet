@@ -12,6 +12,7 @@ import ./missing_screen
 import ./my_boxes_screen
 import ./people_screen
 import ./reset_screens
+import ./room_screen
 import ./rooms_screen
 import ./sign_in { Welcome }
 

@@ -82,16 +82,11 @@ view RemoveButton(box: ListedBox) {
   live decision = calls.deciding_on(box)
 
   fn remove() {
-    if not await dialog.confirm(
-      "Remove box {box.number}?",
-      accept: "Remove it",
-      is_destructive: true,
-    ) {
-      return
+    question = "Remove box {box.number}?"
+    if await dialog.confirm(question, accept: "Remove it", is_destructive: true) {
+      await Server.boxes.remove(@decision.seen)
+      router.replace("/")
     }
-
-    await Server.boxes.remove(@decision.seen)
-    router.replace("/")
   }
 
   <button class="ghost" on.click={await remove()}><Icon name={icons.trash_2}/>"Remove"</button>

@@ -1,28 +1,110 @@
-// The rooms of the new office.
-import ../../src/account
-import ../../src/rooms
-import ./layout { Field, Shell }
+// The coordinator's overview of the move.
+import icons { Icon }
+import ../../src/boxes { BoxRow }
+import ../../src/progress { RoomProgress }
+import ../../src/stages { Stage }
+import ./layout { Shell }
+import ./room_forms { NewRoomDialog }
 
 view RoomsScreen() at "/rooms" in Shell {
-  live all_rooms = await Server.rooms.list()
-  live me = await Server.account.me()
+  live all_rooms = await Server.progress.by_room()
+  live complete = @all_rooms.filter(it => it.is_complete)
+  live waiting = @all_rooms.filter(it => not it.is_complete and not it.boxes.is_empty())
+  live all_boxes = @all_rooms.flat_map(it => copy it.boxes)
+  var is_adding = false
 
-  <header>
-    <h1>"Rooms"</h1>
-  </header>
-  <ul class="list">
-    for room in @all_rooms { <li><h3>{room.name}</h3><small>{room.floor}</small></li> }
-  </ul>
-  if @me.is_coordinator {
-    <form
-      on.submit={
-        _ = await Server.rooms.add(form)
-        form.reset()
+  <title>"Rooms"</title>
+  <main class="flow">
+    <header>
+      <hgroup>
+        <h1>"Rooms"</h1>
+        if not @all_boxes.is_empty() {
+          <p>"{@complete.size} of {@complete.size + @waiting.size} complete"</p>
+        }
+      </hgroup>
+      <button class="primary" on.click={@is_adding = true}>
+        <Icon name={icons.plus}/>"Add rooms"
+      </button>
+    </header>
+    if @all_rooms.is_empty() {
+      <div class="empty">
+        <Icon name={icons.door_open}/>
+        <p>"Start by adding the new office's rooms, so that staff can choose one for each box."</p>
+      </div>
+    }
+    if not @all_boxes.is_empty() { <StageBar rows={@all_boxes}/> }
+    <RoomGroup id="waiting" heading="Still waiting" rooms={@waiting}/>
+    <RoomGroup id="complete" heading="Complete" rooms={@complete}/>
+    <RoomGroup
+      id="unused"
+      heading="No boxes yet"
+      rooms={@all_rooms.filter(it => it.boxes.is_empty())}
+    />
+    if @is_adding { <NewRoomDialog on.close={@is_adding = false}/> }
+  </main>
+}
+
+// The bar fills from the left as the move goes on.
+const bar_order: List<Stage> = [
+  :found, :delivered, :on_cart, :packed, :wrong_room, :unrecorded, :missing,
+]
+
+view StageBar(rows: [BoxRow]) {
+  live counts = bar_order.map(stage => (stage, rows.count(row => row.box.stage == stage)))
+
+  <div class="stack">
+    <div class="stage-bar" aria-hidden="true">
+      for (stage, count) in @counts.filter(it => it.1 > 0) key stage {
+        <span class="is-{stage.name}" style.flex-grow="{count}"></span>
       }
-    >
-      <Field label="Room name" name="name" required/>
-      <Field label="Floor or wing" name="floor"/>
-      <button class="primary">"Add room"</button>
-    </form>
+    </div>
+    <dl class="legend">
+      for (stage, count) in @counts.filter(it => it.1 > 0) key stage {
+        <div class="is-{stage.name}"><dt>{stage.label}</dt><dd>"{count}"</dd></div>
+      }
+    </dl>
+  </div>
+}
+
+view RoomGroup(heading: Str, rooms: [RoomProgress], ...section) {
+  if not rooms.is_empty() {
+    <section ...>
+      <h2>{heading}</h2>
+      <ul class="tiles">
+        for shown in rooms key shown.room.id { <RoomCard shown={shown}/> }
+      </ul>
+    </section>
   }
+}
+
+view RoomCard(shown: RoomProgress) {
+  <li class="card stack room" class.complete={shown.is_complete}>
+    <div class="row">
+      <div>
+        <h3><a class="covers-row" href="/rooms/{shown.room.id}">{shown.room.name}</a></h3>
+        <small class="muted">{shown.room.floor}</small>
+      </div>
+      if not shown.boxes.is_empty() { <FoundCount shown={shown}/> }
+    </div>
+    <div class="pieces">
+      for row in shown.boxes key row.box.id {
+        description = "Box {row.box.number}: {row.box.stage.label}"
+        <a
+          class="is-{row.box.stage.name}"
+          href="/box/{row.box.id}"
+          aria-label={description}
+          data-tip="{row.box.owner}: {row.box.stage.label}"
+        >
+          "{row.box.number}"
+        </a>
+      }
+    </div>
+  </li>
+}
+
+pub view FoundCount(shown: RoomProgress) {
+  <span class="badge end" class.success={shown.is_complete}>
+    if shown.is_complete { <Icon name={icons.check}/> }
+    "{shown.boxes.count(row => row.box.stage is :found)} of {shown.boxes.size} found"
+  </span>
 }

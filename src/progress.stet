@@ -1,0 +1,40 @@
+// The coordinator's view of the move, room by room.
+import server/backend { Staff }
+import ./access
+import ./account
+import ./boxes { BoxRow }
+import ./rooms { ListedRoom }
+import ./state { State }
+
+// `boxes` are those that belong in the room, wherever they are now.
+pub data RoomProgress { room: ListedRoom, boxes: List<BoxRow>, is_complete: Bool }
+
+export query by_room(coordinator: Staff, db: State) -> List<RoomProgress> {
+  rooms.in_name_order(db).map(room => progress_of(coordinator, db, room))
+}
+
+export query of_room(coordinator: Staff, db: State, id: Text) -> RoomProgress {
+  progress_of(coordinator, db, rooms.find(db, id))
+}
+
+fn progress_of(coordinator: Staff, db: State, room: ListedRoom) -> RoomProgress {
+  belonging = access.boxes_for_room(db, coordinator, room.id)
+  rows = belonging.map(((id, box)) => BoxRow(db, id, box, note: account.name_of(db, box.owner_id)))
+  RoomProgress {
+    room,
+    boxes: rows.sorted_by(row => row.box.number),
+    is_complete: is_complete(db, room.id),
+  }
+}
+
+fn is_complete(db: State, room_id: Text) -> Bool {
+  // Nobody is told that a room is done while one of its boxes is still unaccounted for.
+  spec all_are_found = every id: Text {
+    if db.boxes.row(id) is some(box) and box.room_id == room_id { box.verdict is :found(_) }
+  }
+
+  claim result == (all_are_found and any id: Text { db.boxes.row(id)?.room_id == room_id })
+
+  belonging = db.boxes.all_with_key(it => it.room, room_id).values()
+  not belonging.is_empty() and belonging.all(box => box.verdict is :found(_))
+}
