@@ -43,15 +43,22 @@ main { overflow-wrap: anywhere }
   white-space: nowrap;
 }
 
-.fragile { display: inline-flex; align-items: center; gap: .15em; margin-inline-start: .6em; color: var(--destructive); font-size: .85em; font-weight: 600; vertical-align: middle }
-.stage.moving { background: color-mix(in srgb, var(--moving) 20%, var(--background)); color: color-mix(in srgb, var(--moving) 55%, var(--foreground)) }
+.fragile { display: inline-flex; align-items: center; gap: .15em; color: var(--destructive); font-size: .85em; font-weight: 600; vertical-align: middle }
+.stage { background: color-mix(in srgb, var(--stage) 22%, var(--card)); color: color-mix(in srgb, var(--stage) 35%, var(--foreground)); font-weight: 600 }
+.stage.is-missing { background: var(--stage); color: var(--destructive-foreground) }
 
-.box-heading .carton { font-size: 1.75rem; margin-inline-end: .5rem }
+.heading > hgroup { flex: 1 1 10rem }
+.heading > .carton { font-size: 1.75rem; margin-inline-end: .5rem }
 .standing { background: var(--paper) }
 .standing > p { flex: 1 1 12rem }
 
-.boxes .stage { margin-inline-start: .6em }
+.boxes .title { gap: 0 .6rem }
+.boxes small { white-space: normal }
 .verdicts:empty { display: none }
+@media (max-width: 40rem) {
+  .boxes > li { display: grid; grid-template-columns: auto 1fr }
+  .boxes .verdicts { grid-column: 2 }
+}
 
 /* A box's journey is a line with a dot for each step. */
 .journey { margin-inline-start: .3rem; padding: 0; list-style: none }
@@ -60,7 +67,7 @@ main { overflow-wrap: anywhere }
 .journey li::before { content: ""; position: absolute; inset-inline-start: calc(-.45rem - 1px); width: .9rem; height: .9rem; border-radius: 50%; background: var(--tape) }
 
 /* A link that makes its whole row clickable, apart from the row's buttons. */
-li:has(.covers-row), li:has(.covers-row) button { position: relative }
+li:has(.covers-row), li:has(.covers-row) :is(button, .button) { position: relative }
 .covers-row { color: inherit; text-decoration: none }
 .covers-row:hover { text-decoration: underline }
 .covers-row::after { content: ""; position: absolute; inset: 0 }
@@ -75,8 +82,12 @@ li:has(.covers-row), li:has(.covers-row) button { position: relative }
 .ticks label:has(:checked) { border-color: var(--tape); background: var(--paper) }
 .ticks label:has(:disabled) { cursor: default; opacity: .65 }
 .ticks input { flex: none; width: 1.5rem; height: 1.5rem }
+.ticks strong { margin-inline-end: .5em }
 .ticks .about { display: grid; flex: 1 }
 
+.drops li { flex-wrap: wrap; align-items: center }
+.drops li > div { flex-basis: 4rem }
+.drops li > .row > button { min-height: 2.75rem }
 .room-menu { max-height: 20rem; overflow-y: auto }
 
 /* The rooms to search. The likeliest that's left is picked out. */
@@ -94,6 +105,10 @@ li:has(.covers-row), li:has(.covers-row) button { position: relative }
 .leads label small { display: block }
 .leads .searched > :not(label) { opacity: .55 }
 .leads .searched h3 { text-decoration: line-through }
+@media (max-width: 40rem) {
+  .leads .companions strong { width: 100% }
+}
+
 .report { align-content: start; justify-content: start }
 .report > .row { flex-wrap: nowrap }
 

@@ -98,7 +98,7 @@ test "a mover records each box's room, undoes a slip, and is warned before closi
     }
 
     expect tab.texts(css(".drops .badge")) == ["Left in kitchen", "Left in Studio"]
-    expect tab.texts(css(".drops .warning")) == ["Left in kitchen"]
+    expect tab.texts(css(".drops .is-wrong_room")) == ["Left in kitchen"]
     expect tab.is_visible("Load the cart (3)") and tab.is_visible("Drop off (2 of 3)")
 
     tab.click("Close load")

@@ -9,14 +9,15 @@ import ./roles { Role }
 // Returns someone whom the coordinator has invited, and their account's id.
 pub fn invited(name: Str, role: Role = :staff) -> (TestClient, Text) {
   (coordinator, since) = (signed_in("coordinator"), checkpoint())
-  coordinator.send(Server.people.invite(name, "{name}@example.com", role))
+  coordinator.send(Server.people.invite(name, "{name.lower_ascii()}@example.com", role))
   anonymous().send(Server.reset.set_password(mailed_code(name, since), "a-password"))
   (signed_in(name), id_of(coordinator, name))
 }
 
 fn id_of(coordinator: TestClient, name: Str) -> Text {
   everyone = coordinator.send(Server.people.list())
-  copy (everyone.first_where(it => it.email == "{name}@example.com") else panic("not listed")).id
+  copy (everyone.first_where(it => it.email == "{name.lower_ascii()}@example.com")
+    else panic("not listed")).id
 }
 
 test "the coordinator invites a mover, makes them staff, and disables them"

@@ -1,14 +1,14 @@
 // How far along a box is. This is worked out from its record, and is never saved.
 import ./records { Box }
 
-pub table Stage | label: Str          | tone: Literal {
-  packed        | "Packed"            | "neutral"
-  on_cart       | "On a cart"         | "moving"
-  delivered     | "Delivered"         | "primary"
-  wrong_room    | "In the wrong room" | "warning"
-  unrecorded    | "No room recorded"  | "warning"
-  missing       | "Missing"           | "danger"
-  found         | "Found"             | "success"
+pub table Stage | label: Str {
+  packed        | "Packed"
+  on_cart       | "On a cart"
+  delivered     | "Delivered"
+  wrong_room    | "In the wrong room"
+  unrecorded    | "No room recorded"
+  missing       | "Missing"
+  found         | "Found"
 }
 
 // `is_load_open` is about the box's latest load.

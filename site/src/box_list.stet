@@ -15,15 +15,17 @@ view Row(row: BoxRow) {
   <li tabindex="-1">
     <Carton number={@box.number}/>
     <div>
-      <a
-        class="covers-row"
-        href="/box/{@box.id}"
-        aria-label="Box {@box.number}, for {@box.room.name}"
-      >
-        <strong>"For {@box.room.name}"</strong>
-      </a>
-      <StageBadge stage={@box.stage}/>
-      if @box.is_fragile { <FragileMark/> }
+      <span class="row title">
+        <a
+          class="covers-row"
+          href="/box/{@box.id}"
+          aria-label="Box {@box.number}, for {@box.room.name}"
+        >
+          <strong>"For {@box.room.name}"</strong>
+        </a>
+        <StageBadge stage={@box.stage}/>
+        if @box.is_fragile { <FragileMark/> }
+      </span>
       if not row.note.is_blank() { <p>{row.note}</p> }
       if @box.stage is not :found { <small>{whereabouts(@box)}</small> }
     </div>

@@ -8,7 +8,7 @@ import ../../src/stages { Stage }
 pub view Carton(number: Int) { <span class="carton">"{number}"</span> }
 
 pub view StageBadge(stage: Stage) {
-  <span class="badge stage {stage.tone}">{stage.label}</span>
+  <span class="badge stage is-{stage.name}">{stage.label}</span>
 }
 
 pub view FragileMark() {

@@ -42,7 +42,7 @@ view Heading(details: BoxDetails, rooms: [ListedRoom]) {
   live box = details.box
   var is_editing = false
 
-  <header class="box-heading">
+  <div class="row heading">
     <Carton number={@box.number}/>
     <hgroup>
       <h1>"For {@box.room.name}"</h1>
@@ -56,7 +56,7 @@ view Heading(details: BoxDetails, rooms: [ListedRoom]) {
       <button class="ghost" on.click={@is_editing = true}><Icon name={icons.pencil}/>"Edit"</button>
     }
     if details.may_remove { <RemoveButton box={@box}/> }
-  </header>
+  </div>
   if @is_editing {
     <LabelEditor box={@box} rooms={rooms} on.close={@is_editing = false}/>
   }

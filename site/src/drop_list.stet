@@ -5,6 +5,7 @@ import widgets/menus
 import ../../src/load_sheets { Rider }
 import ../../src/loads
 import ../../src/rooms { ListedRoom }
+import ../../src/stages { Stage }
 import ./box_parts { Carton, FragileMark }
 
 pub view DropList(riders: [Rider], rooms: [ListedRoom]) {
@@ -32,14 +33,13 @@ view DropRow(rider: Rider, rooms: [ListedRoom]) {
   <li tabindex="-1">
     <a href="/box/{@box.id}" aria-label="About box {@box.number}"><Carton number={@box.number}/></a>
     <div>
-      {@box.owner}
+      <p>{@box.owner}</p>
       if @box.is_fragile { <FragileMark/> }
     </div>
     <span class="row">
       if rider.left_in is some(room) {
-        <span class="badge {if room.id == @box.room.id { "primary" } else { "warning" }}">
-          "Left in {room.name}"
-        </span>
+        stage: Stage = if room.id == @box.room.id { :delivered } else { :wrong_room }
+        <span class="badge stage is-{stage.name}">"Left in {room.name}"</span>
         <button class="ghost" aria-label="Undo box {@box.number}" on.click={await record(none)}>
           "Undo"
         </button>

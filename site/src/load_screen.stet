@@ -19,7 +19,7 @@ view LoadScreen(number: Int) at "/loads/{number}" in Shell {
 
   <title>"Load {number}"</title>
   <main class="flow narrow">
-    <header>
+    <div class="row heading">
       <hgroup><h1>"Load {number}"</h1><p><Byline load={@load}/></p></hgroup>
       if @load.is_open {
         <CloseButton
@@ -29,7 +29,7 @@ view LoadScreen(number: Int) at "/loads/{number}" in Shell {
       } else {
         <span class="badge">"Closed"</span>
       }
-    </header>
+    </div>
     if @load.is_open {
       <OpenLoad sheet={@sheet} candidates={@candidates} rooms={@all_rooms}/>
     } else {

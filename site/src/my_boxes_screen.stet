@@ -15,12 +15,17 @@ view MyBoxesScreen() at "/my-boxes" in Shell {
 
   <title>"My boxes"</title>
   <main class="flow">
-    <header>
+    <div class="row heading">
       <hgroup>
         <h1>"My boxes"</h1>
         if not @mine.is_empty() { <p>"{@found} of {@mine.size} found"</p> }
       </hgroup>
-    </header>
+      if not @mine.is_empty() {
+        <button class="narrow-only" on.click={Window.focus("new-number")}>
+          <Icon name={icons.plus}/>"Add"
+        </button>
+      }
+    </div>
     <div class="with-aside">
       if @mine.is_empty() {
         <div class="empty">

@@ -16,7 +16,7 @@ view RoomScreen(id: Text) at "/rooms/{id}" in Shell {
 
   <title>{@shown.room.name}</title>
   <main class="flow">
-    <header>
+    <div class="row heading">
       <hgroup>
         <h1>{@shown.room.name}</h1>
         <p>
@@ -25,7 +25,7 @@ view RoomScreen(id: Text) at "/rooms/{id}" in Shell {
       </hgroup>
       <button class="ghost" on.click={@is_editing = true}><Icon name={icons.pencil}/>"Edit"</button>
       if @shown.boxes.is_empty() { <RemoveButton room={@shown.room}/> }
-    </header>
+    </div>
     if @shown.boxes.is_empty() {
       <p class="empty">"Nobody has packed a box for this room."</p>
     }

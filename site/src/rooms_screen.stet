@@ -15,7 +15,7 @@ view RoomsScreen() at "/rooms" in Shell {
 
   <title>"Rooms"</title>
   <main class="flow">
-    <header>
+    <div class="row heading">
       <hgroup>
         <h1>"Rooms"</h1>
         if not @all_boxes.is_empty() {
@@ -25,7 +25,7 @@ view RoomsScreen() at "/rooms" in Shell {
       <button class="primary" on.click={@is_adding = true}>
         <Icon name={icons.plus}/>"Add rooms"
       </button>
-    </header>
+    </div>
     if @all_rooms.is_empty() {
       <div class="empty">
         <Icon name={icons.door_open}/>

@@ -35,6 +35,8 @@ pub view VerdictButtons(standing: Standing, is_in_list: Bool = false) {
       <button class="ghost" on.click={await Server.verdicts.take_back(@decision.seen)}>
         if standing.is_found { "Take that back" } else { "Withdraw the report" }
       </button>
+    } else if standing.is_missing {
+      <a class="button primary" href="/box/{standing.box_id}">"Where to look"</a>
     }
   </span>
 }
