@@ -23,6 +23,7 @@ The brief is silent on these. Each has the answer that the app gives today.
 - A box belongs to whoever added it, for good.
 - No two boxes have the same number.
 - Only its owner can read or change the note of what's in a box. The coordinator can't.
+- Nobody can report a sighting in someone else's name.
 
 ### Loads
 - A box is never on two open loads.
@@ -45,3 +46,4 @@ The brief is silent on these. Each has the answer that the app gives today.
 - A missing box stays missing, whatever the movers record, until its owner or the coordinator says otherwise.
 - A missing box's owner and the crew see its companions' numbers in each room, and can tick rooms off as searched. That doesn't change the order. The ticks are cleared by a new report or a new load.
 - A room can't be removed while a box belongs there or is recorded as left there. A room with no boxes counts as neither complete nor waiting.
+- A box shows only the latest sighting of it, until it's found or ticked onto a load. A sighting doesn't change the ranking.

@@ -110,7 +110,7 @@ li:has(.covers-row), li:has(.covers-row) :is(button, .button) { position: relati
 }
 
 .report { align-content: start; justify-content: start }
-.report > .row { flex-wrap: nowrap }
+.report > :first-child { flex-wrap: nowrap }
 
 /* The coordinator's overview, in which each stage has a color. */
 .is-packed { --stage: #b3aca3 }

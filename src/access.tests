@@ -20,6 +20,7 @@ test "each route keeps users apart" with scenarios {
     :shared("/_calls/account/join"),
     :shared("/_calls/reset/*"),
     :shared("/_calls/rooms/list"),
+    :shared("/_calls/sightings/report"),
     :shared_input("POST /_calls/searches/set_searched", "room_id"),  // Rooms are everyone's.
     :shared_reply("/_calls/boxes/next_number"),
   ])

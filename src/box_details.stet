@@ -26,7 +26,7 @@ export query get(user: User, db: State, id: Text) -> BoxDetails {
   BoxDetails {
     box: ListedBox(db, id, box),
     standing: Standing(id, box),
-    journey: journeys.journey_of(db, box),
+    journey: journeys.journey_of(db, id, box),
     search: searches.search_for(db, box),
     contents: access.contents(db, user, id),
     may_confirm: is_in_charge,

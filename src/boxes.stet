@@ -6,6 +6,7 @@ import ./access
 import ./account
 import ./records { Box, BoxNumber, Contents }
 import ./rooms { ListedRoom }
+import ./sightings
 import ./stages { Stage }
 import ./state { State }
 import ./verdicts { Standing }
@@ -23,6 +24,7 @@ pub data ListedBox {
   stage: Stage,
   load: Int?,
   left_in: Text?,
+  seen_in: Text?,
 }
 
 pub fn ListedBox.new(db: State, id: Str, box: Box) -> ListedBox {
@@ -36,6 +38,7 @@ pub fn ListedBox.new(db: State, id: Str, box: Box) -> ListedBox {
     stage: stages.stage_of(box, is_load_open: trip is some(latest) and db.is_open(latest.load)),
     load: trip?.load,
     left_in: if trip?.left is some(left) { rooms.in_use(db, left.room_id).name } else { none },
+    seen_in: sightings.current_room(db, id, box),
   }
 }
 
@@ -115,6 +118,7 @@ export mutation remove(user: User, edit db: State, seen: Seen<ListedBox>) {
   seen.check_unchanged(ListedBox(db, id, box))
   db.boxes.remove(id)
   db.contents.remove(id)
+  db.sightings.remove(id)
 }
 
 fn check_label(db: State, id: Str, label: Label) {

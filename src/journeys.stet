@@ -10,7 +10,7 @@ fn Step.new(db: State, what: Str, stamp: Stamp) -> Step {
   Step { what, who: account.name_of(db, stamp.user_id), at: stamp.at }
 }
 
-pub fn journey_of(db: State, box: Box) -> List<Step> {
+pub fn journey_of(db: State, box_id: Str, box: Box) -> List<Step> {
   var steps: List<Step> = [Step(db, "Packed", Stamp { user_id: box.owner_id, at: box.packed_at })]
   for trip in box.trips {
     steps.push(Step(db, "Ticked onto load {trip.load}", trip.loaded))
@@ -21,5 +21,9 @@ pub fn journey_of(db: State, box: Box) -> List<Step> {
 
   if box.verdict is :missing(stamp) { steps.push(Step(db, "Reported missing", stamp)) }
   if box.verdict is :found(stamp) { steps.push(Step(db, "Confirmed found", stamp)) }
+  if db.sightings.get(box_id) is some(sighting) and db.rooms.get(sighting.room_id) is some(room) {
+    steps.push(Step(db, "Seen in {room.name}", sighting.stamp))
+  }
+
   steps.sorted_by(step => step.at)
 }

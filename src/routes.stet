@@ -12,6 +12,7 @@ import ./progress
 import ./reset
 import ./rooms
 import ./searches
+import ./sightings
 import ./state { database }
 import ./verdicts
 
@@ -34,6 +35,7 @@ pub fn add(edit router: backend.Router) {
   reset.add_routes(edit router)
   rooms.add_routes(edit router)
   searches.add_routes(edit router)
+  sightings.add_routes(edit router)
   verdicts.add_routes(edit router)
   backend.add_sign_out(edit router, database)
   router.background(() => account_mail.send_codes(database))

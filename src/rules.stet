@@ -9,7 +9,7 @@ pub State is saved_state.Stored {
 
   // Who may change what.
   fn rules(before: State, after: State, edit tx: saved_state.Tx) {
-    State { names, rooms, boxes, contents, loads } = after
+    State { names, rooms, boxes, contents, sightings, loads } = after
     is_coordinator = tx.role >= Role.coordinator.rank
     is_crew = tx.role >= Role.mover.rank
 
@@ -56,6 +56,10 @@ pub State is saved_state.Stored {
     })
 
     tx.guard_rule("only its owner changes the note of what's in a box", own_notes)
+
+    own_sightings =
+      sightings.all_new_values(before.sightings, it => it.stamp.user_id, id => id == tx.user_id)
+    tx.guard_rule("nobody reports a sighting in someone else's name", own_sightings)
 
     same_loads = loads.all_changes(before.loads, (_, _, _) => false)
       and boxes.all_changes(before.boxes, (_, was, now) => has_same_trips(was, now))

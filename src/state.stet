@@ -7,7 +7,7 @@ import server/members
 import server/private_rows { Private }
 import server/saved_state
 import server/store
-import ./records { Box, Contents, Load, Room, Stamp, UserName }
+import ./records { Box, Contents, Load, Placing, Room, Stamp, UserName }
 import ./roles { Role }
 
 pub data RoomIndexes { name: store.Index<Text> }
@@ -42,7 +42,8 @@ pub type State {
   pub rooms: store.Table<Text, Room, store.InMemory, RoomIndexes> = store.Table(),
   pub boxes: store.Table<Text, Box, store.InMemory, BoxIndexes> = store.Table(),
   pub contents: store.Table<Text, Private<Contents>> = store.Table(),  // by the box's id
-  pub loads: store.Table<Int, Load> = store.Table(),                   // by number, counting from 1
+  pub sightings: store.Table<Text, Placing> = store.Table(),  // each box's latest, by its id
+  pub loads: store.Table<Int, Load> = store.Table(),  // by number, counting from 1
 }
 
 pub State is store.Tables

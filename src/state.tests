@@ -1,6 +1,6 @@
 // These tests break each rule on purpose. The mutations never do, so nothing else would notice if
 // a rule were weakened or removed.
-import ./records { Placing, Trip, Verdict }
+import ./records { Trip, Verdict }
 
 const by_mo = Stamp { user_id: "mo", at: Moment.epoch() }
 const open_load = Load { cart: "", started: by_mo }
@@ -86,6 +86,12 @@ test "only its owner changes the note of what's in a box" {
   expect not is_allowed(other, db => db.contents.put("packed", note_by("ann", "Cups")))
   expect not is_allowed(other, db => db.contents.put("packed", note_by(other, "Cups")))
   expect not is_allowed(other, db => db.contents.remove("packed"))
+}
+
+test "nobody reports a sighting in someone else's name" {
+  sighting = Placing { room_id: "hall", stamp: by_mo }
+  expect is_allowed("mo", db => db.sightings.put("packed", sighting))
+  expect not is_allowed(each("ann", "cora"), db => db.sightings.put("packed", sighting))
 }
 
 test "only the crew change a load" {

@@ -1,6 +1,6 @@
 // Boxes to confirm, as an owner sees theirs and the coordinator sees a room's.
 import ../../src/boxes { BoxRow }
-import ./box_parts { Carton, FragileMark, StageBadge, whereabouts }
+import ./box_parts { Carton, FragileMark, Sighting, StageBadge, whereabouts }
 import ./verdict_buttons { VerdictButtons }
 
 pub view BoxList(rows: [BoxRow]) {
@@ -24,6 +24,7 @@ view Row(row: BoxRow) {
           <strong>"For {@box.room.name}"</strong>
         </a>
         <StageBadge stage={@box.stage}/>
+        <Sighting box={@box}/>
         if @box.is_fragile { <FragileMark/> }
       </span>
       if not row.note.is_blank() { <p>{row.note}</p> }

@@ -15,6 +15,13 @@ pub view FragileMark() {
   <span class="fragile"><Icon name={icons.wine}/>"Fragile"</span>
 }
 
+// Where someone has come across a box, which matters until it's found.
+pub view Sighting(box: ListedBox) {
+  if box.stage is not :found and box.seen_in is some(room) {
+    <span class="badge warning sighting"><Icon name={icons.eye}/>"Seen in {room}"</span>
+  }
+}
+
 // The options of a select that has no room chosen at first.
 pub view RoomOptions(rooms: [ListedRoom]) {
   <option value="">"Choose a room"</option>

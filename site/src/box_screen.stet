@@ -9,7 +9,7 @@ import ../../src/boxes { ListedBox }
 import ../../src/journeys { Step }
 import ../../src/rooms { ListedRoom }
 import ./box_forms { ContentsEditor, LabelEditor }
-import ./box_parts { Carton, FragileMark, StageBadge, whereabouts }
+import ./box_parts { Carton, FragileMark, Sighting, StageBadge, whereabouts }
 import ./layout { Shell }
 import ./search_panel { SearchPanel }
 import ./verdict_buttons { VerdictButtons }
@@ -25,6 +25,7 @@ view BoxScreen(id: Text) at "/box/{id}" in Shell {
       <div class="stack roomy">
         <div class="card row standing">
           <StageBadge stage={@details.box.stage}/>
+          <Sighting box={@details.box}/>
           <p>{whereabouts(@details.box)}</p>
           if @details.may_confirm { <VerdictButtons standing={@details.standing}/> }
         </div>

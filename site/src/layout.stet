@@ -42,6 +42,9 @@ pub view Shell(children: view()) in Layout {
           <NavLink section="missing"><Icon name={icons.package_search}/>"Missing"</NavLink>
         }
         <NavLink section="my-boxes"><Icon name={icons.package}/>"My boxes"</NavLink>
+        if not @me.is_crew {
+          <NavLink section="stray"><Icon name={icons.eye}/>"Seen a stray?"</NavLink>
+        }
       </nav>
       <AccountMenu me={@me}/>
     </header>

@@ -2,7 +2,7 @@
 import icons { Icon }
 import widgets/relative_time { RelativeTime }
 import ../../src/searches { MissingBox }
-import ./box_parts { Carton, whereabouts }
+import ./box_parts { Carton, Sighting, whereabouts }
 import ./layout { Shell }
 import ./search_panel { why_no_rooms }
 
@@ -11,10 +11,13 @@ view MissingScreen() at "/missing" in Shell {
 
   <title>"Missing boxes"</title>
   <main class="flow">
-    <hgroup>
-      <h1>"Missing boxes"</h1>
-      <p>"Each has the rooms that received its companions, with the likeliest first."</p>
-    </hgroup>
+    <header>
+      <hgroup>
+        <h1>"Missing boxes"</h1>
+        <p>"Each has the rooms that received its companions, with the likeliest first."</p>
+      </hgroup>
+      <a class="button" href="/stray"><Icon name={icons.eye}/>"Seen a stray?"</a>
+    </header>
     if @reports.is_empty() {
       <div class="empty"><Icon name={icons.package_check}/><p>"Nothing is missing."</p></div>
     }
@@ -41,7 +44,7 @@ view MissingCard(report: MissingBox) {
         <p class="muted">"{@box.owner} · "<RelativeTime at={report.reported_at} is_past={true}/></p>
       </div>
     </div>
-    <small class="muted">{whereabouts(@box)}</small>
+    <div class="row"><Sighting box={@box}/><small class="muted">{whereabouts(@box)}</small></div>
     if report.search is some(search) and not search.rooms.is_empty() {
       <ol>
         for lead in search.rooms key lead.room.id {
