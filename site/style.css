@@ -43,6 +43,7 @@ main { overflow-wrap: anywhere }
   white-space: nowrap;
 }
 
+td .carton { font-size: .85rem }
 .fragile { display: inline-flex; align-items: center; gap: .15em; color: var(--destructive); font-size: .85em; font-weight: 600; vertical-align: middle }
 .stage { background: color-mix(in srgb, var(--stage) 22%, var(--card)); color: color-mix(in srgb, var(--stage) 35%, var(--foreground)); font-weight: 600 }
 .stage.is-missing { background: var(--stage); color: var(--destructive-foreground) }

@@ -42,6 +42,10 @@ pub fn ListedBox.new(db: State, id: Str, box: Box) -> ListedBox {
   }
 }
 
+export query list(user: User, db: State) -> List<ListedBox> {
+  access.all_boxes(db, user).map(((id, box)) => ListedBox(db, id, box))
+}
+
 // A box in a list where it can be confirmed. `note` helps to tell it from the others there.
 pub data BoxRow { box: ListedBox, standing: Standing, note: Text }
 

@@ -134,3 +134,17 @@ test "the coordinator can edit a box but not its note, and an old screen can't u
       and e.code == "changed_elsewhere"
   })
 }
+
+test "the crew's table has everyone's boxes, and can be searched" with test_tabs {
+  play(() => {
+    move = Office()
+    move.deliver([(move.pack(move.ann, 10, "Studio"), "Atrium")])
+    _ = move.pack(move.bo, 9, "kitchen")
+    tab = move.mo.open_tab("/boxes")
+    expect tab.texts(css("td .carton")) == ["9", "10"]
+    tab.type("Search", "ann")
+    expect scenarios.becomes_true(2s, () => tab.texts(css("td .carton")) == ["10"])
+    expect tab.texts(css("tbody td")) == ["10", "ann", "Studio", "In the wrong room", "Atrium", "1"]
+    expect move.ann.send(Server.boxes.list()) fails e and e.kind is :forbidden
+  })
+}

@@ -62,7 +62,9 @@ test "no screen is wider than a small phone" with scenarios, test_tabs {
       "/loads/4",
       "/missing",
       "/box/{ids[1]}",
+      "/boxes",
       "/my-boxes",
+      "/stray",
       "/people",
     ] {
       tab.visit(address)

@@ -5,6 +5,7 @@ import site
 import ../../src/account
 import ./layout { Layout, Shell }
 import ./account_screen
+import ./all_boxes_screen
 import ./box_screen
 import ./load_screen
 import ./loads_screen

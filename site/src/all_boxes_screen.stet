@@ -1,0 +1,53 @@
+// Every box in the move, for the crew to search, sort and filter.
+import fields
+import extra/data_table { DataTable, FilterOption }
+import ../../src/boxes { ListedBox }
+import ../../src/stages { Stage }
+import ./box_parts { Carton, StageBadge }
+import ./layout { Shell }
+
+data Line {
+  id: Text,
+  number: Int,
+  owner: Text,
+  room: Text,
+  stage: Stage,
+  left_in: Text?,
+  load: Int?,
+}
+
+Line is fields.Fields
+
+fn Line.new(box: ListedBox) -> Line {
+  ListedBox { id, number, owner, room, stage, left_in, load, .. } = box
+  Line { id, number, owner, room: room.name, stage, left_in, load }
+}
+
+view AllBoxesScreen() at "/boxes" in Shell {
+  live all_boxes = await Server.boxes.list()
+  live stages = Stage.all.map(stage => FilterOption { value: stage.name, label: stage.label })
+  live columns = [
+    data_table.column("number", "Box", width: 100),
+    data_table.column("owner", "Owner", filter: true),
+    data_table.column("room", "Belongs in", filter: true),
+    data_table.column("stage", "Stage", options: @stages, cell_class: "card-top"),
+    data_table.column("left_in", "Left in"),
+    data_table.column("load", "Load"),
+  ]
+  live lines = @all_boxes.map(box => Line(box))
+  live table = data_table.table(@lines, line => line.id, @columns, default_sort: "number")
+
+  <title>"All boxes"</title>
+  <main class="flow">
+    <h1>"All boxes"</h1>
+    <DataTable table={@table} label="All boxes" empty="Nobody has added a box yet.">
+      view cell(line, field) {
+        match field {
+          "number" => <a class="row-link" href="/box/{line.id}"><Carton number={line.number}/></a>
+          "stage" => <StageBadge stage={line.stage}/>
+          else => "{@table.cell_text(line, field)}"
+        }
+      }
+    </DataTable>
+  </main>
+}
