@@ -137,6 +137,15 @@ li:has(.covers-row), li:has(.covers-row) :is(button, .button) { position: relati
 .pieces a { position: relative; min-width: 2.2rem; padding: .2rem .35rem; border-bottom: 3px solid var(--stage); border-radius: .25rem; background: color-mix(in srgb, var(--stage) 24%, var(--card)); color: inherit; font-size: .85rem; font-weight: 700; text-align: center; text-decoration: none }
 .pieces .is-missing { background: var(--stage); color: var(--destructive-foreground) }
 
+/* Labels to cut out */
+.paper-label { margin: 0; padding: 1.25rem; border: 2px dashed var(--input); break-inside: avoid }
+.paper-label > strong { font-size: 4.5rem; font-weight: 800; line-height: 1 }
+.paper-label h2 { font-size: 1.6rem }
+.paper-label .row { justify-content: space-between; margin-top: .75rem; padding-top: .5rem; border-top: 2px solid }
+@media print {
+  .screen-only { display: none }
+}
+
 /* Signing in */
 .welcome { display: flex; flex-wrap: wrap; gap: 2rem 4rem; place-content: center; align-items: center; min-height: 100dvh; padding: 1.5rem; background: var(--paper) }
 .welcome > .stack:first-child { flex: 0 1 26rem }

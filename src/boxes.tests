@@ -148,3 +148,16 @@ test "the crew's table has everyone's boxes, and can be searched" with test_tabs
     expect move.ann.send(Server.boxes.list()) fails e and e.kind is :forbidden
   })
 }
+
+test "a printed label says where a box goes, and not what's in it" with test_tabs {
+  play(() => {
+    move = Office()
+    label = Label { number: 42, room_id: move.room_id("Room 2"), is_fragile: true }
+    _ = move.ann.send(Server.boxes.add(label, "Diaries"))
+    tab = move.ann.open_tab("/my-boxes")
+    tab.click("Labels")
+    expect tab.texts(css(".paper-label :is(strong, h2, p, span)"))
+      == ["42", "Room 2", "Upstairs", "ann", "Fragile"]
+    expect not tab.screen().contains("Diaries")
+  })
+}

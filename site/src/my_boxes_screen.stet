@@ -21,6 +21,7 @@ view MyBoxesScreen() at "/my-boxes" in Shell {
         if not @mine.is_empty() { <p>"{@found} of {@mine.size} found"</p> }
       </hgroup>
       if not @mine.is_empty() {
+        <a class="button ghost" href="/my-boxes/labels"><Icon name={icons.printer}/>"Labels"</a>
         <button class="narrow-only" on.click={Window.focus("new-number")}>
           <Icon name={icons.plus}/>"Add"
         </button>
