@@ -50,7 +50,7 @@ export mutation set_aboard(
 
 // Why a box can't be ticked onto another load, or none if it can.
 pub fn why_not_loadable(db: State, box: Box) -> Text? {
-  if box.trips.last() is some(trip) and db.is_open(trip.load) {
+  if box.trips.last() is some(trip) and not db.is_closed(trip.load) {
     return "Box {box.number} is already on load {trip.load}, which is still open."
   }
 

@@ -55,16 +55,24 @@ pub State is saved_state.Stored {
       note.owner == tx.user_id and (was is none or was?.owner == tx.user_id)
     })
 
-    tx.guard_rule("only its owner changes the note of what's in a box", own_notes)
+    kept_notes = tx.keeps_rule("only its owner changes the note of what's in a box", own_notes)
+    proved require kept_notes
 
     own_sightings =
       sightings.all_new_values(before.sightings, it => it.stamp.user_id, id => id == tx.user_id)
-    tx.guard_rule("nobody reports a sighting in someone else's name", own_sightings)
+    kept_sightings =
+      tx.keeps_rule("nobody reports a sighting in someone else's name", own_sightings)
+    proved require kept_sightings
 
     same_loads = loads.all_changes(before.loads, (_, _, _) => false)
       and boxes.all_changes(before.boxes, (_, was, now) => has_same_trips(was, now))
     kept_loads = tx.keeps_rule("only the crew change a load", is_crew or same_loads)
     proved require kept_loads
+
+    // The invariants refuse a box on two open loads. This shows that no mutation even tries.
+    if not tx.skips_proof {
+      proved require if before.is_valid() { after.is_valid() }
+    }
   }
 
   // How the rows agree with each other. A new release also tests these on the rows that it finds.
@@ -104,8 +112,7 @@ fn has_same_trips(was: Box?, now: Box?) -> Bool { (was?.trips else []) == (now?.
 
 // Whether every load that a box has been on is closed, apart from its latest.
 fn State.earlier_loads_are_closed(self, box: Box) -> Bool {
-  box.trips.is_empty()
-    or box.trips[..box.trips.size - 1].all(trip => @loads.get(trip.load)?.closed is not none)
+  box.trips.is_empty() or box.trips[..box.trips.size - 1].all(trip => @is_closed(trip.load))
 }
 
 spec fn State.is_valid(self) -> Bool {

@@ -27,6 +27,8 @@ pub data BoxIndexes {
 
 pub BoxIndexes is store.Indexes<Text, Box> {
   fn add_keys(edit self, _id: Text, box: Box) {
+    claim every id: Text { @room.has(id) == ((old @room).has(id) or id == box.room_id) }
+
     @number.add_unique(box.number)
     @owner.add(box.owner_id)
     @room.add(box.room_id)
@@ -50,6 +52,10 @@ pub State is store.Tables
 
 pub fn State.is_open(self, load_number: Int) -> Bool {
   @loads.get(load_number) is some(load) and load.closed is none
+}
+
+pub fn State.is_closed(self, load_number: Int) -> Bool {
+  @loads.get(load_number)?.closed is not none
 }
 
 pub fn State.is_room_in_use(self, id: Str) -> Bool {

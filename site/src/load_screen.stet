@@ -61,9 +61,10 @@ view OpenLoad(sheet: LoadSheet, candidates: [Candidate], rooms: [ListedRoom]) {
 
 view CloseButton(closing: Closing, is_done: Bool) {
   fn close() {
-    // A partner may still be recording rooms, so only a change since this press stops it.
     agreed = copy closing
     if not agreed.unrecorded.is_empty() and not await accepts_unrecorded(agreed) { return }
+
+    // allow(unchecked-edit): they've just been asked about each box that this leaves with no room.
     await Server.loads.close(Seen.of(agreed))
     router.push("/loads")
   }
