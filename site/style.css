@@ -53,7 +53,7 @@ td .carton { font-size: .85rem }
 .standing { background: var(--paper) }
 .standing > p { flex: 1 1 12rem }
 
-.boxes .title { gap: 0 .6rem }
+.boxes .title { flex-wrap: wrap; gap: .15rem .6rem }
 .boxes small { white-space: normal }
 .verdicts:empty { display: none }
 @media (max-width: 40rem) {
@@ -140,7 +140,7 @@ li:has(.covers-row), li:has(.covers-row) :is(button, .button) { position: relati
 /* Labels to cut out */
 .paper-label { margin: 0; padding: 1.25rem; border: 2px dashed var(--input); break-inside: avoid }
 .paper-label > strong { font-size: 4.5rem; font-weight: 800; line-height: 1 }
-.paper-label h2 { font-size: 1.6rem }
+.paper-label h2 { margin-block: .5rem 0; font-size: 1.6rem }
 .paper-label .row { justify-content: space-between; margin-top: .75rem; padding-top: .5rem; border-top: 2px solid }
 @media print {
   .screen-only { display: none }
@@ -149,6 +149,9 @@ li:has(.covers-row), li:has(.covers-row) :is(button, .button) { position: relati
 /* Signing in */
 .welcome { display: flex; flex-wrap: wrap; gap: 2rem 4rem; place-content: center; align-items: center; min-height: 100dvh; padding: 1.5rem; background: var(--paper) }
 .welcome > .stack:first-child { flex: 0 1 26rem }
+.pile { display: grid; grid-template-columns: auto auto; gap: 3px; justify-content: start; justify-items: center }
+.pile .carton { font-size: 2rem }
+.pile .carton:first-child { grid-column: span 2 }
 .welcome h1 { font-size: 2.75rem; line-height: 1.1 }
 .sign-in { width: 100%; max-width: 24rem }
 .signed-out { visibility: hidden }

@@ -14,7 +14,7 @@ import ./verdicts { Standing }
 // What's written on the outside of a box.
 pub data Label { number: BoxNumber, room_id: Text, is_fragile: Bool = false }
 
-// `load` and `left_in` are about its latest trip.
+// `load`, `is_load_open` and `left_in` are about its latest trip.
 pub data ListedBox {
   key id: Text,
   number: BoxNumber,
@@ -23,20 +23,23 @@ pub data ListedBox {
   is_fragile: Bool,
   stage: Stage,
   load: Int?,
+  is_load_open: Bool,
   left_in: Text?,
   seen_in: Text?,
 }
 
 pub fn ListedBox.new(db: State, id: Str, box: Box) -> ListedBox {
   trip = box.trips.last()
+  is_load_open = trip is some(latest) and db.is_open(latest.load)
   ListedBox {
     id,
     number: box.number,
     owner: account.name_of(db, box.owner_id),
     room: rooms.in_use(db, box.room_id),
     is_fragile: box.is_fragile,
-    stage: stages.stage_of(box, is_load_open: trip is some(latest) and db.is_open(latest.load)),
+    stage: stages.stage_of(box, is_load_open),
     load: trip?.load,
+    is_load_open,
     left_in: if trip?.left is some(left) { rooms.in_use(db, left.room_id).name } else { none },
     seen_in: sightings.current_room(db, id, box),
   }
@@ -46,16 +49,16 @@ export query list(user: User, db: State) -> List<ListedBox> {
   access.all_boxes(db, user).map(((id, box)) => ListedBox(db, id, box))
 }
 
-// A box in a list where it can be confirmed. `note` helps to tell it from the others there.
-pub data BoxRow { box: ListedBox, standing: Standing, note: Text }
+// A box in a list where it can be confirmed. `contents` is blank for all but its owner.
+pub data BoxRow { box: ListedBox, standing: Standing, contents: Text }
 
-pub fn BoxRow.new(db: State, id: Str, box: Box, note: Str) -> BoxRow {
-  BoxRow { box: ListedBox(db, id, box), standing: Standing(id, box), note }
+pub fn BoxRow.new(db: State, id: Str, box: Box, contents: Str = "") -> BoxRow {
+  BoxRow { box: ListedBox(db, id, box), standing: Standing(id, box), contents }
 }
 
 export query mine(user: User, db: State) -> List<BoxRow> {
   rows = access.own_boxes(db, user).map(((id, box)) => {
-    BoxRow(db, id, box, note: access.contents(db, user, id) else "")
+    BoxRow(db, id, box, contents: access.contents(db, user, id) else "")
   })
 
   rows.sorted_by(row => row.box.number)

@@ -88,7 +88,7 @@ test "an owner edits a box and its note, and then removes it" with test_tabs {
 
     tab.type("Your note", "Lamp")
     tab.click("Save note")
-    expect move.ann.send(Server.boxes.mine())[0].note == "Lamp"
+    expect move.ann.send(Server.boxes.mine())[0].contents == "Lamp"
 
     tab.click("Remove")
     tab.click("Remove it")

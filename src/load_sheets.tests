@@ -69,7 +69,7 @@ test "the list counts each load's own boxes and drops, newest first" with test_t
 
     tab = move.mo.open_tab("/loads")
     expect tab.texts(css("li a")) == ["Load 4", "Load 3", "Load 1"]
-    expect tab.texts(css("li strong")) == ["0 of 0 dropped off", "1 of 2 dropped off", "3 boxes"]
+    expect tab.texts(css("li strong")) == ["No boxes yet", "1 of 2 dropped off", "3 boxes"]
     expect tab.is_visible("2 with no room")
 
     // Box 2 has been delivered, so it isn't offered again.

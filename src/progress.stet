@@ -1,7 +1,6 @@
 // The coordinator's view of the move, room by room.
 import server/backend { Staff }
 import ./access
-import ./account
 import ./boxes { BoxRow }
 import ./rooms { ListedRoom }
 import ./state { State }
@@ -19,7 +18,7 @@ export query of_room(coordinator: Staff, db: State, id: Text) -> RoomProgress {
 
 fn progress_of(coordinator: Staff, db: State, room: ListedRoom) -> RoomProgress {
   belonging = access.boxes_for_room(db, coordinator, room.id)
-  rows = belonging.map(((id, box)) => BoxRow(db, id, box, note: account.name_of(db, box.owner_id)))
+  rows = belonging.map(((id, box)) => BoxRow(db, id, box))
   RoomProgress {
     room,
     boxes: rows.sorted_by(row => row.box.number),

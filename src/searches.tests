@@ -121,6 +121,7 @@ test "the oldest report comes first, and one with no rooms to search says why" w
 
     tab = move.mo.open_tab("/missing")
     expect tab.texts(css(".carton")) == ["2", "3", "1"]
+    expect tab.is_visible("On load 2")
     expect tab.texts(css(".report > p")) == [
       "It traveled alone on load 1.",
       "No room is recorded for any other box on load 2.",

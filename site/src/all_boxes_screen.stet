@@ -1,6 +1,6 @@
 // Every box in the move, for the crew to search, sort and filter.
 import fields
-import extra/data_table { DataTable, FilterOption }
+import extra/data_table { DataTable, FilterOption, Query }
 import ../../src/boxes { ListedBox }
 import ../../src/stages { Stage }
 import ./box_parts { Carton, StageBadge }
@@ -23,7 +23,14 @@ fn Line.new(box: ListedBox) -> Line {
   Line { id, number, owner, room: room.name, stage, left_in, load }
 }
 
-view AllBoxesScreen() at "/boxes" in Shell {
+// The search, filters and order are in the address, so they're still there after Back.
+view AllBoxesScreen(
+  edit search: Text = "",
+  edit filter: Text = "",
+  edit sort: Text = "",
+  edit page: Int = 1,
+  edit page_size: Int = 25,
+) at "/boxes" in Shell {
   live all_boxes = await Server.boxes.list()
   live stages = Stage.all.map(stage => FilterOption { value: stage.name, label: stage.label })
   live columns = [
@@ -35,7 +42,22 @@ view AllBoxesScreen() at "/boxes" in Shell {
     data_table.column("load", "Load"),
   ]
   live lines = @all_boxes.map(box => Line(box))
-  live table = data_table.table(@lines, line => line.id, @columns, default_sort: "number")
+  live query = Query {
+    search: @search,
+    filter: @filter,
+    sort: @sort,
+    page: @page,
+    page_size: @page_size,
+  }
+
+  live table = data_table.table(
+    @lines,
+    line => line.id,
+    @columns,
+    @query,
+    default_sort: "number",
+    on.query: (@search, @filter, @sort, @page, @page_size) = value.parts(),
+  )
 
   <title>"All boxes"</title>
   <main class="flow">

@@ -3,13 +3,20 @@ import ../../src/boxes { BoxRow }
 import ./box_parts { Carton, FragileMark, Sighting, StageBadge, whereabouts }
 import ./verdict_buttons { VerdictButtons }
 
-pub view BoxList(rows: [BoxRow]) {
+pub view BoxList(rows: [BoxRow], is_for_one_room: Bool = false) {
   <ul class="list boxes">
-    for row in rows key row.box.id { <Row row={row}/> }
+    for row in rows key row.box.id {
+      title: Text = if is_for_one_room {
+        "{row.box.owner}'s box"
+      } else {
+        "For {row.box.room.name}"
+      }
+      <Row row={row} title={title}/>
+    }
   </ul>
 }
 
-view Row(row: BoxRow) {
+view Row(row: BoxRow, title: Str) {
   live box = row.box
 
   <li tabindex="-1">
@@ -21,13 +28,13 @@ view Row(row: BoxRow) {
           href="/box/{@box.id}"
           aria-label="Box {@box.number}, for {@box.room.name}"
         >
-          <strong>"For {@box.room.name}"</strong>
+          <strong>{title}</strong>
         </a>
         <StageBadge stage={@box.stage}/>
         <Sighting box={@box}/>
         if @box.is_fragile { <FragileMark/> }
       </span>
-      if not row.note.is_blank() { <p>{row.note}</p> }
+      if not row.contents.is_blank() { <p>{row.contents}</p> }
       if @box.stage is not :found { <small>{whereabouts(@box)}</small> }
     </div>
     <VerdictButtons standing={row.standing} is_in_list={true}/>

@@ -32,9 +32,5 @@ pub view RoomOptions(rooms: [ListedRoom]) {
 pub fn whereabouts(box: ListedBox) -> Text {
   load = box.load else return "Not ticked onto any load"
   if box.left_in is some(room) { return "Left in {room} from load {load}" }
-  if box.stage is :on_cart {
-    "On load {load}"
-  } else {
-    "Went on load {load}, with no room recorded"
-  }
+  if box.is_load_open { "On load {load}" } else { "Went on load {load}, with no room recorded" }
 }

@@ -34,12 +34,15 @@ view DropRow(rider: Rider, rooms: [ListedRoom]) {
     <a href="/box/{@box.id}" aria-label="About box {@box.number}"><Carton number={@box.number}/></a>
     <div>
       <p>{@box.owner}</p>
-      if @box.is_fragile { <FragileMark/> }
-    </div>
-    <span class="row">
       if rider.left_in is some(room) {
         stage: Stage = if room.id == @box.room.id { :delivered } else { :wrong_room }
         <span class="badge stage is-{stage.name}">"Left in {room.name}"</span>
+      } else if @box.is_fragile {
+        <FragileMark/>
+      }
+    </div>
+    <span class="row">
+      if rider.left_in is not none {
         <button class="ghost" aria-label="Undo box {@box.number}" on.click={await record(none)}>
           "Undo"
         </button>

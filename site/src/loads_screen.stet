@@ -59,7 +59,13 @@ view OpenLoadCard(load: ListedLoad) {
       value={load.left_count}
       max={max(load.box_count, 1)}
     ></progress>
-    <strong>"{load.left_count} of {load.box_count} dropped off"</strong>
+    <strong>
+      if load.box_count == 0 {
+        "No boxes yet"
+      } else {
+        "{load.left_count} of {load.box_count} dropped off"
+      }
+    </strong>
   </li>
 }
 

@@ -2,11 +2,15 @@
 import calls
 import ../../share/joining { anyone_may_join }
 import ../../src/account
+import ./box_parts { Carton }
 import ./layout { Field }
 
 pub view Welcome() {
   <main class="welcome">
     <div class="stack">
+      <div class="pile" aria-hidden="true">
+        for number in [14, 7, 23] { <Carton number={number}/> }
+      </div>
       <h1>"Boxes on Moving Day"</h1>
       <p>"Number your boxes, say which room they belong in, and follow them to the new office."</p>
       <p>"If one goes astray, the boxes that it traveled with will tell you where to look."</p>
