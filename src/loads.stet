@@ -4,6 +4,7 @@ import server/backend { Tx, User }
 import ./access
 import ./records { Box, BoxNumber, CartName, Load, Placing, Trip }
 import ./rooms
+import ./sightings
 import ./state { State, stamp }
 
 // The room that's recorded for a box on a load, if there is one.
@@ -37,6 +38,7 @@ export mutation set_aboard(
   if is_aboard {
     if why_not_loadable(db, box) is some(reason) { fail calls.invalid(reason) }
     box.trips.push(Trip { load, loaded: stamp(tx) })
+    sightings.end_by_tick(edit db, box_id, tx.now)
   } else {
     if box.trips.last()?.left is not none {
       fail calls.invalid("Box {box.number} has been left in a room. Undo that first.")

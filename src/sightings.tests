@@ -1,8 +1,10 @@
 import calls { Seen }
 import test_tabs { css }
-import server/scenarios { wait }
+import server/scenarios { move_clock, wait }
 import ./main { play }
 import ./office { Office }
+import ./verdicts
+import ./loads
 
 with scenarios
 
@@ -41,5 +43,65 @@ test "a sighting stops showing once the box is loaded, or the room is removed" {
     expect move.box(id).seen_in == "Atrium"
     move.coordinator.send(Server.rooms.remove(Seen.of(move.bo.send(Server.rooms.list())[0])))
     expect move.box(id).seen_in is none
+  })
+}
+
+test "a sighting ends when its box is found, and doesn't come back with a new verdict"
+    with test_tabs {
+  play(() => {
+    move = Office()
+    (id, other) = (move.pack(move.ann, 1, "Studio"), move.pack(move.bo, 2, "Studio"))
+    move.report_missing(id)
+    for number in [1, 2] {
+      move.mo.send(Server.sightings.report(number, move.room_id("kitchen")))
+    }
+
+    tab = move.ann.open_tab("/box/{id}")
+    expect tab.texts(css(".sighting")) == ["Seen in kitchen"]
+
+    tab.click("Found it: box 1")
+    expect tab.count(css(".sighting")) == 0
+    tab.click("Take that back")
+    tab.click("It's missing: box 1")
+    expect tab.texts(css(".stage")) == ["Missing"] and tab.count(css(".sighting")) == 0
+    expect move.box(id).seen_in is none and move.box(other).seen_in == "kitchen"
+  })
+}
+
+test "a sighting of a found box only shows if the confirmation is taken back" {
+  play(() => {
+    move = Office()
+    id = move.pack(move.ann, 1, "Studio")
+    move.confirm(id)
+    move.bo.send(Server.sightings.report(1, move.room_id("kitchen")))
+    expect move.box(id).seen_in is none
+    move.ann.send(Server.verdicts.take_back(move.standing(id)))
+    expect move.box(id).seen_in == "kitchen"
+  })
+}
+
+test "a load ends only the sightings before it, even if the clock is put back" {
+  step = each(-30s, -1h)  // The store's clock stands still through a small step.
+  play(() => {
+    move = Office()
+    (id, load) = (move.pack(move.ann, 1, "Studio"), move.start_load())
+    move.bo.send(Server.sightings.report(1, move.room_id("kitchen")))
+    move_clock(step)
+    move.tick(id, load)
+    expect move.box(id).seen_in is none
+    move_clock(step)
+    move.bo.send(Server.sightings.report(1, move.room_id("Atrium")))
+    expect move.box(id).seen_in == "Atrium"
+  })
+}
+
+test "a tick that's taken back doesn't end a sighting" {
+  play(() => {
+    move = Office()
+    (id, load) = (move.pack(move.ann, 1, "Studio"), move.start_load())
+    move.bo.send(Server.sightings.report(1, move.room_id("kitchen")))
+    wait(1s)
+    for is_aboard in [true, false] { move.mo.send(Server.loads.set_aboard(id, load, is_aboard)) }
+    expect move.box(id).seen_in == "kitchen"
   })
 }

@@ -45,4 +45,7 @@ fn give(edit db: State, user: User, seen: Seen<Standing>, verdict: Verdict) {
   )
 
   db.boxes.put(id, Box { ..box, verdict, searched: [] })
+
+  // If it goes missing again, an old sighting would send people to the wrong room.
+  if verdict is :found(_) { db.sightings.remove(id) }
 }

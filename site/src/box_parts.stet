@@ -15,9 +15,9 @@ pub view FragileMark() {
   <span class="fragile"><Icon name={icons.wine}/>"Fragile"</span>
 }
 
-// Where someone has come across a box, which matters until it's found.
+// Where someone has come across a box.
 pub view Sighting(box: ListedBox) {
-  if box.stage is not :found and box.seen_in is some(room) {
+  if box.seen_in is some(room) {
     <span class="badge warning sighting"><Icon name={icons.eye}/>"Seen in {room}"</span>
   }
 }
