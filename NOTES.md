@@ -28,7 +28,9 @@ The brief is silent on these. Each has the answer that the app gives today.
 ### Loads
 - A box is never on two open loads.
 - Only a mover or the coordinator can start or close a load, tick a box onto one, or record where it was left.
-- A closed load stays closed.
+- A load is never removed, and a closed one stays closed.
+- A closed load's boxes never change, though their rooms can still be recorded or corrected.
+- A box that has been on a load is never removed. A tick that was undone doesn't count.
 
 ### Rooms
 - Rooms to search are ranked by how many of the box's companions they received, with ties in name order.
@@ -38,10 +40,10 @@ The brief is silent on these. Each has the answer that the app gives today.
 
 ## Other rules
 - Box numbers go from 1 to 99,999, and are shared by the whole office. Anyone who has signed in can tell which are taken.
-- A box can't be edited while it's confirmed found, or removed once it has been on a load.
+- A box can't be edited while it's confirmed found.
 - Any mover can work any load, since crews work together.
 - A box that's confirmed found can't be ticked onto a load.
-- A load can be closed with boxes that have no room recorded, after a warning. Its boxes can't change after that, but their rooms can still be recorded or corrected.
+- A load can be closed with boxes that have no room recorded, after a warning.
 - A box can be confirmed found or reported missing at any stage, since owners carry boxes themselves and movers forget to tick.
 - A missing box stays missing, whatever the movers record, until its owner or the coordinator says otherwise.
 - A missing box's owner and the crew see its companions' numbers in each room, and can tick rooms off as searched. That doesn't change the order. The ticks are cleared by a new report or a new load.

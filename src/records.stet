@@ -43,3 +43,4 @@ pub data Box {
 }
 
 pub fn Box.trip_on(self, load: Int) -> Trip? { @trips.first_where(trip => trip.load == load) }
+pub fn Box.was_on(self, load: Int) -> Bool { @trips.any(trip => trip.load == load) }

@@ -69,6 +69,26 @@ pub State is saved_state.Stored {
     kept_loads = tx.keeps_rule("only the crew change a load", is_crew or same_loads)
     proved require kept_loads
 
+    // A search is only as good as the record of its load, which these three rules protect.
+    loads_stay = loads.all_changes(before.loads, (_, _, now) => now is not none)
+    kept_loads_stay = tx.keeps_rule("a load is never removed", loads_stay)
+    proved require kept_loads_stay
+
+    same_riders = boxes.all_changes(before.boxes, (_, was, now) => {
+      before.shares_closed_loads(was, now) and before.shares_closed_loads(now, was)
+    })
+
+    kept_riders = tx.keeps_rule("a closed load's boxes never change", same_riders)
+    proved require kept_riders
+
+    moved_boxes_stay = boxes.all_changes(before.boxes, (_, was, now) => {
+      now is not none or (was else return true).trips.is_empty()
+    })
+
+    kept_moved_boxes =
+      tx.keeps_rule("a box that has been on a load is never removed", moved_boxes_stay)
+    proved require kept_moved_boxes
+
     // The invariants refuse a box on two open loads. This shows that no mutation even tries.
     if not tx.skips_proof {
       proved require if before.is_valid() { after.is_valid() }
@@ -109,6 +129,12 @@ fn has_same_label(was: Box, now: Box) -> Bool {
 
 // A box has no trips before it's added, or after it's removed.
 fn has_same_trips(was: Box?, now: Box?) -> Bool { (was?.trips else []) == (now?.trips else []) }
+
+// Whether each closed load that's in one record of a box is in the other too.
+fn State.shares_closed_loads(self, one: Box?, other: Box?) -> Bool {
+  box = one else return true
+  box.trips.all(trip => not @is_closed(trip.load) or (other is some(it) and it.was_on(trip.load)))
+}
 
 // Whether every load that a box has been on is closed, apart from its latest.
 fn State.earlier_loads_are_closed(self, box: Box) -> Bool {

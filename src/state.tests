@@ -10,8 +10,10 @@ fn new_box(owner_id: Str, number: records.BoxNumber = 9) -> Box {
   Box { number, owner_id, room_id: "den", packed_at: Moment.epoch() }
 }
 
-// Load 1 is closed, and 2 and 3 are open. Ann has two boxes for the den. One hasn't moved, and the
-// other was left in the hall by load 1.
+fn trip_on(load: Int) -> Trip { Trip { load, loaded: by_mo } }
+
+// Load 1 is closed, and 2 and 3 are open. Ann's boxes are for the den. One hasn't moved, one was
+// left in the hall by load 1, and one is on load 2.
 fn sample_state() -> State {
   var sample = State {}
   sample.rooms.insert("den", Room { name: "Den", floor: "" })
@@ -22,6 +24,7 @@ fn sample_state() -> State {
   trip = Trip { load: 1, loaded: by_mo, left: Placing { room_id: "hall", stamp: by_mo } }
   sample.boxes.insert("packed", new_box("ann", number: 1))
   sample.boxes.insert("moved", Box { ..new_box("ann", number: 2), trips: [trip] })
+  sample.boxes.insert("riding", Box { ..new_box("ann", number: 3), trips: [trip_on(2)] })
   sample.contents.insert("packed", note_by("ann", "Mugs"))
   sample
 }
@@ -34,12 +37,23 @@ table role_of(user_id: Str) -> Role {
   else   => :staff
 }
 
-fn is_allowed(user_id: Str, make_edit: fn(edit State)) -> Bool {
-  before = sample_state()
+// The name of the first rule that a change breaks.
+fn broken_rule(before: State, user_id: Str, make_edit: fn(edit State)) -> Text? {
   var after = copy before, tx = saved_state.fake_tx(user_id, Moment.epoch(), role_of(user_id).rank)
   make_edit(edit after)
   saved_state.run_rules(before, after, edit tx)
-  tx.broken_rule is none
+  tx.broken_rule.map(rule => "{rule.text()}")
+}
+
+fn is_allowed(user_id: Str, make_edit: fn(edit State)) -> Bool {
+  broken_rule(sample_state(), user_id, make_edit) is none
+}
+
+// What stops even the coordinator from making a change.
+fn refusal(make_edit: fn(edit State)) -> Text? { broken_rule(sample_state(), "cora", make_edit) }
+
+fn box_refusal(id: Str, make_edit: fn(edit Box)) -> Text? {
+  refusal(db => { _ = db.boxes.update(id, make_edit) })
 }
 
 fn may_change_box(user_id: Str, make_edit: fn(edit Box)) -> Bool {
@@ -119,4 +133,27 @@ test "a box belongs in a room that exists" {
   expect not may_change_box("ann", box => { box.room_id = "nowhere" })
   expect not is_allowed("cora", db => db.rooms.remove(each("den", "hall")))
   expect is_allowed("cora", db => db.rooms.remove("loft"))
+}
+
+test "a load is never removed" {
+  expect refusal(db => db.loads.remove(each(1, 2, 3))) == "a load is never removed"
+}
+
+test "a closed load's boxes never change" {
+  rule = "a closed load's boxes never change"
+  expect box_refusal("packed", box => box.trips.push(trip_on(1))) == rule
+  expect box_refusal("moved", box => box.trips.clear()) == rule
+  expect box_refusal("moved", box => { box.trips[0].load = 2 }) == rule
+  expect box_refusal("riding", box => { box.trips[0].load = 1 }) == rule
+  expect refusal(db => db.boxes.put("new", Box { ..new_box("cora"), trips: [trip_on(1)] })) == rule
+  expect refusal(db => db.boxes.remove("moved")) == rule
+
+  // Its rooms can still be corrected, and an open load's boxes can be unticked.
+  expect box_refusal("moved", box => { box.trips[0].left = none }) is none
+  expect box_refusal("riding", box => box.trips.clear()) is none
+}
+
+test "a box that has been on a load is never removed, even while the load is open" {
+  expect refusal(db => db.boxes.remove("riding"))
+    == "a box that has been on a load is never removed"
 }
