@@ -21,9 +21,10 @@ The brief is silent on these. Each has the answer that the app gives today.
 - Only a box's owner or the coordinator can confirm it found, report it missing, or take either back.
 - Only a box's owner or the coordinator can edit or remove it.
 - A box belongs to whoever added it, for good.
+- While a box is confirmed found, its label can't be edited and it can't be ticked onto a load.
 - No two boxes have the same number.
 - Only its owner can read or change the note of what's in a box. The coordinator can't.
-- Nobody can report a sighting in someone else's name.
+- Nobody can report a sighting in someone else's name, and a sighting ends when its box is found.
 
 ### Loads
 - A box is never on two open loads.
@@ -36,13 +37,11 @@ The brief is silent on these. Each has the answer that the app gives today.
 - Rooms to search are ranked by how many of the box's companions they received, with ties in name order.
 - A room is complete when it has boxes, and all of them are confirmed found.
 - Only the coordinator can add, edit or remove a room.
-- No two rooms have the same name, and every box belongs in a room that exists.
+- No two rooms have the same name, and every room that a box belongs in or was left in exists.
 
 ## Other rules
 - Box numbers go from 1 to 99,999, and are shared by the whole office. Anyone who has signed in can tell which are taken.
-- A box can't be edited while it's confirmed found.
 - Any mover can work any load, since crews work together.
-- A box that's confirmed found can't be ticked onto a load.
 - A load can be closed with boxes that have no room recorded, after a warning.
 - A box can be confirmed found or reported missing at any stage, since owners carry boxes themselves and movers forget to tick.
 - A missing box stays missing, whatever the movers record, until its owner or the coordinator says otherwise.

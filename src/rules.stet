@@ -50,6 +50,16 @@ pub State is saved_state.Stored {
     )
     proved require kept_labels
 
+    // Otherwise a room could count as complete without a box that belongs in it.
+    found_stay_put = boxes.all_changes(before.boxes, (_, was, now) => {
+      (some(box), some(changed)) = (was, now) else return true
+      box.verdict is not :found(_)
+        or (has_same_label(box, changed) and changed.trips.all(trip => box.was_on(trip.load)))
+    })
+
+    kept_found = tx.keeps_rule("a box that's found isn't edited or loaded", found_stay_put)
+    proved require kept_found
+
     own_notes = contents.all_changes(before.contents, (id, was, now) => {
       note = now else return not boxes.has(id)
       note.owner == tx.user_id and (was is none or was?.owner == tx.user_id)
@@ -63,6 +73,13 @@ pub State is saved_state.Stored {
     kept_sightings =
       tx.keeps_rule("nobody reports a sighting in someone else's name", own_sightings)
     proved require kept_sightings
+
+    sightings_end = boxes.all_changes(before.boxes, (id, was, now) => {
+      is_found(was) or not is_found(now) or not sightings.has(id)
+    })
+
+    kept_sightings_end = tx.keeps_rule("a sighting ends when its box is found", sightings_end)
+    proved require kept_sightings_end
 
     same_loads = loads.all_changes(before.loads, (_, _, _) => false)
       and boxes.all_changes(before.boxes, (_, was, now) => has_same_trips(was, now))
@@ -97,7 +114,7 @@ pub State is saved_state.Stored {
 
   // How the rows agree with each other. A new release also tests these on the rows that it finds.
   fn invariants(before: State, after: State, edit checks: saved_state.Checks) {
-    State { rooms, boxes, loads, .. } = after
+    State { rooms, boxes, contents, loads, .. } = after
 
     stays_closed = loads.all_old_rows(before.loads, load => load.closed is none)
     kept_closed = checks.keeps_rule("a closed load stays closed", stays_closed)
@@ -120,8 +137,25 @@ pub State is saved_state.Stored {
 
     kept_used_rooms = checks.keeps_rule("a room that has boxes isn't removed", used_rooms_stay)
     proved require kept_used_rooms
+
+    // A proof starts from any rows at all, so the next two let off a row that was already wrong.
+    // None is, since every row counts as new when a release tests them.
+    trips_are_real = boxes.all_changes(before.boxes, (_, was, now) => {
+      box = now else return true
+      after.has_real_trips(box) or (was is some(earlier) and not before.has_real_trips(earlier))
+    })
+
+    kept_real_trips = checks.keeps_rule("a box's loads and drop-off rooms exist", trips_are_real)
+    proved require kept_real_trips
+
+    notes_match = contents.all_changes(before.contents, (id, _, _) => keeps_note(before, after, id))
+      and boxes.all_changes(before.boxes, (id, _, _) => keeps_note(before, after, id))
+    kept_notes_match = checks.keeps_rule("a note belongs to its box's owner", notes_match)
+    proved require kept_notes_match
   }
 }
+
+fn is_found(box: Box?) -> Bool { box?.verdict is some(:found(_)) }
 
 fn has_same_label(was: Box, now: Box) -> Bool {
   was.number == now.number and was.room_id == now.room_id and was.is_fragile == now.is_fragile
@@ -139,6 +173,19 @@ fn State.shares_closed_loads(self, one: Box?, other: Box?) -> Bool {
 // Whether every load that a box has been on is closed, apart from its latest.
 fn State.earlier_loads_are_closed(self, box: Box) -> Bool {
   box.trips.is_empty() or box.trips[..box.trips.size - 1].all(trip => @is_closed(trip.load))
+}
+
+fn State.has_real_trips(self, box: Box) -> Bool {
+  box.trips.all(trip => @loads.has(trip.load) and @rooms.has((trip.left else return true).room_id))
+}
+
+fn keeps_note(before: State, after: State, id: Str) -> Bool {
+  after.note_matches_box(id) or not before.note_matches_box(id)
+}
+
+fn State.note_matches_box(self, id: Str) -> Bool {
+  note = @contents.get(id) else return true
+  @boxes.get(id)?.owner_id == note.owner
 }
 
 spec fn State.is_valid(self) -> Bool {

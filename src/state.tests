@@ -13,7 +13,7 @@ fn new_box(owner_id: Str, number: records.BoxNumber = 9) -> Box {
 fn trip_on(load: Int) -> Trip { Trip { load, loaded: by_mo } }
 
 // Load 1 is closed, and 2 and 3 are open. Ann's boxes are for the den. One hasn't moved, one was
-// left in the hall by load 1, and one is on load 2.
+// left in the hall by load 1, one is on load 2, and one is found.
 fn sample_state() -> State {
   var sample = State {}
   sample.rooms.insert("den", Room { name: "Den", floor: "" })
@@ -25,6 +25,7 @@ fn sample_state() -> State {
   sample.boxes.insert("packed", new_box("ann", number: 1))
   sample.boxes.insert("moved", Box { ..new_box("ann", number: 2), trips: [trip] })
   sample.boxes.insert("riding", Box { ..new_box("ann", number: 3), trips: [trip_on(2)] })
+  sample.boxes.insert("found", Box { ..new_box("ann", number: 4), verdict: :found(by_mo) })
   sample.contents.insert("packed", note_by("ann", "Mugs"))
   sample
 }
@@ -87,11 +88,16 @@ test "only its owner or the coordinator says that a box is found or missing" {
 test "only its owner or the coordinator edits or removes a box" {
   (allowed, other) = (each("ann", "cora"), each("bo", "mo"))
   expect may_change_box(allowed, box => { box.room_id = "loft" })
-  expect is_allowed(allowed, db => db.boxes.remove("packed"))
+  expect is_allowed(allowed, remove_packed_box)
   expect not may_change_box(other, box => { box.room_id = "loft" })
   expect not may_change_box(other, box => { box.number = 7 })
   expect not may_change_box(other, box => { box.is_fragile = true })
-  expect not is_allowed(other, db => db.boxes.remove("packed"))
+  expect not is_allowed(other, remove_packed_box)
+}
+
+fn remove_packed_box(edit db: State) {
+  db.boxes.remove("packed")
+  db.contents.remove("packed")
 }
 
 test "only its owner changes the note of what's in a box" {
@@ -156,4 +162,33 @@ test "a closed load's boxes never change" {
 test "a box that has been on a load is never removed, even while the load is open" {
   expect refusal(db => db.boxes.remove("riding"))
     == "a box that has been on a load is never removed"
+}
+
+test "a box's loads and drop-off rooms exist" {
+  rule = "a box's loads and drop-off rooms exist"
+  nowhere = Placing { room_id: "nowhere", stamp: by_mo }
+  expect box_refusal("packed", box => box.trips.push(trip_on(4))) == rule
+  expect box_refusal(each("moved", "riding"), box => { box.trips[0].left = nowhere }) == rule
+}
+
+test "a note belongs to its box's owner" {
+  rule = "a note belongs to its box's owner"
+  expect refusal(db => db.contents.put(each("moved", "no box"), note_by("cora", "Cups"))) == rule
+  expect refusal(db => db.boxes.remove("packed")) == rule
+}
+
+test "a box that's found isn't edited or loaded" {
+  rule = "a box that's found isn't edited or loaded"
+  expect box_refusal("found", box => { box.room_id = "loft" }) == rule
+  expect box_refusal("found", box => { box.number = 7 }) == rule
+  expect box_refusal("found", box => box.trips.push(trip_on(2))) == rule
+  expect box_refusal("found", box => { box.verdict = :awaited }) is none
+}
+
+test "a sighting ends when its box is found" {
+  var seen = sample_state()
+  seen.sightings.insert("packed", Placing { room_id: "hall", stamp: by_mo })
+  found = Box { ..new_box("ann", number: 1), verdict: :found(by_mo) }
+  expect broken_rule(seen, "ann", db => db.boxes.put("packed", found))
+    == "a sighting ends when its box is found"
 }
