@@ -27,7 +27,7 @@ The brief is silent on these. Each has the answer that the app gives today.
 - Nobody can report a sighting in someone else's name, and a sighting ends when its box is found.
 
 ### Loads
-- A box is never on two open loads.
+- A box is never on two open loads, or on one load twice.
 - Only a mover or the coordinator can start or close a load, tick a box onto one, or record where it was left.
 - A load is never removed, and a closed one stays closed.
 - A closed load's boxes never change, though their rooms can still be recorded or corrected.

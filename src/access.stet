@@ -87,13 +87,42 @@ pub fn all_loads(db: State, user: User) -> List<(Int, Load)> {
 
 pub fn boxes_on(db: State, user: User, load_number: Int) -> List<(Text, Box)> {
   check_is_crew(user)
-  db.boxes.all_with_key(it => it.load, load_number).to_list()
+  db.boxes_on(load_number)
 }
 
 // All that the owner of a missing box learns about the others on its load.
 pub fn travelers(db: State, load_number: Int) -> List<Traveler> {
-  db.boxes.all_with_key(it => it.load, load_number).values().map(box => {
-    left = box.trip_on(load_number)?.left else return Traveler { number: box.number, left_in: none }
-    Traveler { number: box.number, left_in: rooms.in_use(db, left.room_id).name }
-  })
+  claim is_permutation(result, saved_travelers(db, load_number))
+  claim every (_, box) in db.boxes.entries() {
+    if box.trip_on(load_number)?.left is some(left) { db.rooms.row(left.room_id) is not none }
+  }
+
+  aboard = db.boxes_on(load_number)
+  listed = aboard.map(((_, box)) => traveler(db, load_number, box))
+  prove identical(listed, aboard.map(((_, box)) => as_traveler(db, load_number, box)))
+  listed
+}
+
+fn traveler(db: State, load_number: Int, box: Box) -> Traveler {
+  claim identical(result, as_traveler(db, load_number, box))
+  claim if box.trip_on(load_number)?.left is some(placing) {
+    db.rooms.row(placing.room_id) is not none
+  }
+
+  left = box.trip_on(load_number)?.left else return Traveler { number: box.number, left_in: none }
+  Traveler { number: box.number, left_in: rooms.in_use(db, left.room_id).name }
+}
+
+pub spec fn saved_travelers(db: State, load: Int) -> [Traveler] {
+  db.boxes.entries()
+    .filter(((_, box)) => box.was_on(load))
+    .map(((_, box)) => as_traveler(db, load, box))
+}
+
+pub spec fn as_traveler(db: State, load: Int, box: Box) -> Traveler {
+  if box.trip_on(load)?.left is some(left) and db.rooms.row(left.room_id) is some(room) {
+    Traveler { number: box.number, left_in: room.name }
+  } else {
+    Traveler { number: box.number, left_in: none }
+  }
 }

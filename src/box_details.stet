@@ -4,6 +4,7 @@ import ./access
 import ./boxes { ListedBox }
 import ./journeys { Step }
 import ./records { Contents }
+import ./search_rule
 import ./searches { Search }
 import ./state { State }
 import ./verdicts { Standing }
@@ -21,6 +22,10 @@ pub data BoxDetails {
 }
 
 export query get(user: User, db: State, id: Text) -> BoxDetails {
+  claim if succeeds {
+    db.boxes.row(id) is some(saved) and search_rule.is_search_for(db, saved, result.search)
+  }
+
   box = access.box_to_see(db, user, id)
   is_in_charge = access.is_in_charge(user, box)
   BoxDetails {

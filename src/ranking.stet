@@ -50,7 +50,7 @@ spec fn is_tally(counts: Map<Text, Size>, missing: Int, load: [Traveler]) -> Boo
   }
 }
 
-spec fn received(missing: Int, load: [Traveler], room: Text) -> Int {
+pub spec fn received(missing: Int, load: [Traveler], room: Text) -> Int {
   load.count(box => box.number != missing and box.left_in == room)
 }
 

@@ -42,5 +42,16 @@ pub data Box {
   searched: List<SearchedRoom> = [],
 }
 
-pub fn Box.trip_on(self, load: Int) -> Trip? { @trips.first_where(trip => trip.load == load) }
-pub fn Box.was_on(self, load: Int) -> Bool { @trips.any(trip => trip.load == load) }
+// The code and its claims both call these two, so each says by itself what it means.
+pub fn Box.trip_on(self, load: Int) -> Trip? {
+  claim (result is not none) == @was_on(load)
+  claim if result is some(found) { found.load == load and @trips.has(found) }
+
+  @trips.first_where(trip => trip.load == load)
+}
+
+pub fn Box.was_on(self, load: Int) -> Bool {
+  claim result == any trip in @trips { trip.load == load }
+
+  @trips.any(trip => trip.load == load)
+}

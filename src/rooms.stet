@@ -23,8 +23,19 @@ pub fn find(db: State, id: Str) -> ListedRoom {
 }
 
 pub fn named(db: State, name: Str) -> ListedRoom? {
+  // A saved room's name leads back to that room.
+  claim every id: Text {
+    if db.rooms.row(id)?.name == name { result?.id == id and result?.name == name }
+  }
+
   (id, room) = try db.rooms.find(it => it.name, unicode.name_key(name))
   ListedRoom(id, room)
+}
+
+pub spec fn is_only_one_named(db: State, id: Text, name: Text) -> Bool {
+  every other: Text {
+    if db.rooms.row(other)?.name == name { other == id }
+  }
 }
 
 pub fn check_exists(db: State, id: Str) {

@@ -138,7 +138,7 @@ pub State is saved_state.Stored {
     kept_used_rooms = checks.keeps_rule("a room that has boxes isn't removed", used_rooms_stay)
     proved require kept_used_rooms
 
-    // A proof starts from any rows at all, so the next two let off a row that was already wrong.
+    // A proof starts from any rows at all, so the next three let off a row that was already wrong.
     // None is, since every row counts as new when a release tests them.
     trips_are_real = boxes.all_changes(before.boxes, (_, was, now) => {
       box = now else return true
@@ -148,6 +148,15 @@ pub State is saved_state.Stored {
     kept_real_trips = checks.keeps_rule("a box's loads and drop-off rooms exist", trips_are_real)
     proved require kept_real_trips
 
+    // A second trip on a load would be left out of its searches.
+    one_trip_each = boxes.all_changes(before.boxes, (_, was, now) => {
+      if not repeats_a_load(now else return true) { return true }
+      was is some(box) and (repeats_a_load(box) or not before.earlier_loads_are_closed(box))
+    })
+
+    kept_one_trip = checks.keeps_rule("a box is on a load only once", one_trip_each)
+    proved require kept_one_trip
+
     notes_match = contents.all_changes(before.contents, (id, _, _) => keeps_note(before, after, id))
       and boxes.all_changes(before.boxes, (id, _, _) => keeps_note(before, after, id))
     kept_notes_match = checks.keeps_rule("a note belongs to its box's owner", notes_match)
@@ -156,6 +165,18 @@ pub State is saved_state.Stored {
 }
 
 fn is_found(box: Box?) -> Bool { box?.verdict is some(:found(_)) }
+
+fn repeats_a_load(box: Box) -> Bool {
+  claim result == not box.trips.all_distinct(trip => trip.load)
+
+  for i, trip in box.trips {
+    invariant box.trips[..i].all_distinct(it => it.load)
+
+    if box.trips[..i].any(earlier => earlier.load == trip.load) { return true }
+  }
+
+  false
+}
 
 fn has_same_label(was: Box, now: Box) -> Bool {
   was.number == now.number and was.room_id == now.room_id and was.is_fragile == now.is_fragile

@@ -1,6 +1,7 @@
 // The tables that the server saves. records.stet has their rows, and rules.stet says how those may
 // change.
 part rules
+part proofs/state
 
 import unicode
 import server/members
@@ -28,6 +29,9 @@ pub data BoxIndexes {
 pub BoxIndexes is store.Indexes<Text, Box> {
   fn add_keys(edit self, _id: Text, box: Box) {
     claim every id: Text { @room.has(id) == ((old @room).has(id) or id == box.room_id) }
+    claim every number: Int {
+      @load.has(number) == ((old @load).has(number) or box.was_on(number))
+    }
 
     @number.add_unique(box.number)
     @owner.add(box.owner_id)
@@ -56,6 +60,15 @@ pub fn State.is_open(self, load_number: Int) -> Bool {
 
 pub fn State.is_closed(self, load_number: Int) -> Bool {
   @loads.get(load_number)?.closed is not none
+}
+
+pub fn State.boxes_on(self, load_number: Int) -> List<(Text, Box)> {
+  // The index gives each of the load's boxes once, and no others.
+  claim is_permutation(result, @boxes.entries().filter(((_, box)) => box.was_on(load_number)))
+
+  aboard = @boxes.all_with_key(it => it.load, load_number).to_list()
+  proof is_whole_load(self, load_number, aboard)
+  aboard
 }
 
 pub fn State.is_room_in_use(self, id: Str) -> Bool {

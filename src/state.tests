@@ -192,3 +192,7 @@ test "a sighting ends when its box is found" {
   expect broken_rule(seen, "ann", db => db.boxes.put("packed", found))
     == "a sighting ends when its box is found"
 }
+
+test "a box is on a load only once" {
+  expect box_refusal("moved", box => box.trips.push(trip_on(1))) == "a box is on a load only once"
+}
