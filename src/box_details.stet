@@ -4,6 +4,7 @@ import ./access
 import ./boxes { ListedBox }
 import ./journeys { Step }
 import ./records { Contents }
+import ./roles { Role }
 import ./search_rule
 import ./searches { Search }
 import ./state { State }
@@ -22,6 +23,9 @@ pub data BoxDetails {
 }
 
 export query get(user: User, db: State, id: Text) -> BoxDetails {
+  claim succeeds
+    == (db.boxes.row(id) is some(saved)
+      and (saved.owner_id == user.id or user.role >= Role.mover.rank))
   claim if succeeds {
     db.boxes.row(id) is some(saved) and search_rule.is_search_for(db, saved, result.search)
   }

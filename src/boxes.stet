@@ -5,6 +5,7 @@ import server/private_rows { Private }
 import ./access
 import ./account
 import ./records { Box, BoxNumber, Contents }
+import ./roles { Role }
 import ./rooms { ListedRoom }
 import ./sightings
 import ./stages { Stage }
@@ -46,6 +47,8 @@ pub fn ListedBox.new(db: State, id: Str, box: Box) -> ListedBox {
 }
 
 export query list(user: User, db: State) -> List<ListedBox> {
+  claim succeeds == (user.role >= Role.mover.rank)
+
   access.all_boxes(db, user).map(((id, box)) => ListedBox(db, id, box))
 }
 
@@ -57,6 +60,14 @@ pub fn BoxRow.new(db: State, id: Str, box: Box, contents: Str = "") -> BoxRow {
 }
 
 export query mine(user: User, db: State) -> List<BoxRow> {
+  // It has all of the user's boxes, and nobody else's.
+  claim succeeds and every row in result { db.boxes.row(row.box.id)?.owner_id == user.id }
+  claim succeeds and every id: Text {
+    if db.boxes.row(id)?.owner_id == user.id {
+      any row in result { row.box.id == id }
+    }
+  }
+
   rows = access.own_boxes(db, user).map(((id, box)) => {
     BoxRow(db, id, box, contents: access.contents(db, user, id) else "")
   })

@@ -5,6 +5,7 @@ import ./account
 import ./boxes { ListedBox }
 import ./loads { Closing, Drop }
 import ./records { Box, Load }
+import ./roles { Role }
 import ./rooms { ListedRoom }
 import ./state { State }
 
@@ -32,6 +33,8 @@ fn ListedLoad.new(db: State, number: Int, load: Load, aboard: [(Text, Box)]) -> 
 
 // The newest come first. One that was closed with nothing on it is left out.
 export query list(user: User, db: State) -> List<ListedLoad> {
+  claim succeeds == (user.role >= Role.mover.rank)
+
   listed = access.all_loads(db, user).map(((number, load)) => {
     ListedLoad(db, number, load, access.boxes_on(db, user, number))
   })
@@ -54,6 +57,8 @@ fn Rider.new(db: State, load: Int, box_id: Str, box: Box) -> Rider {
 pub data LoadSheet { load: ListedLoad, riders: List<Rider>, closing: Closing }
 
 export query get(user: User, db: State, number: Int) -> LoadSheet {
+  claim succeeds == (user.role >= Role.mover.rank and db.loads.row(number) is not none)
+
   (load, aboard) = (access.load(db, user, number), access.boxes_on(db, user, number))
   riders = aboard.map(((id, box)) => Rider(db, number, id, box))
   LoadSheet {
@@ -67,6 +72,8 @@ export query get(user: User, db: State, number: Int) -> LoadSheet {
 pub data Candidate { box: ListedBox, obstacle: Text? }
 
 export query candidates(user: User, db: State) -> List<Candidate> {
+  claim succeeds == (user.role >= Role.mover.rank)
+
   unsorted = access.all_boxes(db, user).map(((id, box)) => {
     Candidate { box: ListedBox(db, id, box), obstacle: loads.why_not_loadable(db, box) }
   })

@@ -8,6 +8,7 @@ import ./account
 import ./boxes { ListedBox }
 import ./ranking { Lead, Traveler }
 import ./records { Box, SearchedRoom }
+import ./roles { Role }
 import ./rooms { ListedRoom }
 import ./search_rule
 import ./state { State }
@@ -56,6 +57,8 @@ fn MissingBox.new(db: State, id: Str, box: Box) -> MissingBox {
 
 // The box that has been missing the longest comes first.
 export query missing(user: User, db: State) -> List<MissingBox> {
+  claim succeeds == (user.role >= Role.mover.rank)
+
   // The crew are shown the same ranking as the owner, for each missing box and no others.
   claim if succeeds {
     every shown in result {

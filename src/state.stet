@@ -28,6 +28,10 @@ pub data BoxIndexes {
 
 pub BoxIndexes is store.Indexes<Text, Box> {
   fn add_keys(edit self, _id: Text, box: Box) {
+    claim every id: Text {
+      @owner.has(id) == ((old @owner).has(id) or id == box.owner_id)
+    }
+
     claim every id: Text { @room.has(id) == ((old @room).has(id) or id == box.room_id) }
     claim every number: Int {
       @load.has(number) == ((old @load).has(number) or box.was_on(number))

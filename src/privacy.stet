@@ -1,0 +1,71 @@
+// Proves that the note of what's in a box makes no difference to anyone but its owner. Nothing
+// calls this. It covers the three exports that look at a note, and main.stet claims that no other
+// does.
+import calls { Edit }
+import server/backend { User }
+import server/private_rows { Private }
+import ./box_details
+import ./boxes
+import ./records { Contents }
+import ./state { State }
+
+// A refusal could give a note away too, so it's compared like a reply.
+type Outcome<T, E> = replied(T) | refused(E)
+
+fn outcome<T, E>(call: fn() -> T fails E) -> Outcome<T, E> {
+  :replied(call() catch failure { return :refused(failure) })
+}
+
+fn rewrite_anothers_note(edit db: State, user: User, box_id: Text, text: Contents) {
+  if db.contents.get(box_id) is some(note) and note.owner != user.id {
+    db.contents.put(box_id, Private(note.owner, text))
+  }
+}
+
+pub fn details_hide_notes(
+  edit db: State,
+  user: User,
+  asked_id: Text,
+  box_id: Text,
+  text: Contents,
+) -> ProofOnly<Bool> fails nothing {
+  claim result
+
+  before = outcome(() => box_details.get(user, db, asked_id))
+  rewrite_anothers_note(edit db, user, box_id, text)
+  after = outcome(() => box_details.get(user, db, asked_id))
+  proof_only(identical(before, after))
+}
+
+pub fn own_list_hides_notes(
+  edit db: State,
+  user: User,
+  box_id: Text,
+  text: Contents,
+) -> ProofOnly<Bool> fails nothing {
+  claim result
+
+  before = outcome(() => boxes.mine(user, db))
+  rewrite_anothers_note(edit db, user, box_id, text)
+  after = outcome(() => boxes.mine(user, db))
+  proof_only(identical(before, after))
+}
+
+pub fn editing_hides_notes(
+  edit db: State,
+  user: User,
+  asked_id: Text,
+  change: Edit<Contents>,
+  box_id: Text,
+  text: Contents,
+) -> ProofOnly<Bool> fails nothing {
+  claim result
+
+  var as_it_was = copy db
+
+  // allow(lost-edit): only the reply matters, and each call needs its own state to edit.
+  before = outcome(() => boxes.set_contents(user, edit as_it_was, asked_id, change))
+  rewrite_anothers_note(edit db, user, box_id, text)
+  after = outcome(() => boxes.set_contents(user, edit db, asked_id, change))
+  proof_only(identical(before, after))
+}
