@@ -1,6 +1,6 @@
 import calls { Edit, Seen }
 import server/access_test { Customer }
-import server/scenarios { anonymous }
+import server/scenarios { TestClient, anonymous }
 import server/two_worlds
 import ./account { joined, signed_in }
 import ./boxes { Label }
@@ -32,13 +32,33 @@ test "only the coordinator can tell what someone's email address is" with scenar
   set_time_limit(5m)
   two_worlds.run(play, worlds => {
     (coordinator, (bo, _)) = (signed_in("coordinator"), invited("bo", :mover))
+    spot = start_a_search(coordinator)
+    outsiders = [copy bo, anonymous()]
     _ = worlds.secretly_either(
       owner: coordinator,
-      outsiders: [bo, anonymous()],
+      outsiders: outsiders,
       () => coordinator.post_call(Server.people.invite("Ann", "ann@example.com", :staff)),
       () => coordinator.post_call(Server.people.invite("Ann", "amy@example.com", :staff)),
     )
+
+    // Its box, load and room have to agree, so the test can't make this call up.
+    ticking = Server.searches.set_searched(spot, true)
+    statuses = outsiders.map(outsider => outsider.post_call(ticking).status())
+    expect statuses == [200, 401]
   })
+}
+
+// The coordinator loses a box of their own.
+fn start_a_search(coordinator: TestClient) -> Spot {
+  room_id = coordinator.send(Server.rooms.add(RoomDetails { name: "Den", floor: "" }))
+  load = coordinator.send(Server.loads.start(""))
+  ids = [1, 2].map(number => coordinator.send(Server.boxes.add(Label { number, room_id }, "")))
+  for id in ids { coordinator.send(Server.loads.set_aboard(id, load, true)) }
+  companion = Drop { load, box_id: ids[1], room_id: none }
+  coordinator.send(Server.loads.record_room(Seen.of(companion), room_id))
+  standing = coordinator.send(Server.boxes.mine())[0].standing
+  coordinator.send(Server.verdicts.report_missing(Seen.of(standing)))
+  Spot { box_id: ids[0], load, room_id }
 }
 
 test "only its owner can tell what's in a box" with scenarios {
