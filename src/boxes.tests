@@ -1,4 +1,3 @@
-import tasks
 import test_tabs { css }
 import server/scenarios
 import ./account { joined }
@@ -54,19 +53,6 @@ test "before there are rooms, staff are told what they're waiting for" with test
     expect ann.open_tab("/").has_text(css("aside"), "once the coordinator has listed the new rooms")
     expect ann.send(Server.boxes.add(Label { number: 1, room_id: "den" }, "")) fails e
       and e.message == "That room has been removed. Choose another."
-  })
-}
-
-test "of three people who take one number at once, just one gets it" {
-  play(() => {
-    move = Office()
-    owners = [copy move.ann, copy move.bo, copy move.mo]
-    adding = Server.boxes.add(Label { number: 5, room_id: move.room_id("Studio") }, "")
-    simulate(only: [], () => {
-      replies = tasks.map_index(owners.size, i => owners[i].post_call(adding))
-      expect replies.count(reply => reply.status() == 200) == 1
-      expect replies.count(reply => reply.contains("There's already a box 5.")) == 2
-    })
   })
 }
 

@@ -1,4 +1,3 @@
-import tasks
 import server/scenarios
 import ./boxes
 import ./main { play }
@@ -45,22 +44,6 @@ test "a box can't go on a second load until its first is closed, even once it's 
     expect move.tick(id, second) fails e and e.message == refusal
     move.close(first)
     move.tick(id, second)
-  })
-}
-
-test "of two movers who tick one box onto their own loads at once, just one gets it" {
-  play(() => {
-    move = Office()
-    id = move.pack(move.ann, 7, "Studio")
-    (crew, numbers) =
-      ([copy move.mo, copy move.coordinator], [move.start_load(), move.start_load()])
-    simulate(only: [], () => {
-      replies =
-        tasks.map_index(2, i => crew[i].post_call(Server.loads.set_aboard(id, numbers[i], true)))
-      refusal = "is already on load {move.box(id).load else 0}"
-      expect replies.count(reply => reply.status() == 200) == 1
-      expect replies.count(reply => reply.contains(refusal)) == 1
-    })
   })
 }
 

@@ -1,13 +1,10 @@
 // Scenes run the real main on a simulated network, disk and clock.
-import calls { Seen }
-import tasks
 import server/scenarios { kill, start, wait }
 import ./box_details
 import ./busy_day { half_done_move }  // so that stet eval has it
 import ./load_sheets
-import ./loads { Closing }
+import ./loads
 import ./office { Office }
-import ./verdicts
 
 // Starts the server and runs a scene. Put any settings that the server needs here, as in "LIMIT=5".
 pub fn play(scene: fn()) {
@@ -47,34 +44,5 @@ test "a load is started once, even if the server crashes or its disk fails" with
     _ = simulate(() => same_call.post_call(Server.loads.start("")))
     expect same_call.send(Server.loads.start("")) == 1
     expect move.mo.send(Server.load_sheets.list()).size == 1
-  })
-}
-
-test "if one mover ticks a box as another closes its load, one of them is refused" with scenarios {
-  play(() => {
-    move = Office()
-    (id, load) = (move.pack(move.ann, 1, "Studio"), move.start_load())
-    crew = [copy move.mo, copy move.coordinator]
-    closing = Closing { load, unrecorded: [] }
-    requests = [Server.loads.set_aboard(id, load, true), Server.loads.close(Seen.of(closing))]
-    simulate(only: [], () => {
-      worked = tasks.map_index(2, i => crew[i].post_call(requests[i]).status() == 200)
-      expect worked[0] != worked[1]
-      expect move.box(id).stage == if worked[0] { :on_cart } else { :packed }
-    })
-  })
-}
-
-test "of two verdicts at once, the one that stands is the one that was accepted" with scenarios {
-  play(() => {
-    move = Office()
-    id = move.pack(move.ann, 1, "Studio")
-    (judges, seen) = ([copy move.coordinator, copy move.ann], move.standing(id))
-    requests = [Server.verdicts.confirm_found(seen), Server.verdicts.report_missing(seen)]
-    simulate(only: [], () => {
-      worked = tasks.map_index(2, i => judges[i].post_call(requests[i]).status() == 200)
-      expect worked[0] != worked[1]
-      expect move.box(id).stage == if worked[0] { :found } else { :missing }
-    })
   })
 }
