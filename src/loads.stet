@@ -3,6 +3,7 @@ import calls { Seen }
 import server/backend { Tx, User }
 import ./access
 import ./records { Box, BoxNumber, CartName, Load, Placing, Trip }
+import ./roles { Role }
 import ./rooms
 import ./sightings
 import ./state { State, stamp }
@@ -29,6 +30,15 @@ export mutation set_aboard(
   load: Int,
   is_aboard: Bool,
 ) {
+  // The store's rules would hold if every tick were refused, so this says which mustn't be.
+  spec is_free = (old db).boxes.row(box_id) is some(saved)
+    and saved.verdict is not :found(_)
+    and every trip in saved.trips { (old db).is_closed(trip.load) }
+  claim if is_free and user.role >= Role.mover.rank and (old db).is_open(load) { succeeds }
+  claim if succeeds and is_aboard {
+    db.boxes.row(box_id) is some(saved) and saved.trips.last()?.load == load
+  }
+
   if access.load(db, user, load).closed is not none {
     fail calls.invalid("Load {load} has been closed, so its boxes can't change.")
   }
@@ -67,6 +77,12 @@ export mutation record_room(
   seen: Seen<Drop>,
   room_id: Text?,
 ) {
+  // The room that the mover gave is the one that a search will count.
+  claim if succeeds {
+    db.boxes.row(seen.value.box_id) is some(saved)
+      and saved.trip_on(seen.value.load)?.left?.room_id == room_id
+  }
+
   Drop { load, box_id, .. } = seen.value
   access.check_is_crew(user)
   var box = access.box_to_see(db, user, box_id)

@@ -9,10 +9,16 @@ import ./state { State }
 pub data RoomProgress { room: ListedRoom, boxes: List<BoxRow>, is_complete: Bool }
 
 export query by_room(coordinator: Staff, db: State) -> List<RoomProgress> {
+  claim succeeds and every shown in result { shown.is_complete == is_done(db, shown.room.id) }
+
   rooms.in_name_order(db).map(room => progress_of(coordinator, db, room))
 }
 
 export query of_room(coordinator: Staff, db: State, id: Text) -> RoomProgress {
+  claim if succeeds {
+    result.room.id == id and result.is_complete == is_done(db, id)
+  }
+
   progress_of(coordinator, db, rooms.find(db, id))
 }
 
@@ -27,13 +33,17 @@ fn progress_of(coordinator: Staff, db: State, room: ListedRoom) -> RoomProgress 
 }
 
 fn is_complete(db: State, room_id: Text) -> Bool {
-  // Nobody is told that a room is done while one of its boxes is still unaccounted for.
-  spec all_are_found = every id: Text {
-    if db.boxes.row(id) is some(box) and box.room_id == room_id { box.verdict is :found(_) }
-  }
-
-  claim result == (all_are_found and any id: Text { db.boxes.row(id)?.room_id == room_id })
+  claim result == is_done(db, room_id)
 
   belonging = db.boxes.all_with_key(it => it.room, room_id).values()
   not belonging.is_empty() and belonging.all(box => box.verdict is :found(_))
+}
+
+// Nobody is told that a room is done while one of its boxes is still unaccounted for.
+spec fn is_done(db: State, room_id: Text) -> Bool {
+  all_are_found = every id: Text {
+    if db.boxes.row(id) is some(box) and box.room_id == room_id { box.verdict is :found(_) }
+  }
+
+  all_are_found and any id: Text { db.boxes.row(id)?.room_id == room_id }
 }

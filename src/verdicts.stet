@@ -3,6 +3,7 @@ import calls { Seen }
 import server/backend { Tx, User }
 import ./access
 import ./records { Box, BoxNumber, Verdict }
+import ./roles { Role }
 import ./state { State, stamp }
 
 // What a verdict depends on. A box's trips are left out, since movers may record those late.
@@ -25,15 +26,31 @@ pub fn Standing.new(box_id: Str, box: Box) -> Standing {
 }
 
 export mutation confirm_found(user: User, edit db: State, edit tx: Tx, seen: Seen<Standing>) {
+  claim succeeds == may_give(old db, user, seen.value)
+  claim if succeeds { db.boxes.row(seen.value.box_id)?.verdict is some(:found(_)) }
+
   give(edit db, user, seen, :found(stamp(tx)))
 }
 
 export mutation report_missing(user: User, edit db: State, edit tx: Tx, seen: Seen<Standing>) {
+  claim succeeds == may_give(old db, user, seen.value)
+  claim if succeeds {
+    db.boxes.row(seen.value.box_id)?.verdict is some(:missing(_))
+  }
+
   give(edit db, user, seen, :missing(stamp(tx)))
 }
 
 export mutation take_back(user: User, edit db: State, seen: Seen<Standing>) {
   give(edit db, user, seen, :awaited)
+}
+
+// The store's rules would hold if every verdict were refused. This says which have to be accepted:
+// those of the box's owner or the coordinator, from a screen that's up to date.
+spec fn may_give(db: State, user: User, seen: Standing) -> Bool {
+  db.boxes.row(seen.box_id) is some(box)
+    and (box.owner_id == user.id or user.role >= Role.coordinator.rank)
+    and seen == Standing(seen.box_id, box)
 }
 
 fn give(edit db: State, user: User, seen: Seen<Standing>, verdict: Verdict) {
