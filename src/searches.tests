@@ -129,3 +129,26 @@ test "the oldest report comes first, and one with no rooms to search says why" w
     ]
   })
 }
+
+test "a room that's renamed keeps its companions and its tick, and takes its new place" {
+  play(() => {
+    move = Office()
+    (lost, room_id) = (lose_a_box(move), move.room_id("Room 10"))
+    move.ann.send(Server.searches.set_searched(Spot { box_id: lost, load: 1, room_id }, true))
+
+    // Another room then takes its old name, and two names differ only by an accent.
+    for (from, to) in [("Room 10", "Annex"), ("Atrium", "Room 10"), ("kitchen", "Ánnex")] {
+      floor = if from == "Room 10" { "Upstairs" } else { "Ground floor" }
+      change = calls.Edit.of(
+        rooms.RoomDetails { name: from, floor },
+        rooms.RoomDetails { name: to, floor },
+      )
+      _ = move.coordinator.send(Server.rooms.update(move.room_id(from), change))
+    }
+
+    search = move.ann.send(Server.box_details.get(lost)).search else panic("it's missing")
+    expect search.rooms.map(it => "{it.room.name}: {it.numbers[0]}")
+      == ["Annex: 5", "Room 2: 2", "Ánnex: 6", "Studio: 3"]
+    expect rooms_to_search(move, lost) == ["Room 2", "Ánnex", "Studio"]
+  })
+}

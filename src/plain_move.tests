@@ -1,0 +1,193 @@
+// Plays random moves on the server and on a plain model of NOTES.md, and compares what each accepts
+// and what owners are shown. The model shares no logic with the server, and keeps a list of boxes
+// for each load, where the server keeps a list of loads for each box.
+import calls { Seen }
+import random
+import server/scenarios { Reply }
+import ./box_details
+import ./loads { Closing, Drop }
+import ./main { play }
+import ./office { Office }
+import ./records { BoxNumber }
+import ./searches { Search, Spot }
+import ./verdicts
+
+// These are in name order. Boxes, loads and rooms are all counted from 0 here.
+const room_names: List<Text> = ["kitchen", "Room 2", "Room 10"]
+const box_count = 6
+
+// The numbers go down, so that a list which forgets to sort them is noticed.
+fn number_of(box: Int) -> BoxNumber { BoxNumber.of(12 - box) else panic("there are six boxes") }
+
+type Said = nothing | missing | found
+
+type Step =
+  | tick(load: Int, box: Int, is_aboard: Bool)
+  | leave(load: Int, box: Int, room: Int?)
+  | close(load: Int)
+  | say(box: Int, said: Said)
+  | search(load: Int, box: Int, room: Int)
+
+data Cart { is_open: Bool = true, boxes: List<Int> = [], left_in: Map<Int, Int> = Map() }
+
+data Model {
+  carts: List<Cart> = [],
+  ticks: List<(Int, Int)> = [],  // a load and a box, oldest first
+  said: List<Said> = List.filled(box_count, Said.nothing),
+  searched: List<(Int, Int, Int)> = [],  // a load, a box and a room
+}
+
+fn Model.latest_load(self, box: Int) -> Int? {
+  @ticks.last_where(it => it.1 == box).map(it => it.0)
+}
+
+// Returns whether the step is accepted.
+fn Model.apply(edit self, step: Step) -> Bool {
+  match step {
+    :tick(load, box, is_aboard) => return @tick(load, box, is_aboard)
+    :leave(load, box, room) => {
+      if not @carts[load].boxes.has(box) { return false }
+      _ = @carts[load].left_in.swap_remove(box)
+      if room is some(it) { @carts[load].left_in[box] = it }
+    }
+    :close(load) => @carts[load].is_open = false
+    :say(box, said) => {
+      @said[box] = said
+      @searched.retain(it => it.1 != box)
+    }
+    :search(load, box, room) => {
+      if @said[box] != :missing or @latest_load(box) != load { return false }
+      @searched.push((load, box, room))
+    }
+  }
+
+  true
+}
+
+fn Model.tick(edit self, load: Int, box: Int, is_aboard: Bool) -> Bool {
+  if not @carts[load].is_open { return false }
+  if @carts[load].boxes.has(box) == is_aboard { return true }
+  if is_aboard {
+    if @said[box] == :found or @carts.any(it => it.is_open and it.boxes.has(box)) { return false }
+    @carts[load].boxes.push(box)
+    @ticks.push((load, box))
+  } else {
+    if @carts[load].left_in.has(box) { return false }
+    @carts[load].boxes.retain(it => it != box)
+    @ticks.retain(it => it != (load, box))
+  }
+
+  true
+}
+
+fn Model.search_lines(self, box: Int) -> List<Text> {
+  if @said[box] != :missing { return [] }
+  load = @latest_load(box) else return []
+  others = @carts[load].boxes.filter(it => it != box)
+  var lines: List<Text> = ["load {load + 1}, with {others.size}"]
+  for count in reverse 1..box_count {
+    for room, name in room_names {
+      numbers =
+        others.filter(it => @carts[load].left_in.get(it) == room).map(it => Int(number_of(it)))
+      if numbers.size == count {
+        lines.push(line(name, count, numbers.sorted(), @searched.has((load, box, room))))
+      }
+    }
+  }
+
+  lines
+}
+
+fn shown_lines(shown: Search?) -> List<Text> {
+  search = shown else return []
+  var lines: List<Text> = ["load {search.load}, with {search.companions}"]
+  for it in search.rooms {
+    lines.push(line(it.room.name, it.companions, it.numbers, it.searched_by is not none))
+  }
+
+  lines
+}
+
+fn line(room: Str, count: Int, numbers: [Int], is_searched: Bool) -> Text {
+  "{room}: {count} ({numbers.map(it => "{it}").join(" ")}), searched: {is_searched}"
+}
+
+// Takes a step on the server, from a screen that shows what the model does.
+fn send(move: Office, ids: [Text], model: Model, step: Step) -> Reply {
+  room_ids = room_names.map(name => move.room_id(name))
+  match step {
+    :tick(load, box, is_aboard) =>
+      move.mo.post_call(Server.loads.set_aboard(ids[box], load + 1, is_aboard))
+    :leave(load, box, room) => {
+      room_id = model.carts[load].left_in.get(box).map(it => copy room_ids[it])
+      seen = Seen.of(Drop { load: load + 1, box_id: ids[box], room_id })
+      move.mo.post_call(Server.loads.record_room(seen, room.map(it => copy room_ids[it])))
+    }
+    :close(load) => {
+      cart = model.carts[load]
+      unrecorded = cart.boxes.filter(it => not cart.left_in.has(it)).map(number_of).sorted()
+      move.mo.post_call(Server.loads.close(Seen.of(Closing { load: load + 1, unrecorded })))
+    }
+    :say(box, said) => {
+      seen = move.standing(ids[box])
+      move.ann.post_call(match said {
+        :nothing => Server.verdicts.take_back(seen)
+        :missing => Server.verdicts.report_missing(seen)
+        :found => Server.verdicts.confirm_found(seen)
+      })
+    }
+    :search(load, box, room) => {
+      spot = Spot { box_id: ids[box], load: load + 1, room_id: room_ids[room] }
+      move.ann.post_call(Server.searches.set_searched(spot, true))
+    }
+  }
+}
+
+// Most steps fill and empty the open carts, so that boxes have several companions and loads.
+fn random_step(edit rng: random.Rng, model: Model) -> Step {
+  open = List.filled_by(model.carts.size, i => i).filter(i => model.carts[i].is_open)
+  load = if rng.below(5) == 0 { rng.below(model.carts.size) } else { open[rng.below(open.size)] }
+  (box, room) = (rng.below(box_count), rng.below(room_names.size))
+  match rng.below(24) {
+    0..=6 => :tick(load, box, true)
+    7 => :tick(load, box, false)
+    8..=15 => :leave(load, box, some(room))
+    16 => :leave(load, box, none)
+    17 => :close(load)
+    18..=19 => :say(box, :missing)
+    20 => :say(box, Said.all[rng.below(3)])
+    else => :search(load, box, room)
+  }
+}
+
+test "the server accepts and shows what a plain model of the move does" (seed: u32) with scenarios {
+  set_time_limit(5m)
+  play(() => {
+    move = Office()
+    ids = List.filled_by(box_count, box => move.pack(move.ann, number_of(box), "Studio"))
+    var rng = random.new(seed), model = Model {}
+    for _ in 0..100 {
+      while model.carts.count(it => it.is_open) < 2 {
+        model.carts.push(Cart {})
+        expect move.start_load() == model.carts.size
+      }
+
+      step = random_step(edit rng, model)
+      status = send(move, ids, model, step).status()
+      is_accepted = model.apply(step)
+      expect status == if is_accepted { 200 } else { 400 }
+
+      reports = move.mo.send(Server.searches.missing())
+      expect reports.size == model.said.count(it => it == :missing)
+      for box, id in ids {
+        expect shown_lines(reports.first_where(it => it.box.id == id)?.search)
+          == model.search_lines(box)
+      }
+    }
+
+    for box, id in ids {
+      expect shown_lines(move.ann.send(Server.box_details.get(id)).search)
+        == model.search_lines(box)
+    }
+  })
+}
