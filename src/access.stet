@@ -97,10 +97,7 @@ pub fn travelers(db: State, load_number: Int) -> List<Traveler> {
     if box.trip_on(load_number)?.left is some(left) { db.rooms.row(left.room_id) is not none }
   }
 
-  aboard = db.boxes_on(load_number)
-  listed = aboard.map(((_, box)) => traveler(db, load_number, box))
-  prove identical(listed, aboard.map(((_, box)) => as_traveler(db, load_number, box)))
-  listed
+  db.boxes_on(load_number).map(((_, box)) => traveler(db, load_number, box))
 }
 
 fn traveler(db: State, load_number: Int, box: Box) -> Traveler {

@@ -170,8 +170,6 @@ fn repeats_a_load(box: Box) -> Bool {
   claim result == not box.trips.all_distinct(trip => trip.load)
 
   for i, trip in box.trips {
-    invariant box.trips[..i].all_distinct(it => it.load)
-
     if box.trips[..i].any(earlier => earlier.load == trip.load) { return true }
   }
 

@@ -2,6 +2,7 @@
 // the saved boxes, which refer to a room by its id.
 part of searches
 
+// Counting by name misses no companion, and adds none if no other room has that name.
 proof fn counts_agree(
   db: State,
   box: Box,
@@ -20,12 +21,10 @@ proof fn counts_agree(
     search_rule.received(db, box, load, room_id) == ranking.received(box.number, travelers, name)
   }
 
-  saved = db.boxes.entries()
-  prove ranking.received(box.number, travelers, name)
-    == ranking.received(box.number, access.saved_travelers(db, load), name)
-  counts_of_rows_agree(db, saved, box.number, load, room_id, name)
+  counts_of_rows_agree(db, db.boxes.entries(), box.number, load, room_id, name)
 }
 
+// The same for any list of boxes, by induction.
 proof fn counts_of_rows_agree(
   db: State,
   rows: [(Text, Box)],
@@ -59,6 +58,7 @@ spec fn describes(db: State, shown: RoomToSearch, lead: Lead) -> Bool {
   }
 }
 
+// A lead's name came from a saved room, which is therefore the one that's shown.
 proof fn lead_is_true(
   db: State,
   box: Box,
@@ -75,8 +75,6 @@ proof fn lead_is_true(
   claim shown.companions == search_rule.received(db, box, load, shown.room.id)
 
   prove any other in travelers { other.left_in == lead.room }
-  prove any other in access.saved_travelers(db, load) { other.left_in == lead.room }
-  prove db.rooms.row(shown.room.id)?.name == lead.room
 
   counts_agree(db, box, load, travelers, shown.room.id, lead.room)
 }
@@ -113,14 +111,9 @@ proof fn ranks_the_saved_boxes(
       any lead in shown { lead.room.id == room_id }
     }
   } by {
-    prove db.rooms.row(room_id) is not none
     if db.rooms.row(room_id) is some(room) {
       counts_agree(db, box, load, travelers, room_id, room.name)
       prove any other in travelers { other.number != box.number and other.left_in == room.name }
-      prove any lead in leads { lead.room == room.name }
-      if leads.find_where(lead => lead.room == room.name) is some(i) {
-        prove shown[i].room.id == room_id
-      }
     }
   }
 }
