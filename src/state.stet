@@ -37,6 +37,10 @@ pub BoxIndexes is store.Indexes<Text, Box> {
       @load.has(number) == ((old @load).has(number) or box.was_on(number))
     }
 
+    claim every id: Text {
+      @left_in.has(id) == ((old @left_in).has(id) or was_left_in(box, id))
+    }
+
     @number.add_unique(box.number)
     @owner.add(box.owner_id)
     @room.add(box.room_id)
@@ -45,6 +49,10 @@ pub BoxIndexes is store.Indexes<Text, Box> {
       if trip.left is some(left) { @left_in.add(left.room_id) }
     }
   }
+}
+
+spec fn was_left_in(box: Box, room_id: Text) -> Bool {
+  any trip in box.trips { trip.left?.room_id == room_id }
 }
 
 pub type State {
@@ -75,7 +83,12 @@ pub fn State.boxes_on(self, load_number: Int) -> List<(Text, Box)> {
   aboard
 }
 
-pub fn State.is_room_in_use(self, id: Str) -> Bool {
+pub fn State.is_room_in_use(self, id: Text) -> Bool {
+  // Removing a room and the rule against it both ask this, so they'd share a mistake here.
+  claim every box_id: Text {
+    if @boxes.row(box_id) is some(box) and (box.room_id == id or was_left_in(box, id)) { result }
+  }
+
   @boxes.count_by(it => it.room, id) > 0 or @boxes.count_by(it => it.left_in, id) > 0
 }
 
