@@ -1,6 +1,5 @@
 // Proves that the note of what's in a box makes no difference to anyone but its owner. Nothing
-// calls this. It covers the three exports that look at a note, and main.stet claims that no other
-// does.
+// calls this. It covers the three exports that call access.contents, so add any new one that does.
 import calls { Edit }
 import server/backend { User }
 import server/private_rows { Private }
