@@ -62,6 +62,13 @@ pub fn boxes_for_room(db: State, _coordinator: Staff, room_id: Str) -> List<(Tex
 }
 
 pub fn own_boxes(db: State, user: User) -> List<(Text, Box)> {
+  claim every (id, _) in result { db.boxes.row(id)?.owner_id == user.id }
+  claim every id: Text {
+    if db.boxes.row(id)?.owner_id == user.id {
+      any row in result { row.0 == id }
+    }
+  }
+
   db.boxes.all_with_key(it => it.owner, user.id).to_list()
 }
 

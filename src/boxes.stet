@@ -56,6 +56,8 @@ export query list(user: User, db: State) -> List<ListedBox> {
 pub data BoxRow { box: ListedBox, standing: Standing, contents: Text }
 
 pub fn BoxRow.new(db: State, id: Str, box: Box, contents: Str = "") -> BoxRow {
+  claim result.box.id == id
+
   BoxRow { box: ListedBox(db, id, box), standing: Standing(id, box), contents }
 }
 
@@ -68,10 +70,13 @@ export query mine(user: User, db: State) -> List<BoxRow> {
     }
   }
 
-  rows = access.own_boxes(db, user).map(((id, box)) => {
+  owned = access.own_boxes(db, user)
+  rows = owned.map(((id, box)) => {
     BoxRow(db, id, box, contents: access.contents(db, user, id) else "")
   })
 
+  // Each of their boxes has a row.
+  prove rows.size == owned.size and every i in 0..owned.size { rows[i].box.id == owned[i].0 }
   rows.sorted_by(row => row.box.number)
 }
 
