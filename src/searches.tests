@@ -152,3 +152,24 @@ test "a room that's renamed keeps its companions and its tick, and takes its new
     expect rooms_to_search(move, lost) == ["Room 2", "Ánnex", "Studio"]
   })
 }
+
+test "rooms that differ only by a zero or an accent tie in the order of the list of rooms" {
+  in_order: List<records.RoomName> = ["Room 1.01", "Room 1.1", "Rose", "Rosé"]
+  as_added = if each(false, true) { in_order.reversed() } else { copy in_order }
+  play(() => {
+    var move = Office()
+    lost = move.pack(move.ann, 9, "Studio")
+    var drops: List<(Text, Text)> = [(lost, "Studio")]
+    for i, name in as_added {
+      details = rooms.RoomDetails { name, floor: "" }
+      move.room_ids[name] = move.coordinator.send(Server.rooms.add(details))
+      drops.push((move.pack(move.bo, i + 1, name), name))
+    }
+
+    move.deliver(drops)
+    move.report_missing(lost)
+    expect rooms_to_search(move, lost) == in_order.map(name => "{name}")
+    listed = move.ann.send(Server.rooms.list()).map(room => copy room.name)
+    expect listed.filter(name => in_order.has(name)) == in_order
+  })
+}
