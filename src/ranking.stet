@@ -56,6 +56,11 @@ pub spec fn received(missing: Int, load: [Traveler], room: Text) -> Int {
 
 spec fn may_come_before(first: Lead, second: Lead) -> Bool {
   first.companions > second.companions
-    or (first.companions == second.companions
-      and text_order.sort_key(first.room) <= text_order.sort_key(second.room))
+    or (first.companions == second.companions and is_in_name_order(first.room, second.room))
+}
+
+// If two names sort alike, as Room 01 and Room 1 do, their exact spelling decides.
+pub spec fn is_in_name_order(first: Text, second: Text) -> Bool {
+  text_order.sort_key(first) < text_order.sort_key(second)
+    or (text_order.sort_key(first) == text_order.sort_key(second) and first < second)
 }

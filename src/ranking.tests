@@ -41,3 +41,18 @@ test "the ranking matches one that tries each count from the highest down" (
   for place in companions { rooms.push(place.map(it => Text(it.name))) }
   expect ranked(rooms) == expected
 }
+
+table Alike | text: Str {
+  plain     | "Rose 1"
+  accent    | "Rosé 1"
+  zero      | "Rose 01"
+  other     | "Rose 2"
+}
+
+test "the order in which boxes were packed makes no difference to the ranking" (
+  companions: List<Alike>,
+) {
+  load =
+    List.filled_by(companions.size, i => Traveler { number: i + 1, left_in: companions[i].text })
+  expect rank(0, load) == rank(0, load.reversed())
+}

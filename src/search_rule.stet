@@ -1,5 +1,5 @@
 // The brief's ranking, said in terms of the saved boxes and rooms. Only claims use this.
-import extra/text_order
+import ./ranking
 import ./records { Box }
 import ./searches { RoomToSearch, Search }
 import ./state { State }
@@ -45,5 +45,5 @@ pub spec fn received(db: State, box: Box, load: Int, room_id: Text) -> Int {
 spec fn may_come_before(first: RoomToSearch, second: RoomToSearch) -> Bool {
   first.companions > second.companions
     or (first.companions == second.companions
-      and text_order.sort_key(first.room.name) <= text_order.sort_key(second.room.name))
+      and ranking.is_in_name_order(first.room.name, second.room.name))
 }
