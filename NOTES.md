@@ -6,7 +6,7 @@ The brief is silent on these. Each has the answer that the app gives today.
 - **Which load counts for a box that has been on several?** The latest, since that's where it was last seen.
 - **Does a companion count if it's missing too, or has been moved again?** Yes. It counts for the room where a mover recorded leaving it from that load.
 - **Is a box still on a load once it has been left in a room?** Yes, until a mover closes the load. So a box that was left in the wrong room waits for that before it's ticked onto another.
-- **What is name order?** A person's: capitals and accents make no difference, and Room 2 comes before Room 10. Names that differ only by accents or leading zeros may come in either order.
+- **What is name order?** A person's: capitals and accents make no difference, and Room 2 comes before Room 10. Names that differ only by accents or leading zeros go by their exact spelling, so Room 01 comes before Room 1.
 - **Who may join?** Anyone who can reach the app and confirms their email address. They join as staff. share/joining.stet can make it by invitation only.
 
 ## Rules that always hold

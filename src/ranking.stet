@@ -1,5 +1,6 @@
 // Ranks the rooms to search for a missing box. Its companions are the other boxes on its load.
 import extra/text_order
+import ./room_names
 
 // A box on a load, and the name of the room that it was left in, if that was recorded.
 pub data Traveler { number: Int, left_in: Text? }
@@ -28,7 +29,7 @@ pub fn rank(missing: Int, load: [Traveler]) -> List<Lead> {
   claim every i in 1..result.size { may_come_before(result[i - 1], result[i]) }
 
   leads = tally(missing, load).map((room, companions) => Lead { room, companions })
-  leads.sorted_by(lead => (-lead.companions, text_order.sort_key(lead.room)))
+  leads.sorted_by(lead => (-lead.companions, room_names.order_key(lead.room)))
 }
 
 fn tally(missing: Int, load: [Traveler]) -> Map<Text, Size> {

@@ -1,9 +1,9 @@
 // The rooms of the new office. Everyone chooses from them, and the coordinator keeps the list.
 import calls { Edit, Seen }
 import unicode
-import extra/text_order
 import server/backend { Staff, Tx, User }
 import ./records { Floor, Room, RoomName }
+import ./room_names
 import ./state { State }
 
 pub data RoomDetails { name: RoomName, floor: Floor }
@@ -45,9 +45,8 @@ pub fn check_exists(db: State, id: Str) {
 }
 
 pub fn in_name_order(db: State) -> List<ListedRoom> {
-  var listed = db.rooms.all().map(row => ListedRoom(row.key(), row.value()))
-  text_order.sort_by(edit listed, room => room.name)
-  listed
+  listed = db.rooms.all().map(row => ListedRoom(row.key(), row.value()))
+  listed.sorted_by(room => room_names.order_key(room.name))
 }
 
 export query list(_: User, db: State) -> List<ListedRoom> { in_name_order(db) }
