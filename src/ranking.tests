@@ -14,6 +14,11 @@ test "ties are in a person's name order" {
     == ["atrium: 1", "Étage: 1", "Room 2: 1", "Room 10: 1", "Zoo: 1"]
 }
 
+test "what doesn't show in a name doesn't move it" {
+  expect ranked([none, "Room  9", "Room 2", "\u{200b}Atrium"])
+    == ["\u{200b}Atrium: 1", "Room 2: 1", "Room  9: 1"]
+}
+
 test "a box isn't its own companion" {
   expect ranked(["Studio", "Studio", "Den"]) == ["Den: 1", "Studio: 1"]
   expect ranked(["Studio"]).is_empty()

@@ -47,3 +47,18 @@ test "the coordinator renames a room, and removes one only if no box needs it" w
     }
   })
 }
+
+test "a space or a character that doesn't show can't make a name into a new one" {
+  play(() => {
+    move = Office()
+    twins: List<RoomName> = ["Room  2", "Room\u{a0}2", "\u{200b}Room 2"]
+    for name in twins {
+      expect move.coordinator.send(Server.rooms.add(RoomDetails { name, floor: "" })) fails e
+        and e.message == "There's already a room called Room 2."
+    }
+
+    unseen = RoomDetails { name: "\u{ad}", floor: "" }
+    expect move.coordinator.send(Server.rooms.add(unseen)) fails e
+      and e.message == "Enter the room's name."
+  })
+}
