@@ -62,3 +62,37 @@ test "a space or a character that doesn't show can't make a name into a new one"
       and e.message == "Enter the room's name."
   })
 }
+
+// A page draws each of these as one space.
+table Gap  | text: Str {
+  space    | " "
+  double   | "  "
+  tab      | "\t"
+  no_break | "\u{a0}"
+  split    | " \u{200b} "
+}
+
+// It draws these as nothing.
+table Unseen     | text: Str {
+  nothing        | ""
+  zero_width     | "\u{200b}"
+  soft_hyphen    | "\u{ad}"
+  direction_mark | "\u{200e}"
+  order_mark     | "\u{feff}"
+}
+
+test "a name is sorted and taken as it reads" (gap: Gap, first: Unseen, second: Unseen) {
+  typed =
+    RoomName.of("{first.text}Ro{second.text}om{gap.text}5{first.text}") else panic("it's short")
+  var db = State {}
+  save(edit db, "six", RoomDetails { name: "Room 6", floor: "" })
+  save(edit db, "five", RoomDetails { name: typed, floor: "" })
+  save(edit db, "four", RoomDetails { name: "Room 4", floor: "" })
+  expect in_name_order(db).map(room => copy room.id) == ["four", "five", "six"]
+
+  // Only that room may take the plain spelling, and then no other may take the odd one.
+  (other, plain) = (each("new", "four"), RoomDetails { name: "room 5", floor: "" })
+  expect save(edit db, other, plain) fails e and e.kind is :invalid
+  save(edit db, "five", plain)
+  expect save(edit db, other, RoomDetails { name: typed, floor: "" }) fails e and e.kind is :invalid
+}
