@@ -41,6 +41,7 @@ The brief is silent on these. Each has the answer that the app gives today.
 
 ## Other rules
 - Box numbers go from 1 to 99,999, and are shared by the whole office. Anyone who has signed in can tell which are taken.
+- Rooms' names are sorted and told apart as they read, so an extra space or a character that doesn't show makes no difference. If two saved rooms already read the same, editing either means renaming it.
 - Any mover can work any load, since crews work together.
 - A load can be closed with boxes that have no room recorded, after a warning.
 - A box can be confirmed found or reported missing at any stage, since owners carry boxes themselves and movers forget to tick.

@@ -1,5 +1,4 @@
 // Ranks the rooms to search for a missing box. Its companions are the other boxes on its load.
-import extra/text_order
 import ./room_names
 
 // A box on a load, and the name of the room that it was left in, if that was recorded.
@@ -62,6 +61,6 @@ spec fn may_come_before(first: Lead, second: Lead) -> Bool {
 
 // If two names sort alike, as Room 01 and Room 1 do, their exact spelling decides.
 pub spec fn is_in_name_order(first: Text, second: Text) -> Bool {
-  text_order.sort_key(first) < text_order.sort_key(second)
-    or (text_order.sort_key(first) == text_order.sort_key(second) and first < second)
+  room_names.sort_key(first) < room_names.sort_key(second)
+    or (room_names.sort_key(first) == room_names.sort_key(second) and first < second)
 }

@@ -85,12 +85,16 @@ fn details_of(db: State, id: Str) -> RoomDetails {
 }
 
 fn save(edit db: State, id: Str, details: RoomDetails) {
-  if named(db, details.name) is some(other) and other.id != id {
-    fail calls.invalid("There's already a room called {other.name}.", field: "name")
+  if room_names.as_it_reads(details.name).is_empty() {
+    fail calls.invalid("Enter the room's name.", field: "name")
   }
 
-  // A space in front of a name would put it first in name order.
-  name = RoomName.of(Text(unicode.trim(details.name)))
-    else fail calls.invalid("Enter the room's name.", field: "name")
+  for (other_id, other) in db.rooms.all().to_list() {
+    if other_id != id and room_names.read_the_same(other.name, details.name) {
+      fail calls.invalid("There's already a room called {other.name}.", field: "name")
+    }
+  }
+
+  name = RoomName.of(Text(unicode.trim(details.name))) else panic("some of the name shows")
   db.rooms.put(id, Room { name, floor: details.floor })
 }
