@@ -98,6 +98,17 @@ fn Model.search_lines(self, box: Int) -> List<Text> {
   lines
 }
 
+// The movers' part of a box's journey.
+fn Model.trip_lines(self, box: Int) -> List<Text> {
+  var lines = List<Text>()
+  for (load, _) in @ticks.filter(it => it.1 == box) {
+    lines.push("Ticked onto load {load + 1}")
+    if @carts[load].left_in.get(box) is some(room) { lines.push("Left in {room_names[room]}") }
+  }
+
+  lines
+}
+
 fn shown_lines(shown: Search?) -> List<Text> {
   search = shown else return []
   var lines: List<Text> = ["load {search.load}, with {search.companions}"]
@@ -186,8 +197,10 @@ test "the server accepts and shows what a plain model of the move does" (seed: u
     }
 
     for box, id in ids {
-      expect shown_lines(move.ann.send(Server.box_details.get(id)).search)
-        == model.search_lines(box)
+      details = move.ann.send(Server.box_details.get(id))
+      expect shown_lines(details.search) == model.search_lines(box)
+      by_movers = details.journey.filter(step => step.who == "mo")
+      expect by_movers.map(step => copy step.what) == model.trip_lines(box)
     }
   })
 }
