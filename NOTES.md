@@ -48,6 +48,7 @@ The brief is silent on these. Each has the answer that the app gives today.
 - A missing box stays missing, whatever the movers record, until its owner or the coordinator says otherwise.
 - A missing box's owner and the crew see its companions' numbers in each room, and can tick rooms off as searched. That doesn't change the order. The ticks are cleared by a new report or a new load.
 - A room can't be removed while a box belongs there or is recorded as left there. A room with no boxes counts as neither complete nor waiting.
+- A box's journey lists each room with the load that left it there, even if it was recorded after a later load.
 - A box shows only the latest sighting of it, until it's found or ticked onto a load. Undoing the tick brings the sighting back, but taking back the confirmation doesn't. A sighting doesn't change the ranking.
 - A sighting of a box that's already found is only listed in its journey, unless the box stops being found.
 - A box that's confirmed found counts toward the room that it belongs in, wherever it was left.

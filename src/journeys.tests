@@ -2,6 +2,7 @@ import server/scenarios { wait }
 import ./box_details
 import ./main { play }
 import ./office { Office }
+import ./sightings
 
 with scenarios
 
@@ -20,5 +21,20 @@ test "a room that's recorded late is listed with its own load" {
     move.leave(id, first, "Atrium")
     expect steps_of(move, id)
       == ["Packed", "Ticked onto load 1", "Left in Atrium", "Ticked onto load 2", "Left in Studio"]
+  })
+}
+
+test "a sighting and a report are listed at the time that they were made" {
+  play(() => {
+    move = Office()
+    (id, load) = (move.pack(move.ann, 1, "Studio"), move.start_load())
+    move.tick(id, load)
+    move.bo.send(Server.sightings.report(1, move.room_id("kitchen")))
+    wait(1m)
+    move.report_missing(id)
+    wait(1m)
+    move.leave(id, load, "Atrium")
+    expect steps_of(move, id)
+      == ["Packed", "Ticked onto load 1", "Seen in kitchen", "Reported missing", "Left in Atrium"]
   })
 }
