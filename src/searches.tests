@@ -1,6 +1,7 @@
 import test_tabs { css }
 import server/scenarios { becomes_true, wait }
 import ./box_details
+import ./loads
 import ./main { play }
 import ./office { Office }
 
@@ -103,6 +104,23 @@ test "a box that goes missing again has no rooms ticked off" {
     move.confirm(lost)
     move.report_missing(lost)
     expect rooms_to_search(move, lost).has("kitchen")
+  })
+}
+
+test "a box that goes back onto a load that it was taken off has no rooms ticked off" {
+  play(() => {
+    move = Office()
+    (lost, other) = (move.pack(move.ann, 1, "Studio"), move.pack(move.bo, 2, "Studio"))
+    (load, room_id) = (move.start_load(), move.room_id("kitchen"))
+    for id in [lost, other] { move.tick(id, load) }
+    move.leave(other, load, "kitchen")
+    move.report_missing(lost)
+    move.ann.send(Server.searches.set_searched(Spot { box_id: lost, load, room_id }, true))
+
+    move.mo.send(Server.loads.set_aboard(lost, load, false))
+    move.deliver([(lost, "Atrium")])
+    move.tick(lost, load)
+    expect rooms_to_search(move, lost) == ["kitchen"]
   })
 }
 
