@@ -71,6 +71,7 @@ fn Model.tick(edit self, load: Int, box: Int, is_aboard: Bool) -> Bool {
     if @said[box] == :found or @carts.any(it => it.is_open and it.boxes.has(box)) { return false }
     @carts[load].boxes.push(box)
     @ticks.push((load, box))
+    @searched.retain(it => (it.0, it.1) != (load, box))
   } else {
     if @carts[load].left_in.has(box) { return false }
     @carts[load].boxes.retain(it => it != box)

@@ -81,6 +81,16 @@ pub State is saved_state.Stored {
     kept_sightings_end = tx.keeps_rule("a sighting ends when its box is found", sightings_end)
     proved require kept_sightings_end
 
+    // A room that was searched before a box was loaded may have received it since.
+    fresh_searches = boxes.all_changes(before.boxes, (_, was, now) => {
+      (some(box), some(changed)) = (was, now) else return true
+      changed.searched.all(it => box.was_on(it.load) or not changed.was_on(it.load))
+    })
+
+    kept_fresh_searches =
+      tx.keeps_rule("a box joins a load with none of its rooms ticked off", fresh_searches)
+    proved require kept_fresh_searches
+
     same_loads = loads.all_changes(before.loads, (_, _, _) => false)
       and boxes.all_changes(before.boxes, (_, was, now) => has_same_trips(was, now))
     kept_loads = tx.keeps_rule("only the crew change a load", is_crew or same_loads)

@@ -1,6 +1,6 @@
 // These tests break each rule on purpose. The mutations never do, so nothing else would notice if
 // a rule were weakened or removed.
-import ./records { Trip, Verdict }
+import ./records { SearchedRoom, Trip, Verdict }
 
 const by_mo = Stamp { user_id: "mo", at: Moment.epoch() }
 const open_load = Load { cart: "", started: by_mo }
@@ -195,4 +195,17 @@ test "a sighting ends when its box is found" {
 
 test "a box is on a load only once" {
   expect box_refusal("moved", box => box.trips.push(trip_on(1))) == "a box is on a load only once"
+}
+
+test "a box joins a load with none of its rooms ticked off" {
+  var searched = sample_state()
+  tick = SearchedRoom { load: 2, room_id: "hall", user_id: "mo" }
+  _ = searched.boxes.update("packed", box => box.searched.push(tick))
+  load = each(2, 3)
+  rule = broken_rule(searched, "mo", db => {
+    _ = db.boxes.update("packed", box => box.trips.push(trip_on(load)))
+  })
+
+  expect (rule else "")
+    == if load == 2 { "a box joins a load with none of its rooms ticked off" } else { "" }
 }
