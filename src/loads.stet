@@ -48,6 +48,7 @@ export mutation set_aboard(
   if is_aboard {
     if why_not_loadable(db, box) is some(reason) { fail calls.invalid(reason) }
     box.trips.push(Trip { load, loaded: stamp(tx) })
+    box.searched.retain(it => it.load != load)  // It may have been on this load and unticked.
     sightings.end_by_tick(edit db, box_id, tx.now)
   } else {
     if box.trips.last()?.left is not none {
