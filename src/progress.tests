@@ -45,3 +45,12 @@ test "a room is complete when its last box is confirmed, until another is packed
     expect becomes_true(15s, () => tab.is_visible("0 of 1 complete"))
   })
 }
+
+test "a room's screen says whose each box is" with test_tabs {
+  play(() => {
+    move = Office()
+    _ = (move.pack(move.ann, 2, "Studio"), move.pack(move.bo, 1, "Studio"))
+    tab = move.coordinator.open_tab("/rooms/{move.room_id("Studio")}")
+    expect tab.texts(css(".boxes strong")) == ["bo's box", "ann's box"]
+  })
+}
