@@ -3,13 +3,15 @@ import ../../src/boxes { BoxRow }
 import ./box_parts { Carton, FragileMark, Sighting, StageBadge, whereabouts }
 import ./verdict_buttons { VerdictButtons }
 
-pub view BoxList(rows: [BoxRow], is_for_one_room: Bool = false) {
+// What tells one row from another.
+pub type Title = room | owner
+
+pub view BoxList(rows: [BoxRow], titled_by: Title) {
   <ul class="list boxes">
     for row in rows key row.box.id {
-      title: Text = if is_for_one_room {
-        "{row.box.owner}'s box"
-      } else {
-        "For {row.box.room.name}"
+      title: Text = match titled_by {
+        :room => "For {row.box.room.name}"
+        :owner => "{row.box.owner}'s box"
       }
       <Row row={row} title={title}/>
     }
