@@ -34,7 +34,7 @@ view MyBoxesScreen() at "/my-boxes" in Shell {
           <p>"Write a number on each box that you pack, and add it here for the movers."</p>
         </div>
       } else {
-        <BoxList rows={@mine}/>
+        <BoxList rows={@mine} titled_by={:room}/>
       }
       <aside class="stack">
         if @all_rooms.is_empty() {

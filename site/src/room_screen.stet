@@ -29,7 +29,7 @@ view RoomScreen(id: Text) at "/rooms/{id}" in Shell {
     if @shown.boxes.is_empty() {
       <p class="empty">"Nobody has packed a box for this room."</p>
     }
-    <BoxList rows={@shown.boxes}/>
+    <BoxList rows={@shown.boxes} titled_by={:owner}/>
     if @is_editing {
       <RoomEditor room={@shown.room} on.close={@is_editing = false}/>
     }
