@@ -147,3 +147,14 @@ test "a printed label says where a box goes, and not what's in it" with test_tab
     expect not tab.screen().contains("Diaries")
   })
 }
+
+test "one member of staff can add a thousand boxes, but can't use up the office's numbers" {
+  set_time_limit(5m)
+  play(() => {
+    move = Office()
+    for number in 1..=1000 { _ = move.pack(move.ann, number, "Studio") }
+    expect move.pack(move.ann, 1001, "Studio") fails e
+      and e.message == "You can't have more than 1,000 boxes. Ask the coordinator to add the rest."
+    _ = move.pack(move.bo, 1001, "Studio")
+  })
+}
