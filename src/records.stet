@@ -11,6 +11,9 @@ pub type CartName = Text where it.char_count() <= 40, "Keep this to 40 character
 pub type BoxNumber = Int where 1 <= it <= 99_999, "Enter a number from 1 to 99,999."
 pub type Contents = Text where it.char_count() <= 500, "Keep this to 500 characters."
 
+// Anyone can join, so no one account may use up the numbers or swamp the crew's lists.
+pub const max_boxes_each = 1000
+
 // Who did something, and when.
 pub data Stamp { user_id: Text, at: Moment }
 

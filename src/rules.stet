@@ -28,6 +28,18 @@ pub State is saved_state.Stored {
     kept_owners = tx.keeps_rule("a box belongs to whoever added it", same_owners)
     proved require kept_owners
 
+    within_share = boxes.all_new_values(
+      before.boxes,
+      box => box.owner_id,
+      id => { boxes.count_by(it => it.owner, id) <= records.max_boxes_each },
+    )
+
+    kept_share = tx.keeps_rule(
+      "only the coordinator adds more than one person's share of boxes",
+      is_coordinator or within_share,
+    )
+    proved require kept_share
+
     own_verdicts = boxes.all_changes(before.boxes, (_, was, now) => {
       box = now else return true
       box.owner_id == tx.user_id or box.verdict == (was?.verdict else :awaited)

@@ -209,3 +209,16 @@ test "a box joins a load with none of its rooms ticked off" {
   expect (rule else "")
     == if load == 2 { "a box joins a load with none of its rooms ticked off" } else { "" }
 }
+
+test "only the coordinator adds more than one person's share of boxes" {
+  var full = sample_state()
+  for number in 1001..=2000 { full.boxes.insert("{number}", new_box("bo", number: number)) }
+  expect broken_rule(full, "bo", db => db.boxes.put("new", new_box("bo")))
+    == "only the coordinator adds more than one person's share of boxes"
+  expect broken_rule(full, "ann", db => db.boxes.put("new", new_box("ann"))) is none
+
+  // Someone who had more before there was a limit can still look after them.
+  full.boxes.insert("extra", new_box("bo"))
+  found = Box { ..new_box("bo"), verdict: :found(Stamp { ..by_mo, user_id: "bo" }) }
+  expect broken_rule(full, "bo", db => db.boxes.put("extra", found)) is none
+}
