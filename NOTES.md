@@ -8,6 +8,7 @@ The brief is silent on these. Each has the answer that the app gives today.
 - **Is a box still on a load once it has been left in a room?** Yes, until a mover closes the load. So a box that was left in the wrong room waits for that before it's ticked onto another.
 - **What is name order?** A person's: capitals and accents make no difference, and Room 2 comes before Room 10. Names that differ only by accents or leading zeros go by their exact spelling, so Room 01 comes before Room 1.
 - **Who may join?** Anyone who can reach the app and confirms their email address. They join as staff. share/joining.stet can make it by invitation only.
+- **How many boxes may one person have?** 1,000, unless they're the coordinator. While anyone may join, a stranger with a hundred addresses could still take every number, and their boxes could only be removed one at a time.
 
 ## Rules that always hold
 
@@ -21,6 +22,7 @@ The brief is silent on these. Each has the answer that the app gives today.
 - Only a box's owner or the coordinator can confirm it found, report it missing, or take either back.
 - Only a box's owner or the coordinator can edit or remove it.
 - A box belongs to whoever added it, for good.
+- Nobody but the coordinator can add a box once they have 1,000.
 - While a box is confirmed found, its label can't be edited and it can't be ticked onto a load.
 - No two boxes have the same number.
 - Only its owner can read or change the note of what's in a box. The coordinator can't.

@@ -4,7 +4,7 @@ import calls
 import server/backend { Staff, User }
 import server/private_rows
 import ./ranking { Traveler }
-import ./records { Box, Contents, Load }
+import ./records { Box, Contents, Load, max_boxes_each }
 import ./roles { Role }
 import ./rooms
 import ./state { State }
@@ -50,6 +50,12 @@ pub fn box_to_change(db: State, user: User, id: Str) -> Box {
   }
 
   box
+}
+
+pub fn check_may_add_box(db: State, user: User) {
+  if is_coordinator(user) or db.boxes.count_by(it => it.owner, user.id) < max_boxes_each { return }
+  limit = max_boxes_each.with_commas()
+  fail calls.invalid("You can't have more than {limit} boxes. Ask the coordinator to add the rest.")
 }
 
 pub fn all_boxes(db: State, user: User) -> List<(Text, Box)> {

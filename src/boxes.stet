@@ -93,6 +93,7 @@ export mutation add(
   label: Label,
   contents: Contents,
 ) -> Text {
+  access.check_may_add_box(db, user)
   id = tx.new_id()
   check_label(db, id, label)
   Label { number, room_id, is_fragile } = label
