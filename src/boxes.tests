@@ -158,3 +158,20 @@ test "one member of staff can add a thousand boxes, but can't use up the office'
     _ = move.pack(move.bo, 1001, "Studio")
   })
 }
+
+test "the last free number is offered, and after that none is" {
+  set_time_limit(5m)
+  var db = State {}
+  db.rooms.insert("den", records.Room { name: "Den", floor: "" })
+  last = Box { number: 4, owner_id: "cora", room_id: "den", packed_at: Moment.epoch() }
+  for number in 1..=99_999 {
+    if number != last.number { db.boxes.insert("{number}", Box { ..last, number }) }
+  }
+
+  taken = Label { number: 5, room_id: "den" }
+  expect check_label(db, "new", taken) fails e
+    and e.message == "There's already a box 5. 4 is free."
+  db.boxes.insert("last", last)
+  expect check_label(db, "new", taken) fails e
+    and e.message == "There's already a box 5. Every number is taken."
+}
