@@ -81,7 +81,7 @@ export query mine(user: User, db: State) -> List<BoxRow> {
 }
 
 // A number for the user's next box. Which numbers are taken is no secret.
-export query next_number(user: User, db: State) -> Int {
+export query next_number(user: User, db: State) -> BoxNumber {
   own_numbers = access.own_boxes(db, user).map(((_, box)) => box.number)
   free_number(db, after: own_numbers.max() else 0)
 }
@@ -154,7 +154,7 @@ fn check_label(db: State, id: Str, label: Label) {
 }
 
 // The next number that no box has. Past the highest that's allowed, it starts again from 1.
-fn free_number(db: State, after: Int) -> Int {
+fn free_number(db: State, after: Int) -> BoxNumber {
   next = first_unused(db, from: after + 1)
   if BoxNumber.of(next) is none { first_unused(db, from: 1) } else { next }
 }
