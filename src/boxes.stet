@@ -80,8 +80,8 @@ export query mine(user: User, db: State) -> List<BoxRow> {
   rows.sorted_by(row => row.box.number)
 }
 
-// A number for the user's next box. Which numbers are taken is no secret.
-export query next_number(user: User, db: State) -> BoxNumber {
+// A number for the user's next box, if any is left. Which numbers are taken is no secret.
+export query next_number(user: User, db: State) -> BoxNumber? {
   own_numbers = access.own_boxes(db, user).map(((_, box)) => box.number)
   free_number(db, after: own_numbers.max() else 0)
 }
@@ -149,18 +149,18 @@ fn check_label(db: State, id: Str, label: Label) {
   rooms.check_exists(db, label.room_id)
   if db.boxes.find(it => it.number, label.number) is some((other_id, _)) and other_id != id {
     free = free_number(db, after: label.number)
-    fail calls.invalid("There's already a box {label.number}. {free} is free.", field: "number")
+    hint = free.map(number => "{number} is free.") else "Every number is taken."
+    fail calls.invalid("There's already a box {label.number}. {hint}", field: "number")
   }
 }
 
 // The next number that no box has. Past the highest that's allowed, it starts again from 1.
-fn free_number(db: State, after: Int) -> BoxNumber {
-  next = first_unused(db, from: after + 1)
-  if BoxNumber.of(next) is none { first_unused(db, from: 1) } else { next }
+fn free_number(db: State, after: Int) -> BoxNumber? {
+  first_unused(db, from: after + 1) else first_unused(db, from: 1)
 }
 
-fn first_unused(db: State, from: Int) -> Int {
+fn first_unused(db: State, from: Int) -> BoxNumber? {
   var number = from
   while db.boxes.count_by(it => it.number, number) > 0 { number += 1 }
-  number
+  BoxNumber.of(number)
 }

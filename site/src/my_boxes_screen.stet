@@ -1,7 +1,7 @@
 // Someone's own boxes, and the form that adds one.
 import icons { Icon }
 import ../../src/boxes
-import ../../src/records { Contents }
+import ../../src/records { BoxNumber, Contents }
 import ../../src/rooms { ListedRoom }
 import ./box_list { BoxList }
 import ./box_parts { RoomOptions }
@@ -49,7 +49,7 @@ view MyBoxesScreen() at "/my-boxes" in Shell {
 
 // The free number is only a hint. As the field's value, it could change unnoticed when someone else
 // takes it, after it has been written on the box.
-view NewBoxForm(rooms: [ListedRoom], free_number: Int) {
+view NewBoxForm(rooms: [ListedRoom], free_number: BoxNumber?) {
   var last_room_id = ""
 
   fn add(label: boxes.Label, contents: Contents) {
@@ -72,7 +72,7 @@ view NewBoxForm(rooms: [ListedRoom], free_number: Int) {
       id="new-number"
       name="number"
       inputmode="numeric"
-      placeholder="{free_number} is free"
+      placeholder={free_number.map(number => "{number} is free")}
       autocomplete="off"
       required
     />
