@@ -26,7 +26,8 @@ The brief is silent on these. Each has the answer that the app gives today.
 - While a box is confirmed found, its label can't be edited and it can't be ticked onto a load.
 - No two boxes have the same number.
 - Only its owner can read or change the note of what's in a box. The coordinator can't.
-- Nobody can report a sighting in someone else's name, and a sighting ends when its box is found.
+- Nobody can report a sighting, or say that a box is found or missing, in someone else's name.
+- A sighting ends when its box is found.
 
 ### Loads
 - A box is never on two open loads, or on one load twice.

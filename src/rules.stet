@@ -51,6 +51,20 @@ pub State is saved_state.Stored {
     )
     proved require kept_verdicts
 
+    signed_verdicts = boxes.all_new_values(
+      before.boxes,
+      box => box.verdict,
+      verdict => {
+        match verdict {
+          :awaited => true
+          :missing(given) | :found(given) => given.user_id == tx.user_id
+        }
+      },
+    )
+
+    kept_signed = tx.keeps_rule("nobody gives a verdict in someone else's name", signed_verdicts)
+    proved require kept_signed
+
     own_labels = boxes.all_changes(before.boxes, (_, was, now) => {
       box = was else return true
       box.owner_id == tx.user_id or (now is some(changed) and has_same_label(box, changed))
@@ -80,8 +94,10 @@ pub State is saved_state.Stored {
     kept_notes = tx.keeps_rule("only its owner changes the note of what's in a box", own_notes)
     proved require kept_notes
 
-    own_sightings =
-      sightings.all_new_values(before.sightings, it => it.stamp.user_id, id => id == tx.user_id)
+    own_sightings = sightings.all_changes(before.sightings, (_, _, now) => {
+      (now else return true).stamp.user_id == tx.user_id
+    })
+
     kept_sightings =
       tx.keeps_rule("nobody reports a sighting in someone else's name", own_sightings)
     proved require kept_sightings

@@ -80,9 +80,15 @@ test "a box belongs to whoever added it" {
 }
 
 test "only its owner or the coordinator says that a box is found or missing" {
+  user_id = each("ann", "cora", "bo", "mo", "")
+  given = Stamp { ..by_mo, user_id }
+  verdict = each(Verdict.found(given), Verdict.missing(given))
+  expect may_change_box(user_id, box => { box.verdict = verdict }) == (user_id is "ann" | "cora")
+}
+
+test "nobody gives a verdict in someone else's name" {
   verdict = each(Verdict.found(by_mo), Verdict.missing(by_mo))
-  expect may_change_box(each("ann", "cora"), box => { box.verdict = verdict })
-  expect not may_change_box(each("bo", "mo", ""), box => { box.verdict = verdict })
+  expect not may_change_box(each("ann", "cora"), box => { box.verdict = verdict })
 }
 
 test "only its owner or the coordinator edits or removes a box" {
@@ -112,6 +118,13 @@ test "nobody reports a sighting in someone else's name" {
   sighting = Placing { room_id: "hall", stamp: by_mo }
   expect is_allowed("mo", db => db.sightings.put("packed", sighting))
   expect not is_allowed(each("ann", "cora"), db => db.sightings.put("packed", sighting))
+
+  // Nor can they change the room, and leave the last reporter's name on it.
+  var seen = sample_state()
+  seen.sightings.insert("packed", sighting)
+  altered = Placing { ..sighting, room_id: "loft" }
+  expect broken_rule(seen, "bo", db => db.sightings.put("packed", altered))
+    == "nobody reports a sighting in someone else's name"
 }
 
 test "only the crew change a load" {
@@ -188,7 +201,7 @@ test "a box that's found isn't edited or loaded" {
 test "a sighting ends when its box is found" {
   var seen = sample_state()
   seen.sightings.insert("packed", Placing { room_id: "hall", stamp: by_mo })
-  found = Box { ..new_box("ann", number: 1), verdict: :found(by_mo) }
+  found = Box { ..new_box("ann", number: 1), verdict: :found(Stamp { ..by_mo, user_id: "ann" }) }
   expect broken_rule(seen, "ann", db => db.boxes.put("packed", found))
     == "a sighting ends when its box is found"
 }
