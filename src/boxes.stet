@@ -4,6 +4,7 @@ import server/backend { Tx, User }
 import server/private_rows { Private }
 import ./access
 import ./account
+import ./edit_rule { changes_only }
 import ./records { Box, BoxNumber, Contents }
 import ./roles { Role }
 import ./rooms { ListedRoom }
@@ -103,6 +104,8 @@ export mutation add(
 }
 
 export mutation relabel(user: User, edit db: State, id: Text, change: Edit<Label>) -> Label {
+  claim if succeeds { changes_only(old db, db, id, :label) }
+
   box = access.box_to_change(db, user, id)
 
   // Otherwise a room could become complete through a box that never reached it.

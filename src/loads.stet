@@ -2,6 +2,7 @@
 import calls { Seen }
 import server/backend { Tx, User }
 import ./access
+import ./edit_rule { changes_only }
 import ./records { Box, BoxNumber, CartName, Load, Placing, Trip }
 import ./roles { Role }
 import ./rooms
@@ -38,6 +39,8 @@ export mutation set_aboard(
   claim if succeeds and is_aboard {
     db.boxes.row(box_id) is some(saved) and saved.trips.last()?.load == load
   }
+
+  claim if succeeds { changes_only(old db, db, box_id, :trip(load)) }
 
   if access.load(db, user, load).closed is not none {
     fail calls.invalid("Load {load} has been closed, so its boxes can't change.")
@@ -82,6 +85,10 @@ export mutation record_room(
   claim if succeeds {
     db.boxes.row(seen.value.box_id) is some(saved)
       and saved.trip_on(seen.value.load)?.left?.room_id == room_id
+  }
+
+  claim if succeeds {
+    changes_only(old db, db, seen.value.box_id, :drop(seen.value.load))
   }
 
   Drop { load, box_id, .. } = seen.value

@@ -6,6 +6,7 @@ import server/backend { User }
 import ./access
 import ./account
 import ./boxes { ListedBox }
+import ./edit_rule { changes_only }
 import ./ranking { Lead, Traveler }
 import ./records { Box, SearchedRoom }
 import ./roles { Role }
@@ -85,6 +86,8 @@ pub data Spot { box_id: Text, load: Int, room_id: Text }
 
 // Ticks a room off, so that the others who are looking can skip it.
 export mutation set_searched(user: User, edit db: State, spot: Spot, is_searched: Bool) {
+  claim if succeeds { changes_only(old db, db, spot.box_id, :searched) }
+
   Spot { box_id, load, room_id } = spot
   var box = access.box_to_see(db, user, box_id)
   if box.verdict is not :missing(_) { fail calls.invalid("Box {box.number} isn't missing now.") }

@@ -2,6 +2,7 @@
 import calls { Seen }
 import server/backend { Tx, User }
 import ./access
+import ./edit_rule { changes_only }
 import ./records { Box, BoxNumber, Verdict }
 import ./roles { Role }
 import ./state { State, stamp }
@@ -28,6 +29,7 @@ pub fn Standing.new(box_id: Str, box: Box) -> Standing {
 export mutation confirm_found(user: User, edit db: State, edit tx: Tx, seen: Seen<Standing>) {
   claim succeeds == may_give(old db, user, seen.value)
   claim if succeeds { db.boxes.row(seen.value.box_id)?.verdict is some(:found(_)) }
+  claim if succeeds { changes_only(old db, db, seen.value.box_id, :verdict) }
 
   give(edit db, user, seen, :found(stamp(tx)))
 }
@@ -38,10 +40,16 @@ export mutation report_missing(user: User, edit db: State, edit tx: Tx, seen: Se
     db.boxes.row(seen.value.box_id)?.verdict is some(:missing(_))
   }
 
+  claim if succeeds { changes_only(old db, db, seen.value.box_id, :verdict) }
+
   give(edit db, user, seen, :missing(stamp(tx)))
 }
 
 export mutation take_back(user: User, edit db: State, seen: Seen<Standing>) {
+  claim succeeds == may_give(old db, user, seen.value)
+  claim if succeeds { db.boxes.row(seen.value.box_id)?.verdict is some(:awaited) }
+  claim if succeeds { changes_only(old db, db, seen.value.box_id, :verdict) }
+
   give(edit db, user, seen, :awaited)
 }
 
