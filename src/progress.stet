@@ -11,6 +11,11 @@ pub data RoomProgress { room: ListedRoom, boxes: List<BoxRow>, is_complete: Bool
 export query by_room(coordinator: Staff, db: State) -> List<RoomProgress> {
   claim succeeds and every shown in result { shown.is_complete == is_done(db, shown.room.id) }
 
+  // A room that was left out would make the move look finished.
+  claim succeeds and every (id, _) in db.rooms.entries() {
+    any shown in result { shown.room.id == id }
+  }
+
   rooms.in_name_order(db).map(room => progress_of(coordinator, db, room))
 }
 
@@ -23,6 +28,8 @@ export query of_room(coordinator: Staff, db: State, id: Text) -> RoomProgress {
 }
 
 fn progress_of(coordinator: Staff, db: State, room: ListedRoom) -> RoomProgress {
+  claim result.room == room and result.is_complete == is_done(db, room.id)
+
   belonging = access.boxes_for_room(db, coordinator, room.id)
   rows = belonging.map(((id, box)) => BoxRow(db, id, box))
   RoomProgress {

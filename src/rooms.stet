@@ -45,7 +45,11 @@ pub fn check_exists(db: State, id: Str) {
 }
 
 pub fn in_name_order(db: State) -> List<ListedRoom> {
-  listed = db.rooms.all().map(row => ListedRoom(row.key(), row.value()))
+  claim every (id, _) in db.rooms.entries() {
+    any room in result { room.id == id }
+  }
+
+  listed = db.rooms.all().to_list().map(((id, room)) => ListedRoom(id, room))
   listed.sorted_by(room => room_names.order_key(room.name))
 }
 
