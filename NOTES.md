@@ -9,6 +9,11 @@ The brief is silent on these. Each has the answer that the app gives today.
 - **What is name order?** A person's: capitals and accents make no difference, and Room 2 comes before Room 10. Names that differ only by accents or leading zeros go by their exact spelling, so Room 01 comes before Room 1.
 - **Who may join?** Anyone who can reach the app and confirms their email address. They join as staff. share/joining.stet can make it by invitation only.
 - **How many boxes may one person have?** 1,000, unless they're the coordinator. While anyone may join, a stranger with a hundred addresses could still take every number, and their boxes could only be removed one at a time.
+- **Can two people have the same name?** Yes, so someone can join as "Coordinator", or as a colleague. They gain no rights, but only the list of people tells them apart. Names could be made unique.
+- **Can a missing box be removed, or given to another room?** Yes, by its owner or the coordinator, though it's only removed if it was never on a load. Its room may then count as complete. The report could have to be withdrawn first.
+- **Can a box be renumbered once it's on a load?** Yes, until it's found, though the cardboard may still have the old number. The number could be fixed at the first tick.
+- **Does a drop-off end an earlier sighting, or untick a room that was searched?** No, since movers may record a room long after they were there. So a box can show as seen in the kitchen after it has been left in the Studio.
+- **Can a room be removed if a box has only been seen there?** Yes, and the sighting stops showing. The removal could be refused.
 
 ## Rules that always hold
 
