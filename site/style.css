@@ -10,6 +10,7 @@
   --marker: #2c1e10;
   --moving: #3d82d6;
   --astray: #9a5fd0;
+  --located: #1a9fa8;
   --paper: color-mix(in srgb, var(--cardboard) 16%, var(--background));
 }
 
@@ -118,6 +119,7 @@ li:has(.covers-row), li:has(.covers-row) :is(button, .button) { position: relati
 .is-on_cart { --stage: var(--moving) }
 .is-delivered { --stage: var(--tape) }
 .is-wrong_room, .is-unrecorded { --stage: var(--astray) }
+.is-elsewhere { --stage: var(--located) }
 .is-missing { --stage: var(--destructive-fill) }
 .is-found { --stage: var(--success-mark) }
 

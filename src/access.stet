@@ -21,7 +21,7 @@ pub fn check_is_crew(user: User) {
 
 // ## Boxes
 
-// Whether the user may edit or remove this box, and say that it's found or missing.
+// Whether the user may edit or remove this box, and say that it's found, missing or elsewhere.
 pub fn is_in_charge(user: User, box: Box) -> Bool {
   box.owner_id == user.id or is_coordinator(user)
 }

@@ -22,6 +22,7 @@ test "each route keeps users apart" with scenarios {
     :shared("/_calls/rooms/list"),
     :shared("/_calls/sightings/report"),
     :shared_input("POST /_calls/searches/set_searched", "room_id"),  // Rooms are everyone's.
+    :shared_input("POST /_calls/verdicts/report_elsewhere", "room_id"),
     :shared_reply("/_calls/boxes/next_number"),
   ])
 }
@@ -95,6 +96,9 @@ fn set_up_users(name: Str) -> Customer {
   mover.send(Server.loads.set_aboard(box_id, load, true))
   mover.send(Server.loads.record_room(Seen.of(Drop { load, box_id, room_id: none }), room_id))
   mover.send(Server.loads.close(Seen.of(Closing { load, unrecorded: [] })))
+  hall_id = coordinator.send(Server.rooms.add(RoomDetails { name: "Hall {number}", floor: "" }))
+  standing = user.send(Server.boxes.mine())[0].standing
+  user.send(Server.verdicts.report_elsewhere(Seen.of(standing), hall_id))
   user.send(Server.verdicts.report_missing(Seen.of(user.send(Server.boxes.mine())[0].standing)))
   user.send(Server.searches.set_searched(Spot { box_id, load, room_id }, true))
 

@@ -16,7 +16,8 @@ import ./verdicts { Standing }
 // What's written on the outside of a box.
 pub data Label { number: BoxNumber, room_id: Text, is_fragile: Bool = false }
 
-// `load`, `is_load_open` and `left_in` are about its latest trip.
+// `load`, `is_load_open` and `left_in` are about its latest trip. `found_in` is where it was found
+// elsewhere.
 pub data ListedBox {
   key id: Text,
   number: BoxNumber,
@@ -28,6 +29,7 @@ pub data ListedBox {
   is_load_open: Bool,
   left_in: Text?,
   seen_in: Text?,
+  found_in: Text?,
 }
 
 pub fn ListedBox.new(db: State, id: Str, box: Box) -> ListedBox {
@@ -44,6 +46,7 @@ pub fn ListedBox.new(db: State, id: Str, box: Box) -> ListedBox {
     is_load_open,
     left_in: if trip?.left is some(left) { rooms.in_use(db, left.room_id).name } else { none },
     seen_in: sightings.current_room(db, id, box),
+    found_in: if box.find() is some(find) { rooms.in_use(db, find.room_id).name } else { none },
   }
 }
 

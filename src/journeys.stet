@@ -22,6 +22,10 @@ pub fn journey_of(db: State, box_id: Str, box: Box) -> List<Step> {
 
   if box.verdict is :missing(stamp) { fit_in(edit steps, Step(db, "Reported missing", stamp)) }
   if box.verdict is :found(stamp) { fit_in(edit steps, Step(db, "Confirmed found", stamp)) }
+  if box.verdict is :elsewhere(find) {
+    fit_in(edit steps, Step(db, "Found in {rooms.in_use(db, find.room_id).name}", find.stamp))
+  }
+
   if db.sightings.get(box_id) is some(sighting) and db.rooms.get(sighting.room_id) is some(room) {
     fit_in(edit steps, Step(db, "Seen in {room.name}", sighting.stamp))
   }

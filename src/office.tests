@@ -1,14 +1,16 @@
 // A small office for scenes to play in.
-import calls { Seen }
+import calls { Edit, Seen }
 import server/scenarios { TestClient }
 import ./account { joined, signed_in }
 import ./boxes { Label, ListedBox }
 import ./loads { Closing, Drop }
 import ./people { invited }
-import ./records { BoxNumber }
+import ./records { BoxNumber, RoomName }
 import ./rooms { RoomDetails }
 import ./verdicts { Standing }
 import ./box_details
+import ./progress
+import ./sightings
 
 // Mo is a mover, and Ann and Bo are staff.
 pub data Office {
@@ -20,10 +22,12 @@ pub data Office {
 }
 
 // The rooms are added out of name order, so that a list which forgets to sort them is noticed.
-pub fn Office.new() -> Office {
+pub fn Office.new(
+  room_names: List<RoomName> = ["Studio", "Room 10", "kitchen", "Room 2", "Atrium"],
+) -> Office {
   coordinator = signed_in("coordinator")
   var room_ids = Map<Text, Text>()
-  for name in ["Studio", "Room 10", "kitchen", "Room 2", "Atrium"] {
+  for name in room_names {
     floor = if name.starts_with("Room") { "Upstairs" } else { "Ground floor" }
     room_ids[name] = coordinator.send(Server.rooms.add(RoomDetails { name, floor }))
   }
@@ -85,4 +89,39 @@ pub fn Office.confirm(self, id: Str) {
 
 pub fn Office.report_missing(self, id: Str) {
   @coordinator.send(Server.verdicts.report_missing(@standing(id)))
+}
+
+pub fn Office.report_elsewhere(self, id: Str, room: Str) {
+  @coordinator.send(Server.verdicts.report_elsewhere(@standing(id), @room_id(room)))
+}
+
+pub fn Office.take_back(self, id: Str) {
+  @coordinator.send(Server.verdicts.take_back(@standing(id)))
+}
+
+pub fn Office.give_to(self, id: Str, room: Str) {
+  box = @box(id)
+  label = Label { number: box.number, room_id: box.room.id, is_fragile: box.is_fragile }
+  change = Edit.of(label, Label { ..label, room_id: @room_id(room) })
+  _ = @coordinator.send(Server.boxes.relabel(id, change))
+}
+
+pub fn Office.remove_room(self, name: Str) {
+  room = @coordinator.send(Server.progress.of_room(@room_id(name))).room
+  @coordinator.send(Server.rooms.remove(Seen.of(room)))
+}
+
+pub fn Office.is_complete(self, room: Str) -> Bool {
+  @coordinator.send(Server.progress.of_room(@room_id(room))).is_complete
+}
+
+// Each step of a box's journey, and who took it.
+pub fn Office.journey(self, id: Str) -> List<Text> {
+  @coordinator.send(Server.box_details.get(id)).journey.map(step => "{step.what}: {step.who}")
+}
+
+// ## What Bo does
+
+pub fn Office.see(self, number: BoxNumber, room: Str) {
+  @bo.send(Server.sightings.report(number, @room_id(room)))
 }

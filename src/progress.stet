@@ -47,7 +47,7 @@ fn is_complete(db: State, room_id: Text) -> Bool {
 }
 
 // Nobody is told that a room is done while one of its boxes is still unaccounted for.
-spec fn is_done(db: State, room_id: Text) -> Bool {
+pub spec fn is_done(db: State, room_id: Text) -> Bool {
   all_are_found = every id: Text {
     if db.boxes.row(id) is some(box) and box.room_id == room_id { box.verdict is :found(_) }
   }

@@ -28,8 +28,9 @@ pub data Placing { room_id: Text, stamp: Stamp }
 // A box's ride on one load. `left` is none until a mover records where they left it.
 pub data Trip { load: Int, loaded: Stamp, left: Placing? = none }
 
-// What a box's owner or the coordinator has said about it.
-pub type Verdict = awaited | missing(Stamp) | found(Stamp)
+// What a box's owner or the coordinator has said about it. Only `found` confirms it, and
+// `elsewhere` says that it has turned up in a room that wasn't its own.
+pub type Verdict = awaited | missing(Stamp) | found(Stamp) | elsewhere(Placing)
 
 // A room where someone has looked for a box that went missing from this load.
 pub data SearchedRoom { load: Int, room_id: Text, user_id: Text }
@@ -57,4 +58,9 @@ pub fn Box.was_on(self, load: Int) -> Bool {
   claim result == any trip in @trips { trip.load == load }
 
   @trips.any(trip => trip.load == load)
+}
+
+// Where it was found elsewhere.
+pub fn Box.find(self) -> Placing? {
+  if @verdict is :elsewhere(find) { find } else { none }
 }

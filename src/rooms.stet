@@ -76,7 +76,7 @@ export mutation remove(_: Staff, edit db: State, seen: Seen<ListedRoom>) {
   seen.check_unchanged(room)
   if db.is_room_in_use(room.id) {
     fail calls.invalid(
-      "{room.name} can't be removed, since boxes belong there or have been left there."
+      "{room.name} can't be removed, since boxes belong there, or have been left or found there."
     )
   }
 

@@ -46,7 +46,7 @@ pub State is saved_state.Stored {
     })
 
     kept_verdicts = tx.keeps_rule(
-      "only its owner or the coordinator says that a box is found or missing",
+      "only its owner or the coordinator says that a box is found, missing or elsewhere",
       is_coordinator or own_verdicts,
     )
     proved require kept_verdicts
@@ -58,6 +58,7 @@ pub State is saved_state.Stored {
         match verdict {
           :awaited => true
           :missing(given) | :found(given) => given.user_id == tx.user_id
+          :elsewhere(find) => find.stamp.user_id == tx.user_id
         }
       },
     )
@@ -86,6 +87,18 @@ pub State is saved_state.Stored {
     kept_found = tx.keeps_rule("a box that's found isn't edited or loaded", found_stay_put)
     proved require kept_found
 
+    finds_are_strays = boxes.all_changes(before.boxes, (_, was, now) => {
+      box = now else return true
+      :elsewhere(find) = box.verdict else return true
+      was?.verdict == box.verdict or (not is_found(was) and find.room_id != box.room_id)
+    })
+
+    kept_finds = tx.keeps_rule(
+      "a box isn't found elsewhere in its own room, or once it's confirmed found",
+      finds_are_strays,
+    )
+    proved require kept_finds
+
     own_notes = contents.all_changes(before.contents, (id, was, now) => {
       note = now else return not boxes.has(id)
       note.owner == tx.user_id and (was is none or was?.owner == tx.user_id)
@@ -103,7 +116,8 @@ pub State is saved_state.Stored {
     proved require kept_sightings
 
     sightings_end = boxes.all_changes(before.boxes, (id, was, now) => {
-      is_found(was) or not is_found(now) or not sightings.has(id)
+      is_new_find = now?.verdict is some(:elsewhere(_)) and now?.verdict != was?.verdict
+      not sightings.has(id) or not (is_new_find or (is_found(now) and not is_found(was)))
     })
 
     kept_sightings_end = tx.keeps_rule("a sighting ends when its box is found", sightings_end)
@@ -168,6 +182,18 @@ pub State is saved_state.Stored {
     rooms_exist = boxes.all_new_values(before.boxes, box => box.room_id, id => rooms.has(id))
     kept_rooms_exist = checks.keeps_rule("a box belongs in a room that exists", rooms_exist)
     proved require kept_rooms_exist
+
+    finds_are_real = boxes.all_new_values(
+      before.boxes,
+      box => box.verdict,
+      verdict => {
+        :elsewhere(find) = verdict else return true
+        rooms.has(find.room_id)
+      },
+    )
+
+    kept_real_finds = checks.keeps_rule("a box is found in a room that exists", finds_are_real)
+    proved require kept_real_finds
 
     used_rooms_stay = rooms.all_changes(before.rooms, (id, _, _) => {
       rooms.has(id) or not after.is_room_in_use(id)

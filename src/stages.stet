@@ -7,6 +7,7 @@ pub table Stage | label: Str {
   delivered     | "Delivered"
   wrong_room    | "In the wrong room"
   unrecorded    | "No room recorded"
+  elsewhere     | "Found elsewhere"
   missing       | "Missing"
   found         | "Found"
 }
@@ -19,6 +20,10 @@ pub fn stage_of(box: Box, is_load_open: Bool) -> Stage {
 
   if box.verdict is :found(_) { return :found }
   if box.verdict is :missing(_) { return :missing }
+  if box.find() is some(find) {
+    return if find.room_id == box.room_id { :delivered } else { :elsewhere }
+  }
+
   trip = box.trips.last() else return :packed
   match trip.left {
     some(left) => if left.room_id == box.room_id { :delivered } else { :wrong_room }

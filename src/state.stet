@@ -17,12 +17,14 @@ pub RoomIndexes is store.Indexes<Text, Room> {
   fn add_keys(edit self, _id: Text, room: Room) { @name.add_unique(unicode.name_key(room.name)) }
 }
 
-// `room` is where a box belongs, and `left_in` has each room that a mover has left it in.
+// `room` is where a box belongs, `left_in` has each room that a mover has left it in, and
+// `found_in` is where it was found elsewhere.
 pub data BoxIndexes {
   number: store.Index<Int>,
   owner: store.Index<Text>,
   room: store.Index<Text>,
   left_in: store.Index<Text>,
+  found_in: store.Index<Text>,
   load: store.Index<Int>,
 }
 
@@ -41,9 +43,14 @@ pub BoxIndexes is store.Indexes<Text, Box> {
       @left_in.has(id) == ((old @left_in).has(id) or was_left_in(box, id))
     }
 
+    claim every id: Text {
+      @found_in.has(id) == ((old @found_in).has(id) or was_found_in(box, id))
+    }
+
     @number.add_unique(box.number)
     @owner.add(box.owner_id)
     @room.add(box.room_id)
+    if box.verdict is :elsewhere(find) { @found_in.add(find.room_id) }
     for trip in box.trips {
       @load.add(trip.load)
       if trip.left is some(left) { @left_in.add(left.room_id) }
@@ -53,6 +60,10 @@ pub BoxIndexes is store.Indexes<Text, Box> {
 
 spec fn was_left_in(box: Box, room_id: Text) -> Bool {
   any trip in box.trips { trip.left?.room_id == room_id }
+}
+
+spec fn was_found_in(box: Box, room_id: Text) -> Bool {
+  box.verdict is :elsewhere(find) and find.room_id == room_id
 }
 
 pub type State {
@@ -86,10 +97,15 @@ pub fn State.boxes_on(self, load_number: Int) -> List<(Text, Box)> {
 pub fn State.is_room_in_use(self, id: Text) -> Bool {
   // Removing a room and the rule against it both ask this, so they'd share a mistake here.
   claim every box_id: Text {
-    if @boxes.row(box_id) is some(box) and (box.room_id == id or was_left_in(box, id)) { result }
+    if @boxes.row(box_id) is some(box)
+        and (box.room_id == id or was_left_in(box, id) or was_found_in(box, id)) {
+      result
+    }
   }
 
-  @boxes.count_by(it => it.room, id) > 0 or @boxes.count_by(it => it.left_in, id) > 0
+  @boxes.count_by(it => it.room, id) > 0
+    or @boxes.count_by(it => it.left_in, id) > 0
+    or @boxes.count_by(it => it.found_in, id) > 0
 }
 
 pub fn stamp(tx: saved_state.Tx) -> Stamp { Stamp { user_id: tx.user_id, at: tx.now } }

@@ -10,6 +10,10 @@ fn new_box(owner_id: Str, number: records.BoxNumber = 9) -> Box {
   Box { number, owner_id, room_id: "den", packed_at: Moment.epoch() }
 }
 
+fn find_by(user_id: Str, room_id: Str = "loft") -> Verdict {
+  :elsewhere(Placing { room_id, stamp: Stamp { ..by_mo, user_id } })
+}
+
 fn trip_on(load: Int) -> Trip { Trip { load, loaded: by_mo } }
 
 // Load 1 is closed, and 2 and 3 are open. Ann's boxes are for the den. One hasn't moved, one was
@@ -79,15 +83,15 @@ test "a box belongs to whoever added it" {
   expect not may_change_box(each("ann", "bo", "cora"), box => { box.owner_id = "bo" })
 }
 
-test "only its owner or the coordinator says that a box is found or missing" {
+test "only its owner or the coordinator says that a box is found, missing or elsewhere" {
   user_id = each("ann", "cora", "bo", "mo", "")
   given = Stamp { ..by_mo, user_id }
-  verdict = each(Verdict.found(given), Verdict.missing(given))
+  verdict = each(Verdict.found(given), Verdict.missing(given), find_by(user_id))
   expect may_change_box(user_id, box => { box.verdict = verdict }) == (user_id is "ann" | "cora")
 }
 
 test "nobody gives a verdict in someone else's name" {
-  verdict = each(Verdict.found(by_mo), Verdict.missing(by_mo))
+  verdict = each(Verdict.found(by_mo), Verdict.missing(by_mo), find_by("mo"))
   expect not may_change_box(each("ann", "cora"), box => { box.verdict = verdict })
 }
 
@@ -198,10 +202,40 @@ test "a box that's found isn't edited or loaded" {
   expect box_refusal("found", box => { box.verdict = :awaited }) is none
 }
 
+test "a box isn't found elsewhere in its own room, or once it's confirmed found" {
+  rule = "a box isn't found elsewhere in its own room, or once it's confirmed found"
+  expect box_refusal("packed", box => { box.verdict = find_by("cora", room_id: "den") }) == rule
+  expect box_refusal("found", box => { box.verdict = find_by("cora") }) == rule
+}
+
+// Ann has found her box that hasn't moved in the loft.
+fn state_with_a_find() -> State {
+  var sample = sample_state()
+  _ = sample.boxes.update("packed", box => { box.verdict = find_by("ann") })
+  sample
+}
+
+test "only its owner or the coordinator takes back that a box is found elsewhere" {
+  user_id = each("ann", "cora", "bo", "mo")
+  rule = broken_rule(state_with_a_find(), user_id, db => {
+    _ = db.boxes.update("packed", box => { box.verdict = :awaited })
+  })
+
+  expect (rule is none) == (user_id is "ann" | "cora")
+}
+
+test "a box is found in a room that exists" {
+  expect box_refusal("packed", box => { box.verdict = find_by("cora", room_id: "nowhere") })
+    == "a box is found in a room that exists"
+  expect broken_rule(state_with_a_find(), "cora", db => db.rooms.remove("loft"))
+    == "a room that has boxes isn't removed"
+}
+
 test "a sighting ends when its box is found" {
   var seen = sample_state()
   seen.sightings.insert("packed", Placing { room_id: "hall", stamp: by_mo })
-  found = Box { ..new_box("ann", number: 1), verdict: :found(Stamp { ..by_mo, user_id: "ann" }) }
+  verdict = each(Verdict.found(Stamp { ..by_mo, user_id: "ann" }), find_by("ann"))
+  found = Box { ..new_box("ann", number: 1), verdict }
   expect broken_rule(seen, "ann", db => db.boxes.put("packed", found))
     == "a sighting ends when its box is found"
 }

@@ -1,10 +1,13 @@
-// A box's owner or the coordinator says that it's found or missing, or takes that back.
+// A box's owner or the coordinator says that it's found, missing or in another room, or takes that
+// back.
 import calls { Seen }
 import server/backend { Tx, User }
 import ./access
 import ./edit_rule { changes_only }
-import ./records { Box, BoxNumber, Verdict }
+import ./progress
+import ./records { Box, BoxNumber, Placing, Verdict }
 import ./roles { Role }
+import ./rooms
 import ./state { State, stamp }
 
 // What a verdict depends on. A box's trips are left out, since movers may record those late.
@@ -14,6 +17,7 @@ pub data Standing {
   room_id: Text,
   is_found: Bool,
   is_missing: Bool,
+  found_in_id: Text?,
 }
 
 pub fn Standing.new(box_id: Str, box: Box) -> Standing {
@@ -23,6 +27,7 @@ pub fn Standing.new(box_id: Str, box: Box) -> Standing {
     room_id: box.room_id,
     is_found: box.verdict is :found(_),
     is_missing: box.verdict is :missing(_),
+    found_in_id: if box.verdict is :elsewhere(find) { find.room_id } else { none },
   }
 }
 
@@ -43,6 +48,30 @@ export mutation report_missing(user: User, edit db: State, edit tx: Tx, seen: Se
   claim if succeeds { changes_only(old db, db, seen.value.box_id, :verdict) }
 
   give(edit db, user, seen, :missing(stamp(tx)))
+}
+
+export mutation report_elsewhere(
+  user: User,
+  edit db: State,
+  edit tx: Tx,
+  seen: Seen<Standing>,
+  room_id: Text,
+) {
+  spec is_other_room = (old db).rooms.row(room_id) is not none and room_id != seen.value.room_id
+  claim succeeds
+    == (may_give(old db, user, seen.value) and not seen.value.is_found and is_other_room)
+  claim if succeeds {
+    db.boxes.row(seen.value.box_id) is some(saved) and saved.find()?.room_id == room_id
+  }
+
+  claim if succeeds { changes_only(old db, db, seen.value.box_id, :verdict) }
+
+  // Nobody is told that a room is done because one of its boxes turned up in another.
+  claim if succeeds {
+    every id: Text { progress.is_done(db, id) == progress.is_done(old db, id) }
+  }
+
+  give(edit db, user, seen, :elsewhere(Placing { room_id, stamp: stamp(tx) }))
 }
 
 export mutation take_back(user: User, edit db: State, seen: Seen<Standing>) {
@@ -69,8 +98,20 @@ fn give(edit db: State, user: User, seen: Seen<Standing>, verdict: Verdict) {
     message: "Someone else has just changed box {box.number}. Take another look.",
   )
 
+  if verdict is :elsewhere(find) { check_may_be_in(db, box, find.room_id) }
   db.boxes.put(id, Box { ..box, verdict, searched: [] })
 
   // If it goes missing again, an old sighting would send people to the wrong room.
-  if verdict is :found(_) { db.sightings.remove(id) }
+  if verdict is :found(_) | :elsewhere(_) { db.sightings.remove(id) }
+}
+
+fn check_may_be_in(db: State, box: Box, room_id: Str) {
+  if box.verdict is :found(_) {
+    fail calls.invalid("Box {box.number} has been confirmed found. Take that back first.")
+  }
+
+  rooms.check_exists(db, room_id)
+  if room_id == box.room_id {
+    fail calls.invalid("Box {box.number} belongs in that room. If it's there, confirm it found.")
+  }
 }

@@ -52,6 +52,7 @@ test "only its owner or the coordinator gives a verdict on a box" with test_tabs
     for call in [
       Server.verdicts.confirm_found(seen),
       Server.verdicts.report_missing(seen),
+      Server.verdicts.report_elsewhere(seen, move.room_id("Atrium")),
       Server.verdicts.take_back(seen),
     ] {
       expect move.mo.send(call) fails e

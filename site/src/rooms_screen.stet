@@ -46,7 +46,7 @@ view RoomsScreen() at "/rooms" in Shell {
 
 // The bar fills from the left as the move goes on.
 const bar_order: List<Stage> = [
-  :found, :delivered, :on_cart, :packed, :wrong_room, :unrecorded, :missing,
+  :found, :delivered, :on_cart, :packed, :wrong_room, :unrecorded, :elsewhere, :missing,
 ]
 
 view StageBar(rows: [BoxRow]) {
