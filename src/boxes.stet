@@ -17,7 +17,7 @@ import ./verdicts { Standing }
 pub data Label { number: BoxNumber, room_id: Text, is_fragile: Bool = false }
 
 // `load`, `is_load_open` and `left_in` are about its latest trip. `found_in` is where it was found
-// elsewhere.
+// elsewhere, unless a tick has overridden that.
 pub data ListedBox {
   key id: Text,
   number: BoxNumber,
@@ -46,7 +46,11 @@ pub fn ListedBox.new(db: State, id: Str, box: Box) -> ListedBox {
     is_load_open,
     left_in: if trip?.left is some(left) { rooms.in_use(db, left.room_id).name } else { none },
     seen_in: sightings.current_room(db, id, box),
-    found_in: if box.find() is some(find) { rooms.in_use(db, find.room_id).name } else { none },
+    found_in: if box.current_find() is some(find) {
+      rooms.in_use(db, find.room_id).name
+    } else {
+      none
+    },
   }
 }
 

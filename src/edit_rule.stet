@@ -15,12 +15,13 @@ pub spec fn changes_only(before: State, after: State, box_id: Text, part: Part) 
 }
 
 spec fn is_same_apart_from(part: Part, was: Box, now: Box) -> Bool {
-  Box { number, room_id, is_fragile, trips, verdict, searched, .. } = now
+  Box { number, room_id, is_fragile, trips, verdict, searched, ticks_since_verdict, .. } = now
   match part {
     :label => now == Box { ..was, number, room_id, is_fragile }
-    :verdict => now == Box { ..was, verdict, searched: [] }
+    :verdict => now == Box { ..was, verdict, searched: [], ticks_since_verdict: 0 }
     :searched => now == Box { ..was, searched }
-    :trip(load) => now == Box { ..was, trips, searched } and has_same_other_trips(load, was, now)
+    :trip(load) => now == Box { ..was, trips, searched, ticks_since_verdict }
+      and has_same_other_trips(load, was, now)
     :drop(load) => now == Box { ..was, trips } and has_same_other_trips(load, was, now)
   }
 }

@@ -1,5 +1,5 @@
 // A box that its owner or the coordinator finds in a room that isn't its own.
-import server/scenarios { kill, start }
+import server/scenarios { kill, move_clock, start }
 import ./box_details
 import ./main { play }
 import ./office { Office }
@@ -105,5 +105,46 @@ test "a box that's given to the room where it was found is delivered, until it's
     expect move.box(id).stage is :delivered and not move.is_complete("Atrium")
     move.give_to(id, "Studio")
     expect move.box(id).stage is :elsewhere
+  })
+}
+
+test "a find is overridden until every later tick is undone, and keeps its room meanwhile" {
+  play(() => {
+    move = Office()
+    id = move.pack(move.ann, 1, "Studio")
+    move.report_elsewhere(id, "kitchen")
+    move.deliver([(id, "Atrium")])
+    load = move.start_load()
+    move.tick(id, load)
+    move.untick(id, load)
+    expect move.box(id).stage is :wrong_room and move.box(id).found_in is none
+    expect move.remove_room("kitchen") fails e and e.message.contains("can't be removed")
+
+    // It can turn up in the same room again.
+    move.report_elsewhere(id, "kitchen")
+    expect move.box(id).stage is :elsewhere
+  })
+}
+
+test "an earlier tick or a drop-off doesn't override a find, even if the clock is put back" {
+  step = each(0s, -30s, -1h)
+  play(() => {
+    move = Office()
+    (id, load) = (move.pack(move.ann, 1, "Studio"), move.start_load())
+    move.tick(id, load)
+    move_clock(step)
+    move.report_elsewhere(id, "kitchen")
+    expect move.box(id).stage is :elsewhere
+
+    // Ticking it back onto the same load is a later tick.
+    move.untick(id, load)
+    expect move.box(id).stage is :elsewhere
+    move_clock(step)
+    move.tick(id, load)
+    expect move.box(id).stage is :on_cart
+
+    move.report_elsewhere(id, "kitchen")
+    move.leave(id, load, "Studio")
+    expect move.box(id).stage is :elsewhere and move.box(id).found_in == "kitchen"
   })
 }

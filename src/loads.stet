@@ -51,6 +51,7 @@ export mutation set_aboard(
   if is_aboard {
     if why_not_loadable(db, box) is some(reason) { fail calls.invalid(reason) }
     box.trips.push(Trip { load, loaded: stamp(tx) })
+    box.ticks_since_verdict += 1
     box.searched.retain(it => it.load != load)  // It may have been on this load and unticked.
     sightings.end_by_tick(edit db, box_id, tx.now)
   } else {
@@ -59,6 +60,7 @@ export mutation set_aboard(
     }
 
     _ = box.trips.pop()
+    if box.ticks_since_verdict > 0 { box.ticks_since_verdict -= 1 }  // Else it came before.
   }
 
   db.boxes.put(box_id, box)

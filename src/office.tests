@@ -58,6 +58,10 @@ pub fn Office.tick(self, box_id: Str, load: Int) {
   @mo.send(Server.loads.set_aboard(box_id, load, true))
 }
 
+pub fn Office.untick(self, box_id: Str, load: Int) {
+  @mo.send(Server.loads.set_aboard(box_id, load, false))
+}
+
 pub fn Office.leave(self, box_id: Str, load: Int, room: Str) {
   @mo.send(Server.loads.record_room(Seen.of(Drop { load, box_id, room_id: none }), @room_id(room)))
 }

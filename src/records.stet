@@ -44,6 +44,10 @@ pub data Box {
   trips: List<Trip> = [],  // oldest first
   verdict: Verdict = :awaited,
   searched: List<SearchedRoom> = [],
+
+  // How many of its trips began after its verdict. Only a find depends on this. Times wouldn't do,
+  // since the clock may stand still or be put back.
+  ticks_since_verdict: Size = 0,
 }
 
 // The code and its claims both call these two, so each says by itself what it means.
@@ -60,7 +64,7 @@ pub fn Box.was_on(self, load: Int) -> Bool {
   @trips.any(trip => trip.load == load)
 }
 
-// Where it was found elsewhere.
-pub fn Box.find(self) -> Placing? {
-  if @verdict is :elsewhere(find) { find } else { none }
+// Where it was found elsewhere, unless a later tick has overridden that.
+pub fn Box.current_find(self) -> Placing? {
+  if @verdict is :elsewhere(find) and @ticks_since_verdict == 0 { find } else { none }
 }

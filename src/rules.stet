@@ -99,6 +99,19 @@ pub State is saved_state.Stored {
     )
     proved require kept_finds
 
+    // Otherwise a mover could take back a find, or revive one, with no tick to show for it.
+    counted_ticks = boxes.all_changes(before.boxes, (_, was, now) => {
+      (some(box), some(changed)) = (was, now) else return true
+      if changed.verdict is not :elsewhere(_) { return true }
+      is_new_verdict = changed.ticks_since_verdict == 0
+        and has_same_trips(was, now)
+        and (is_coordinator or box.owner_id == tx.user_id)
+      is_new_verdict or (changed.verdict == box.verdict and counts_its_ticks(box, changed))
+    })
+
+    kept_count = tx.keeps_rule("only a later tick overrides a find", counted_ticks)
+    proved require kept_count
+
     own_notes = contents.all_changes(before.contents, (id, was, now) => {
       note = now else return not boxes.has(id)
       note.owner == tx.user_id and (was is none or was?.owner == tx.user_id)
@@ -242,6 +255,11 @@ fn repeats_a_load(box: Box) -> Bool {
 
 fn has_same_label(was: Box, now: Box) -> Bool {
   was.number == now.number and was.room_id == now.room_id and was.is_fragile == now.is_fragile
+}
+
+// The latest tick is the first to be undone, so undoing one from before the verdict leaves none.
+fn counts_its_ticks(was: Box, now: Box) -> Bool {
+  now.ticks_since_verdict == max(0, was.ticks_since_verdict + now.trips.size - was.trips.size)
 }
 
 // A box has no trips before it's added, or after it's removed.

@@ -20,7 +20,7 @@ pub fn stage_of(box: Box, is_load_open: Bool) -> Stage {
 
   if box.verdict is :found(_) { return :found }
   if box.verdict is :missing(_) { return :missing }
-  if box.find() is some(find) {
+  if box.current_find() is some(find) {
     return if find.room_id == box.room_id { :delivered } else { :elsewhere }
   }
 

@@ -224,6 +224,19 @@ test "only its owner or the coordinator takes back that a box is found elsewhere
   expect (rule is none) == (user_id is "ann" | "cora")
 }
 
+test "only a later tick overrides a find" {
+  (user_id, is_ticked, count) = (each("mo", "cora"), each(false, true), each(0, 1, 2))
+  rule = broken_rule(state_with_a_find(), user_id, db => {
+    _ = db.boxes.update("packed", box => {
+      if is_ticked { box.trips.push(trip_on(2)) }
+      box.ticks_since_verdict = count
+    })
+  })
+
+  is_right = count == if is_ticked { 1 } else { 0 }
+  expect (rule else "") == if is_right { "" } else { "only a later tick overrides a find" }
+}
+
 test "a box is found in a room that exists" {
   expect box_refusal("packed", box => { box.verdict = find_by("cora", room_id: "nowhere") })
     == "a box is found in a room that exists"

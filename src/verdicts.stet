@@ -61,7 +61,7 @@ export mutation report_elsewhere(
   claim succeeds
     == (may_give(old db, user, seen.value) and not seen.value.is_found and is_other_room)
   claim if succeeds {
-    db.boxes.row(seen.value.box_id) is some(saved) and saved.find()?.room_id == room_id
+    db.boxes.row(seen.value.box_id) is some(saved) and saved.current_find()?.room_id == room_id
   }
 
   claim if succeeds { changes_only(old db, db, seen.value.box_id, :verdict) }
@@ -99,7 +99,7 @@ fn give(edit db: State, user: User, seen: Seen<Standing>, verdict: Verdict) {
   )
 
   if verdict is :elsewhere(find) { check_may_be_in(db, box, find.room_id) }
-  db.boxes.put(id, Box { ..box, verdict, searched: [] })
+  db.boxes.put(id, Box { ..box, verdict, searched: [], ticks_since_verdict: 0 })
 
   // If it goes missing again, an old sighting would send people to the wrong room.
   if verdict is :found(_) | :elsewhere(_) { db.sightings.remove(id) }
