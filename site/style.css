@@ -45,6 +45,7 @@ main { overflow-wrap: anywhere }
 }
 
 td .carton { font-size: .85rem }
+.found-in { display: block }
 .fragile { display: inline-flex; align-items: center; gap: .15em; color: var(--destructive); font-size: .85em; font-weight: 600; vertical-align: middle }
 .stage { background: color-mix(in srgb, var(--stage) 22%, var(--card)); color: color-mix(in srgb, var(--stage) 35%, var(--foreground)); font-weight: 600 }
 .stage.is-missing { background: var(--stage); color: var(--destructive-foreground) }
@@ -52,6 +53,7 @@ td .carton { font-size: .85rem }
 .heading > hgroup { flex: 1 1 10rem }
 .heading > .carton { font-size: 1.75rem; margin-inline-end: .5rem }
 .standing { background: var(--paper) }
+.standing .verdicts { flex-wrap: wrap; max-width: 100% }
 .standing > p { flex: 1 1 12rem }
 
 .boxes .title { flex-wrap: wrap; gap: .15rem .6rem }
@@ -103,9 +105,10 @@ li:has(.covers-row), li:has(.covers-row) :is(button, .button) { position: relati
 .leads .companions { gap: .3rem; margin-top: .3rem }
 .leads .companions strong { min-width: 6.5rem; font-weight: 400 }
 .leads .carton { font-size: .75rem }
-.leads label { flex: none; max-width: 7.5rem }
+.leads > li > .answers { display: grid; flex: none; gap: .6rem; max-width: 7.5rem }
+.answers > button { min-height: 2.75rem }
 .leads label small { display: block }
-.leads .searched > :not(label) { opacity: .55 }
+.leads .searched > :not(.answers) { opacity: .55 }
 .leads .searched h3 { text-decoration: line-through }
 @media (max-width: 40rem) {
   .leads .companions strong { width: 100% }

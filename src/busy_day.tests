@@ -15,7 +15,8 @@ const room_names: List<Text> = [
 
 const notes: List<Text> = ["Monitor, keyboard and cables", "Sketchbooks", "Desk plant and mugs", ""]
 
-// Returns the office and its boxes' ids. The second box is Amara's, and is missing.
+// Returns the office and its boxes' ids. The second box is Amara's, and is missing, and the sixth
+// is found elsewhere.
 pub fn half_done_move() -> (Office, List<Text>) {
   move = staffed_office()
   owners = [copy move.ann, copy move.bo, invited("Priya").0, invited("Tomas").0]
@@ -33,6 +34,7 @@ pub fn half_done_move() -> (Office, List<Text>) {
   move.leave(ids[2], load, homes[2])
   for i in [0, 6, 7, 8, 9, 10, 18] { move.confirm(ids[i]) }
   for i in [1, 33] { move.report_missing(ids[i]) }
+  move.report_elsewhere(ids[5], "Finance")
   (move, ids)
 }
 
@@ -62,6 +64,7 @@ test "no screen is wider than a small phone" with scenarios, test_tabs {
       "/loads/4",
       "/missing",
       "/box/{ids[1]}",
+      "/box/{ids[5]}",
       "/boxes",
       "/my-boxes",
       "/stray",

@@ -1,4 +1,5 @@
 // A box that its owner or the coordinator finds in a room that isn't its own.
+import test_tabs { css }
 import server/scenarios { kill, move_clock, start }
 import ./box_details
 import ./main { play }
@@ -146,5 +147,75 @@ test "an earlier tick or a drop-off doesn't override a find, even if the clock i
     move.report_elsewhere(id, "kitchen")
     move.leave(id, load, "Studio")
     expect move.box(id).stage is :elsewhere and move.box(id).found_in == "kitchen"
+  })
+}
+
+// ## Through the page
+
+test "an owner names a room, names another, and takes it back after a tick" with test_tabs {
+  play(() => {
+    move = Office()
+    id = move.pack(move.ann, 1, "Studio")
+    tab = move.ann.open_tab("/box/{id}")
+    tab.click("It's in another room")
+    expect tab.texts(css("[role=menuitem]")) == ["Atrium", "kitchen", "Room 2", "Room 10"]
+    tab.click("kitchen")
+    expect tab.texts(css(".standing .stage, .standing > p"))
+      == ["Found elsewhere", "Found in kitchen"]
+    for step in ["It's in another room", "Atrium"] { tab.click(step) }
+    expect tab.texts(css(".journey strong, .journey .who"))
+      == ["Packed", "ann", "Found in Atrium", "ann"]
+
+    move.tick(id, move.start_load())
+    tab.reload()
+    expect tab.texts(css(".standing .stage, .standing > p")) == ["On a cart", "On load 1"]
+    tab.click("Take back “Found elsewhere”")
+    expect tab.texts(css(".journey strong")) == ["Packed", "Ticked onto load 1"]
+  })
+}
+
+test "“It's here” names a room to search, or confirms the box if the room is its own"
+    with test_tabs {
+  play(() => {
+    move = Office()
+    ids = [1, 2, 3].map(number => move.pack(move.ann, number, "Studio"))
+    move.deliver([(ids[0], "Studio"), (ids[1], "Studio"), (ids[2], "Atrium")])
+    move.report_missing(ids[0])
+    mo = move.mo.open_tab("/box/{ids[0]}")
+    expect mo.is_visible("Searched Atrium") and mo.count(css(".leads button, .verdicts")) == 0
+
+    tab = move.ann.open_tab("/box/{ids[0]}")
+    tab.click("It's here: Atrium")
+    expect move.box(ids[0]).found_in == "Atrium" and not tab.is_visible("Where to look")
+    for step in ["It's missing: box 1", "It's here: Studio"] { tab.click(step) }
+    expect move.box(ids[0]).stage is :found and not tab.is_visible("It's in another room")
+  })
+}
+
+test "every list shows a box as found elsewhere with its room, and it isn't counted as found"
+    with test_tabs {
+  play(() => {
+    move = Office()
+    ids = [1, 2].map(number => move.pack(move.ann, number, "Studio"))
+    move.deliver([(ids[0], "Studio"), (ids[1], "Studio")])
+    move.report_elsewhere(ids[0], "kitchen")
+    move.confirm(ids[1])
+    ann = move.ann.open_tab("/my-boxes")
+    expect ann.texts(css(".stage, .boxes small"))
+      == ["Found elsewhere", "Found in kitchen", "Found"]
+    expect ann.is_visible("1 of 2 found") and ann.is_visible("Found it: box 1")
+
+    tab = move.coordinator.open_tab("/rooms")
+    expect tab.texts(css(".legend dt, .legend dd")) == ["Found", "1", "Found elsewhere", "1"]
+    expect tab.is_visible("0 of 1 complete")
+      and tab.is_visible("Box 1: Found elsewhere, in kitchen")
+    tab.visit("/boxes")
+    tab.type("Search", "kitchen")
+    expect tab.texts(css("td .stage, td small")) == ["Found elsewhere", "Found in kitchen"]
+    tab.visit("/loads/{move.start_load()}")
+    expect tab.texts(css(".ticks small, .ticks .stage"))
+      == ["ann · found in kitchen", "Found elsewhere"]
+    tab.click("Box 1")
+    expect move.box(ids[0]).stage is :on_cart
   })
 }

@@ -13,14 +13,15 @@ data Line {
   room: Text,
   stage: Stage,
   left_in: Text?,
+  found_in: Text?,
   load: Int?,
 }
 
 Line is fields.Fields
 
 fn Line.new(box: ListedBox) -> Line {
-  ListedBox { id, number, owner, room, stage, left_in, load, .. } = box
-  Line { id, number, owner, room: room.name, stage, left_in, load }
+  ListedBox { id, number, owner, room, stage, left_in, found_in, load, .. } = box
+  Line { id, number, owner, room: room.name, stage, left_in, found_in, load }
 }
 
 // The search, filters and order are in the address, so they're still there after Back.
@@ -37,7 +38,7 @@ view AllBoxesScreen(
     data_table.column("number", "Box", width: 100),
     data_table.column("owner", "Owner", filter: true),
     data_table.column("room", "Belongs in", filter: true),
-    data_table.column("stage", "Stage", options: @stages, cell_class: "card-top"),
+    data_table.column("stage", "Stage", options: @stages, cell_class: "card-top", also_shows: ["found_in"]),
     data_table.column("left_in", "Left in"),
     data_table.column("load", "Load"),
   ]
@@ -66,7 +67,10 @@ view AllBoxesScreen(
       view cell(line, field) {
         match field {
           "number" => <a class="row-link" href="/box/{line.id}"><Carton number={line.number}/></a>
-          "stage" => <StageBadge stage={line.stage}/>
+          "stage" => {
+            <StageBadge stage={line.stage}/>
+            if line.found_in is some(room) { <small class="found-in">"Found in {room}"</small> }
+          }
           else => "{@table.cell_text(line, field)}"
         }
       }

@@ -28,8 +28,9 @@ pub view RoomOptions(rooms: [ListedRoom]) {
   for room in rooms { <option value={room.id}>{room.name}</option> }
 }
 
-// What the movers have recorded about a box.
+// Where a box was found elsewhere, or else what the movers have recorded about it.
 pub fn whereabouts(box: ListedBox) -> Text {
+  if box.found_in is some(room) { return "Found in {room}" }
   load = box.load else return "Not ticked onto any load"
   if box.left_in is some(room) { return "Left in {room} from load {load}" }
   if box.is_load_open { "On load {load}" } else { "Went on load {load}, with no room recorded" }

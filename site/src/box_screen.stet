@@ -27,10 +27,12 @@ view BoxScreen(id: Text) at "/box/{id}" in Shell {
           <StageBadge stage={@details.box.stage}/>
           <Sighting box={@details.box}/>
           <p>{whereabouts(@details.box)}</p>
-          if @details.may_confirm { <VerdictButtons standing={@details.standing}/> }
+          if @details.may_confirm {
+            <VerdictButtons standing={@details.standing} rooms={@all_rooms}/>
+          }
         </div>
         if @details.standing.is_missing {
-          <SearchPanel box={@details.box} search={@details.search}/>
+          <SearchPanel details={@details}/>
         }
         if @details.contents is some(contents) { <ContentsEditor box_id={id} contents={contents}/> }
       </div>

@@ -1,6 +1,6 @@
 // The coordinator's overview of the move.
 import icons { Icon }
-import ../../src/boxes { BoxRow }
+import ../../src/boxes { BoxRow, ListedBox }
 import ../../src/progress { RoomProgress }
 import ../../src/stages { Stage }
 import ./layout { Shell }
@@ -88,18 +88,26 @@ view RoomCard(shown: RoomProgress) {
     </div>
     <div class="pieces">
       for row in shown.boxes key row.box.id {
-        description = "Box {row.box.number}: {row.box.stage.label}"
+        stage = stage_with_room(row.box)
         <a
           class="is-{row.box.stage.name}"
           href="/box/{row.box.id}"
-          aria-label={description}
-          data-tip="{row.box.owner}: {row.box.stage.label}"
+          aria-label="Box {row.box.number}: {stage}"
+          data-tip="{row.box.owner}: {stage}"
         >
           "{row.box.number}"
         </a>
       }
     </div>
   </li>
+}
+
+fn stage_with_room(box: ListedBox) -> Text {
+  if box.stage is :elsewhere and box.found_in is some(room) {
+    return "{box.stage.label}, in {room}"
+  }
+
+  box.stage.label
 }
 
 pub view FoundCount(shown: RoomProgress) {

@@ -76,6 +76,8 @@ view TickRow(load: Int, box: ListedBox, obstacle: Text?) {
         <small>
           if not @is_aboard and obstacle is some(reason) {
             {reason}
+          } else if box.found_in is some(room) {
+            "{box.owner} · found in {room}"
           } else if box.left_in is some(room) {
             "{box.owner} · left in {room}"
           } else {
@@ -83,7 +85,9 @@ view TickRow(load: Int, box: ListedBox, obstacle: Text?) {
           }
         </small>
       </span>
-      if box.stage is :missing | :wrong_room | :unrecorded { <StageBadge stage={box.stage}/> }
+      if box.stage is :missing | :elsewhere | :wrong_room | :unrecorded {
+        <StageBadge stage={box.stage}/>
+      }
     </label>
   </li>
 }
