@@ -87,7 +87,12 @@ li:has(.covers-row), li:has(.covers-row) :is(button, .button) { position: relati
 .ticks label:has(:disabled) { cursor: default; opacity: .65 }
 .ticks input { flex: none; width: 1.5rem; height: 1.5rem }
 .ticks strong { margin-inline-end: .5em }
-.ticks .about { display: grid; flex: 1 }
+.ticks .about { display: grid; flex: 1; justify-items: start }
+@media (min-width: 40rem) {
+  .ticks .about { grid-template-columns: 1fr auto }
+  .ticks .stage { grid-area: 1 / 2 / span 2; align-self: center; margin-inline-start: .8rem }
+  .ticks small { grid-column: 1 }
+}
 
 .drops li { flex-wrap: wrap; align-items: center }
 .drops li > div { flex-basis: 4rem }

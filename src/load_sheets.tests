@@ -116,3 +116,20 @@ test "an old load still shows where it left a box that has moved on" with test_t
     expect move.mo.open_tab("/loads/1").texts(css(".drops .badge")) == ["Left in Atrium"]
   })
 }
+
+test "on a phone, a badge doesn't squeeze the text of a row in the checklist" with test_tabs {
+  play(() => {
+    move = Office()
+    ids = [1, 2].map(number => move.pack(move.ann, number, "Studio"))
+    move.deliver([(ids[0], "Room 10")])
+    tab = move.mo.open_tab("/loads/{move.start_load()}")
+    tab.resize(340, 700)
+    expect tab.texts(css(".ticks .stage")) == ["In the wrong room"]
+
+    // Box 2 has no badge, and each piece of its text takes one line.
+    for piece in ["strong", "small"] {
+      heights = tab.bounding_boxes(css(".ticks {piece}")).map(it => it.height)
+      expect heights.size == 2 and heights[0] == heights[1]
+    }
+  })
+}

@@ -84,10 +84,10 @@ view TickRow(load: Int, box: ListedBox, obstacle: Text?) {
             {box.owner}
           }
         </small>
+        if box.stage is :missing | :elsewhere | :wrong_room | :unrecorded {
+          <StageBadge stage={box.stage}/>
+        }
       </span>
-      if box.stage is :missing | :elsewhere | :wrong_room | :unrecorded {
-        <StageBadge stage={box.stage}/>
-      }
     </label>
   </li>
 }
