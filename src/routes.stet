@@ -5,6 +5,7 @@ import ./account
 import ./account_mail
 import ./box_details
 import ./boxes
+import ./fetching
 import ./load_sheets
 import ./loads
 import ./people
@@ -28,6 +29,7 @@ pub fn add(edit router: backend.Router) {
   account.add_routes(edit router)
   box_details.add_routes(edit router)
   boxes.add_routes(edit router)
+  fetching.add_routes(edit router)
   load_sheets.add_routes(edit router)
   loads.add_routes(edit router)
   people.add_routes(edit router)

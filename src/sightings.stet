@@ -24,11 +24,15 @@ pub fn end_by_tick(edit db: State, box_id: Str, ticked_at: Moment) {
   }
 }
 
-// The name of the room where a box was last seen, unless it's found or has been put on a cart
-// since.
-pub fn current_room(db: State, box_id: Str, box: Box) -> Text? {
+// A box's latest sighting, unless it's found, it has been put on a cart since or the room has gone.
+pub fn current(db: State, box_id: Str, box: Box) -> Placing? {
   if box.verdict is :found(_) { return none }
   sighting = try db.sightings.get(box_id)
   if box.trips.last() is some(trip) and trip.loaded.at > sighting.stamp.at { return none }
+  if db.rooms.has(sighting.room_id) { sighting } else { none }
+}
+
+pub fn current_room(db: State, box_id: Str, box: Box) -> Text? {
+  sighting = try current(db, box_id, box)
   db.rooms.get(sighting.room_id)?.name
 }

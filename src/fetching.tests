@@ -1,0 +1,173 @@
+// The cases of the ticket "Bring stray boxes home", and the list of boxes to fetch.
+import calls { Edit }
+import test_tabs
+import server/scenarios
+import ./box_details
+import ./boxes { Label }
+import ./main { play }
+import ./office { Office }
+import ./searches
+import ./verdicts
+
+with scenarios
+
+pub fn new_office() -> Office {
+  Office(room_names: ["Studio", "Room 10", "Kitchen", "Room 2", "Finance"])
+}
+
+// Each room on the list, and its boxes' numbers.
+pub fn to_fetch(move: Office) -> List<Text> {
+  move.mo.send(Server.fetching.list()).map(pickup => {
+    "{pickup.room.name} ({pickup.boxes.map(stray => "{stray.number}").join(", ")})"
+  })
+}
+
+// What placed each box on the list, and who said so.
+fn clues(move: Office) -> List<Text> {
+  strays = move.mo.send(Server.fetching.list()).flat_map(pickup => copy pickup.boxes)
+  strays.map(stray => "{stray.clue.name} by {stray.said_by}")
+}
+
+// Case 1, which cases 2 to 5 start from. It returns the ids of boxes 1 to 3.
+fn find_a_box_in_finance(move: Office) -> List<Text> {
+  ids: List<Text> = [
+    move.pack(move.ann, 1, "Studio"),
+    move.pack(move.bo, 2, "Finance"),
+    move.pack(move.bo, 3, "Finance"),
+  ]
+
+  move.deliver([(ids[0], "Studio"), (ids[1], "Finance"), (ids[2], "Finance")])
+  tab = move.ann.open_tab("/box/{ids[0]}")
+  tab.click("It's missing: box 1")
+  expect move.box(ids[0]).stage is :missing and to_fetch(move).is_empty()
+  tab.click("It's here: Finance")
+  ids
+}
+
+test "case 1: a box that's found elsewhere is to fetch, on its owner's word" with test_tabs {
+  play(() => {
+    move = new_office()
+    ids = find_a_box_in_finance(move)
+    expect move.box(ids[0]).stage is :elsewhere
+    expect move.mo.send(Server.searches.missing()).is_empty()
+    expect to_fetch(move) == ["Finance (1)"] and clues(move) == ["found by ann"]
+    expect not move.is_complete("Studio")
+  })
+}
+
+test "case 2: a tick takes it off the list, and its owner still has to confirm it" with test_tabs {
+  play(() => {
+    move = new_office()
+    (id, load) = (copy find_a_box_in_finance(move)[0], move.start_load())
+    move.tick(id, load)
+    expect move.box(id).stage is :on_cart and to_fetch(move).is_empty()
+    move.untick(id, load)
+    expect move.box(id).stage is :elsewhere and to_fetch(move) == ["Finance (1)"]
+
+    move.tick(id, load)
+    move.leave(id, load, "Studio")
+    expect move.box(id).stage is :delivered and not move.is_complete("Studio")
+    expect move.journey(id)[3..]
+      == ["Found in Finance: ann", "Ticked onto load 2: mo", "Left in Studio: mo"]
+    move.ann.send(Server.verdicts.confirm_found(move.standing(id)))
+    expect move.is_complete("Studio")
+  })
+}
+
+test "case 3: who is refused, and a companion's search is unchanged" with test_tabs {
+  play(() => {
+    move = new_office()
+    ids = find_a_box_in_finance(move)
+    seen = move.standing(ids[0])
+    for call in [
+      Server.verdicts.report_elsewhere(seen, move.room_id("Kitchen")),
+      Server.verdicts.take_back(seen),
+    ] {
+      expect move.bo.send(call) fails e and e.kind is :not_found
+      expect move.mo.send(call) fails e and e.kind is :forbidden
+    }
+
+    expect move.ann.send(Server.verdicts.report_elsewhere(seen, move.room_id("Studio"))) fails e
+      and e.kind is :invalid
+    expect move.ann.send(Server.fetching.list()) fails e and e.kind is :forbidden
+    expect to_fetch(move) == ["Finance (1)"]
+
+    move.bo.send(Server.verdicts.report_missing(move.standing(ids[1])))
+    search = move.bo.send(Server.box_details.get(ids[1])).search else panic("it's missing")
+    expect search.rooms.map(it => "{it.room.name}: {it.companions}") == ["Finance: 1", "Studio: 1"]
+  })
+}
+
+test "case 4: a sighting outranks a find, until the next find ends it" with test_tabs {
+  play(() => {
+    move = new_office()
+    id = copy find_a_box_in_finance(move)[0]
+    move.see(1, "Kitchen")
+    expect to_fetch(move) == ["Kitchen (1)"] and clues(move) == ["seen by bo"]
+
+    move.ann.send(Server.verdicts.report_elsewhere(move.standing(id), move.room_id("Room 2")))
+    expect to_fetch(move) == ["Room 2 (1)"] and move.box(id).seen_in is none
+    expect move.remove_room("Room 2") fails e and e.message.starts_with("Room 2 can't be removed")
+
+    move.ann.send(Server.verdicts.take_back(move.standing(id)))
+    expect move.box(id).stage is :delivered and to_fetch(move).is_empty()
+    move.remove_room("Room 2")
+  })
+}
+
+test "case 5: a box that's given to the room where it was found is delivered" with test_tabs {
+  play(() => {
+    move = new_office()
+    ids = find_a_box_in_finance(move)
+    label = Label { number: 1, room_id: move.room_id("Studio") }
+    change = Edit.of(label, Label { ..label, room_id: move.room_id("Finance") })
+    _ = move.ann.send(Server.boxes.relabel(ids[0], change))
+    expect move.box(ids[0]).stage is :delivered and to_fetch(move).is_empty()
+
+    for id in ids[1..] {
+      move.bo.send(Server.verdicts.confirm_found(move.standing(id)))
+    }
+
+    expect not move.is_complete("Finance")
+    move.ann.send(Server.verdicts.confirm_found(move.standing(ids[0])))
+    expect move.is_complete("Finance")
+  })
+}
+
+test "case 6: a missing box is only listed where it has been seen" {
+  play(() => {
+    move = new_office()
+    ids = [11, 10, 9].map(number => move.pack(move.ann, number, "Studio"))
+    move.deliver([(ids[0], "Room 2"), (ids[1], "Room 10"), (ids[2], "Room 10")])
+    expect to_fetch(move) == ["Room 2 (11)", "Room 10 (9, 10)"]
+    move.report_missing(ids[1])
+    expect to_fetch(move) == ["Room 2 (11)", "Room 10 (9)"]
+    move.see(10, "Kitchen")
+    expect to_fetch(move) == ["Kitchen (10)", "Room 2 (11)", "Room 10 (9)"]
+    expect clues(move) == ["seen by bo", "left by mo", "left by mo"]
+    move.see(10, "Studio")
+    expect to_fetch(move) == ["Room 2 (11)", "Room 10 (9)"] and move.box(ids[1]).stage is :missing
+  })
+}
+
+test "once a sighting's room is removed, the box is listed by what else is known" {
+  play(() => {
+    move = new_office()
+    id = move.pack(move.ann, 1, "Studio")
+    move.report_elsewhere(id, "Finance")
+    move.see(1, "Kitchen")
+    move.remove_room("Kitchen")
+    expect to_fetch(move) == ["Finance (1)"]
+  })
+}
+
+test "a sighting that came after a find outlasts it" {
+  play(() => {
+    move = new_office()
+    id = move.pack(move.ann, 1, "Studio")
+    move.report_elsewhere(id, "Finance")
+    move.see(1, "Kitchen")
+    move.take_back(id)
+    expect to_fetch(move) == ["Kitchen (1)"]
+  })
+}
