@@ -20,6 +20,11 @@ h1 { font-weight: 750 }
 main { overflow-wrap: anywhere }
 .shell > header { background: var(--paper); border-bottom: 3px solid var(--cardboard) }
 
+/* On a tablet, the top bar only has room for the coordinator's six links as words. */
+@media (48rem < width < 68rem) {
+  .shell > header :is(nav svg, .wide-only) { display: none }
+}
+
 /* A screen's main part, with a narrower one beside it. On a phone, that goes below. */
 .with-aside { display: grid; gap: 2rem 2.5rem; align-items: start; grid-template-columns: minmax(0, 1fr) }
 @media (min-width: 56rem) {
@@ -121,6 +126,16 @@ li:has(.covers-row), li:has(.covers-row) :is(button, .button) { position: relati
 
 .report { align-content: start; justify-content: start }
 .report > :first-child { flex-wrap: nowrap }
+
+/* The boxes to fetch. A room's name stays under the top bar while its boxes scroll by. */
+.find-room { width: 100% }
+.pickup { padding-bottom: 1.25rem }
+.pickup > header { position: sticky; top: 3.25rem; z-index: 1; display: flex; align-items: center; gap: .75rem; padding-block: .5rem; border-bottom: 2px solid var(--cardboard); background: var(--background) }
+.pickup hgroup { flex: 1 }
+.pickup ul { margin: 0; padding: 0; list-style: none }
+.stray { display: flex; align-items: center; gap: .8rem; margin: 0; padding-block: .6rem; border-bottom: 1px solid var(--border) }
+.stray > div { display: grid; flex: 1 }
+.stray .row { flex-wrap: wrap; gap: 0 .6rem }
 
 /* The coordinator's overview, in which each stage has a color. */
 .is-packed { --stage: #b3aca3 }

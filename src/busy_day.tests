@@ -63,6 +63,7 @@ test "no screen is wider than a small phone" with scenarios, test_tabs {
       "/loads/3",
       "/loads/4",
       "/missing",
+      "/fetch",
       "/box/{ids[1]}",
       "/box/{ids[5]}",
       "/boxes",

@@ -1,7 +1,7 @@
 // The cases of the ticket "Bring stray boxes home", and the list of boxes to fetch.
 import calls { Edit }
-import test_tabs
-import server/scenarios
+import test_tabs { css }
+import server/scenarios { becomes_true }
 import ./box_details
 import ./boxes { Label }
 import ./main { play }
@@ -169,5 +169,51 @@ test "a sighting that came after a find outlasts it" {
     move.see(1, "Kitchen")
     move.take_back(id)
     expect to_fetch(move) == ["Kitchen (1)"]
+  })
+}
+
+test "the screen says all about each box, and follows other people's changes" with test_tabs {
+  play(() => {
+    move = new_office()
+    tab = move.mo.open_tab("/")
+    tab.click("To fetch")
+    expect tab.is_visible("No box is known to be in the wrong room.")
+
+    label = Label { number: 10, room_id: move.room_id("Finance"), is_fragile: true }
+    (vase, files) = (move.bo.send(Server.boxes.add(label, "")), move.pack(move.ann, 9, "Studio"))
+    (lost, load) = (move.pack(move.ann, 11, "Studio"), move.start_load())
+    move.tick(files, load)
+    move.leave(files, load, "Room 10")
+    move.report_elsewhere(vase, "Room 10")
+    move.report_missing(lost)
+    move.see(11, "Kitchen")
+    expect becomes_true(15s, () => tab.is_visible("3 boxes in 2 rooms"))
+    expect tab.texts(css(".pickup :is(h2, hgroup p, .carton)"))
+      == ["Kitchen", "Ground floor", "11", "Room 10", "Upstairs", "9", "10"]
+    expect tab.texts(css(".stray :is(strong, .stage, .fragile)"))
+      == ["For Studio", "Missing", "For Studio", "For Finance", "Fragile"]
+    expect tab.texts(css(".stray small")) == [
+      "ann's box",
+      "Seen here by bo",
+      "ann's box",
+      "Left here by mo",
+      "Box 9 is already on load 1, which is still open.",
+      "bo's box",
+      "Found here by Coordinator",
+    ]
+
+    for (typed, numbers) in [("kit", "11"), ("UPSTAIRS ", "9 10"), ("Studio", "")] {
+      tab.type("Find a room", typed)
+      expect tab.texts(css(".stray .carton")).join(" ") == numbers
+    }
+  })
+}
+
+test "staff aren't offered the list, and are refused it" with test_tabs {
+  play(() => {
+    tab = new_office().ann.open_tab("/")
+    expect tab.is_visible("Seen a stray?") and not tab.is_visible("To fetch")
+    tab.visit("/fetch")
+    expect tab.is_visible("That's only for movers and the coordinator.")
   })
 }

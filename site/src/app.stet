@@ -7,6 +7,7 @@ import ./layout { Layout, Shell }
 import ./account_screen
 import ./all_boxes_screen
 import ./box_screen
+import ./fetch_screen
 import ./labels_screen
 import ./load_screen
 import ./loads_screen

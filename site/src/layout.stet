@@ -40,6 +40,7 @@ pub view Shell(children: view()) in Layout {
         if @me.is_crew {
           <NavLink section="loads"><Icon name={icons.baggage_claim}/>"Loads"</NavLink>
           <NavLink section="missing"><Icon name={icons.package_search}/>"Missing"</NavLink>
+          <NavLink section="fetch"><Icon name={icons.map_pin}/>"To fetch"</NavLink>
           <NavLink section="boxes"><Icon name={icons.boxes}/>"All boxes"</NavLink>
         }
         <NavLink section="my-boxes"><Icon name={icons.package}/>"My boxes"</NavLink>
