@@ -115,9 +115,9 @@ fn set_up_users(name: Str) -> Customer {
 }
 
 const only_for_the_crew: List<Text> = [
-  "/_calls/boxes/list", "/_calls/fetching/*", "/_calls/load_sheets/*", "/_calls/loads/*",
-  "/_calls/people/*", "/_calls/progress/*", "/_calls/rooms/add", "/_calls/rooms/update",
-  "/_calls/rooms/remove", "/_calls/searches/missing",
+  "/_calls/boxes/list", "/_calls/fetching/*", "/_calls/hauls/*", "/_calls/load_sheets/*",
+  "/_calls/loads/*", "/_calls/people/*", "/_calls/progress/*", "/_calls/rooms/add",
+  "/_calls/rooms/update", "/_calls/rooms/remove", "/_calls/searches/missing",
 ]
 
 const not_for_movers =

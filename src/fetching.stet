@@ -35,7 +35,7 @@ pub data Stray {
 }
 
 // This is none unless the box is to be fetched.
-fn as_stray(db: State, id: Str, box: Box) -> Stray? {
+pub fn as_stray(db: State, id: Str, box: Box) -> Stray? {
   (clue, placing) = try last_known(db, id, box)
   if box.verdict is :found(_) or placing.room_id == box.room_id { return none }
   Stray {

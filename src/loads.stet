@@ -42,10 +42,7 @@ export mutation set_aboard(
 
   claim if succeeds { changes_only(old db, db, box_id, :trip(load)) }
 
-  if access.load(db, user, load).closed is not none {
-    fail calls.invalid("Load {load} has been closed, so its boxes can't change.")
-  }
-
+  check_is_open(db, user, load)
   var box = access.box_to_see(db, user, box_id)
   if is_aboard == (box.trips.last()?.load == load) { return }
   if is_aboard {
@@ -64,6 +61,12 @@ export mutation set_aboard(
   }
 
   db.boxes.put(box_id, box)
+}
+
+pub fn check_is_open(db: State, user: User, load: Int) {
+  if access.load(db, user, load).closed is not none {
+    fail calls.invalid("Load {load} has been closed, so its boxes can't change.")
+  }
 }
 
 // Why a box can't be ticked onto another load, or none if it can.

@@ -5,9 +5,12 @@ import tasks
 import server/scenarios { Reply, wait }
 import ./box_details
 import ./boxes { Label }
+import ./fetching { new_office, to_fetch }
+import ./hauls { first_room_shown, numbers_on }
 import ./loads { Closing }
 import ./main { play }
 import ./office { Office }
+import ./people { invited }
 import ./searches { Spot }
 import ./verdicts
 
@@ -124,5 +127,48 @@ test "two searchers who tick rooms off at once both keep their ticks" {
     _ = race.run(i => searchers[i].post_call(Server.searches.set_searched(spots[i], true)))
     search = move.ann.send(Server.box_details.get(ids[0])).search else panic("it's missing")
     expect search.rooms.map(lead => lead.searched_by else "") == ["ann", "mo"]
+  })
+}
+
+test "case 8: of two movers who take a room's boxes at once, each is told what they didn't get" {
+  race = Race(2)
+  play(() => {
+    move = new_office()
+    ids = [1, 2, 3, 4, 5].map(number => move.pack(move.ann, number, "Studio"))
+    move.deliver(ids.map(id => (copy id, Text("Kitchen"))))
+    (movers, shown) = ([copy move.mo, invited("mi", :mover).0], first_room_shown(move))
+    numbers = [move.start_load(), move.start_load()]
+    requests =
+      numbers.map(it => Server.hauls.take_all(move.room_id("Kitchen"), shown, :open_load(it)))
+    replies = race.run(i => movers[i].post_call(requests[i]))
+
+    taken = numbers.map(load => numbers_on(move, load))
+    expect (taken[0] + taken[1]).sorted() == [1, 2, 3, 4, 5] and to_fetch(move).is_empty()
+    for i, reply in replies {
+      expect reply.status() == 200
+      for number in 1..=5 {
+        is_told = reply.contains("Box {number} is already on load {numbers[1 - i]}")
+        expect is_told == not taken[i].has(number)
+      }
+    }
+  })
+}
+
+test "if one mover takes a room's boxes as another closes the load, one of them is refused" {
+  race = Race(2)
+  play(() => {
+    move = new_office()
+    for number in [1, 2] {
+      move.report_elsewhere(move.pack(move.ann, number, "Studio"), "Kitchen")
+    }
+
+    (shown, load) = (first_room_shown(move), move.start_load())
+    taking = Server.hauls.take_all(move.room_id("Kitchen"), shown, :open_load(load))
+    closing = Server.loads.close(Seen.of(Closing { load, unrecorded: [] }))
+    replies = race.run(i => {
+      if i == 0 { move.mo.post_call(taking) } else { move.coordinator.post_call(closing) }
+    })
+
+    expect numbers_on(move, load).size == if race.winner(replies) == 0 { 2 } else { 0 }
   })
 }

@@ -6,6 +6,7 @@ import ./account_mail
 import ./box_details
 import ./boxes
 import ./fetching
+import ./hauls
 import ./load_sheets
 import ./loads
 import ./people
@@ -30,6 +31,7 @@ pub fn add(edit router: backend.Router) {
   box_details.add_routes(edit router)
   boxes.add_routes(edit router)
   fetching.add_routes(edit router)
+  hauls.add_routes(edit router)
   load_sheets.add_routes(edit router)
   loads.add_routes(edit router)
   people.add_routes(edit router)

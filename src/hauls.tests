@@ -1,0 +1,117 @@
+import calls { Seen }
+import server/scenarios { wait }
+import ./boxes
+import ./fetching { new_office, to_fetch }
+import ./load_sheets
+import ./main { play }
+import ./office { Office }
+
+with scenarios
+
+// What a screen shows now under the first room on the list.
+pub fn first_room_shown(move: Office) -> List<ShownBox> {
+  strays = move.mo.send(Server.fetching.list())[0].boxes
+  strays.map(stray => ShownBox { id: stray.id, number: stray.number })
+}
+
+pub fn numbers_on(move: Office, load: Int) -> List<Int> {
+  move.mo.send(Server.load_sheets.get(load)).riders.map(rider => Int(rider.box.number))
+}
+
+fn take_from_kitchen(move: Office, shown: List<ShownBox>, onto: Onto) -> Haul {
+  move.mo.send(Server.hauls.take_all(move.room_id("Kitchen"), shown, onto))
+}
+
+fn reasons(haul: Haul) -> List<Text> { haul.skipped.map(it => copy it.reason) }
+
+// The start of case 7, which returns the ids of boxes 20 to 23. Load 3 is open and empty.
+fn leave_three_in_the_kitchen(move: Office) -> List<Text> {
+  ids: List<Text> = [20, 21, 22, 23].map(number => move.pack(move.ann, number, "Studio"))
+  move.deliver([(ids[0], "Kitchen"), (ids[1], "Kitchen")])
+  move.tick(ids[2], move.start_load())
+  move.leave(ids[2], 2, "Kitchen")
+  expect move.start_load() == 3 and to_fetch(move) == ["Kitchen (20, 21, 22)"]
+  ids
+}
+
+test "case 7: only the boxes that were shown are taken, and none if the load has closed" {
+  is_closed = each(false, true)
+  play(() => {
+    move = new_office()
+    ids = leave_three_in_the_kitchen(move)
+    shown = first_room_shown(move)
+    move.confirm(ids[1])
+    move.see(23, "Kitchen")
+    if is_closed {
+      move.close(3)
+      expect take_from_kitchen(move, shown, :open_load(3)) fails e
+        and e.message == "Load 3 has been closed, so its boxes can't change."
+      expect numbers_on(move, 3).is_empty() and to_fetch(move) == ["Kitchen (20, 22, 23)"]
+      return
+    }
+
+    expect reasons(take_from_kitchen(move, shown, :open_load(3)))
+      == ["Box 21 has been confirmed found.", "Box 22 is already on load 2, which is still open."]
+    expect numbers_on(move, 3) == [20] and to_fetch(move) == ["Kitchen (22, 23)"]
+  })
+}
+
+test "a box that has moved, gone missing, come home or been removed since is skipped" {
+  play(() => {
+    move = new_office()
+    ids = [1, 2, 3, 4, 5].map(number => move.pack(move.ann, number, "Studio"))
+    for id in ids { move.report_elsewhere(id, "Kitchen") }
+    shown = first_room_shown(move)
+    move.see(1, "Finance")
+    move.report_missing(ids[1])
+    move.give_to(ids[2], "Kitchen")
+    move.ann.send(Server.boxes.remove(Seen.of(move.box(ids[3]))))
+
+    // Another box takes the number of the one that was removed.
+    move.report_elsewhere(move.pack(move.bo, 4, "Studio"), "Kitchen")
+    haul = take_from_kitchen(move, shown, :new_load("Blue dolly"))
+    expect reasons(haul) == [
+      "Box 1 is no longer listed under this room.",
+      "Box 2 is no longer listed under this room.",
+      "Box 3 is no longer listed under this room.",
+      "Box 4 has been removed.",
+    ]
+
+    expect numbers_on(move, haul.load) == [5]
+    expect move.mo.send(Server.load_sheets.get(haul.load)).load.cart == "Blue dolly"
+  })
+}
+
+test "each box gets one ordinary tick, however often it's asked for, which can be undone singly" {
+  play(() => {
+    move = new_office()
+    ids = [1, 2].map(number => move.pack(move.ann, number, "Studio"))
+    move.report_elsewhere(ids[0], "Kitchen")
+    move.see(2, "Kitchen")
+    wait(1s)
+    (shown, load) = (first_room_shown(move), move.start_load())
+    _ = take_from_kitchen(move, shown + shown, :open_load(load))
+    expect to_fetch(move).is_empty()
+
+    // It's listed again while it's still on the load.
+    move.see(1, "Kitchen")
+    expect reasons(take_from_kitchen(move, first_room_shown(move), :open_load(load)))
+      == ["Box 1 is already on load 1, which is still open."]
+    for id in ids {
+      expect move.journey(id).count(step => step == "Ticked onto load 1: mo") == 1
+    }
+
+    move.untick(ids[1], load)
+    expect numbers_on(move, load) == [1] and to_fetch(move) == ["Kitchen (1, 2)"]
+  })
+}
+
+test "staff can't take boxes, even their own" {
+  onto = each(Onto.open_load(3), Onto.new_load(""))
+  play(() => {
+    move = new_office()
+    _ = leave_three_in_the_kitchen(move)
+    taking = Server.hauls.take_all(move.room_id("Kitchen"), first_room_shown(move), onto)
+    expect move.ann.send(taking) fails e and e.kind is :forbidden
+  })
+}
