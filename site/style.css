@@ -132,7 +132,10 @@ li:has(.covers-row), li:has(.covers-row) :is(button, .button) { position: relati
 .pickup { padding-bottom: 1.25rem }
 .pickup > header { position: sticky; top: 3.25rem; z-index: 1; display: flex; align-items: center; gap: .75rem; padding-block: .5rem; border-bottom: 2px solid var(--cardboard); background: var(--background) }
 .pickup hgroup { flex: 1 }
-.pickup ul { margin: 0; padding: 0; list-style: none }
+.pickup button { flex: none; min-height: 2.75rem }
+:is(.pickup, .haul) ul { margin: 0; padding: 0; list-style: none }
+.choices { display: grid; gap: .4rem }
+.haul ul { max-height: 50dvh; overflow-y: auto }
 .stray { display: flex; align-items: center; gap: .8rem; margin: 0; padding-block: .6rem; border-bottom: 1px solid var(--border) }
 .stray > div { display: grid; flex: 1 }
 .stray .row { flex-wrap: wrap; gap: 0 .6rem }

@@ -1,5 +1,6 @@
 import calls { Seen }
-import server/scenarios { wait }
+import test_tabs { css }
+import server/scenarios { becomes_true, wait }
 import ./boxes
 import ./fetching { new_office, to_fetch }
 import ./load_sheets
@@ -113,5 +114,68 @@ test "staff can't take boxes, even their own" {
     _ = leave_three_in_the_kitchen(move)
     taking = Server.hauls.take_all(move.room_id("Kitchen"), first_room_shown(move), onto)
     expect move.ann.send(taking) fails e and e.kind is :forbidden
+  })
+}
+
+// ## Through the page
+
+test "case 7 on a screen: the mover is told why each box was skipped" with test_tabs {
+  play(() => {
+    move = new_office()
+    ids = leave_three_in_the_kitchen(move)
+    tab = move.mo.open_tab("/fetch")
+    tab.click("Take them all from Kitchen")
+    move.confirm(ids[1])
+    move.see(23, "Kitchen")
+
+    // The list catches up behind the dialog, which keeps to the boxes that he saw.
+    expect becomes_true(15s, () => tab.texts(css(".pickup .carton")) == ["20", "22", "23"])
+    expect tab.texts(css("dialog h2, dialog strong"))
+      == ["Take 3 boxes from Kitchen", "A new load", "Load 3", "Load 2"]
+    for step in ["Load 3", "Tick onto load 3"] { tab.click(step) }
+    expect tab.texts(css(".haul h2, .haul .carton")) == ["1 box ticked onto load 3", "21", "22"]
+    expect tab.texts(css(".haul li p"))
+      == ["Box 21 has been confirmed found.", "Box 22 is already on load 2, which is still open."]
+
+    tab.click("Done")
+    expect tab.texts(css(".stray .carton")) == ["22", "23"] and numbers_on(move, 3) == [20]
+  })
+}
+
+test "a mover whose load has closed is told so, and can start another" with test_tabs {
+  play(() => {
+    move = new_office()
+    _ = leave_three_in_the_kitchen(move)
+    tab = move.mo.open_tab("/fetch")
+    for step in ["Take them all from Kitchen", "Load 3"] { tab.click(step) }
+    move.close(3)
+    tab.click("Tick onto load 3")
+    expect tab.is_visible("Load 3 has been closed, so its boxes can't change.")
+
+    tab.click("A new load")
+    tab.type("Which cart", "x".repeat(41))
+    tab.click("Start a load")
+    expect tab.is_visible("Keep this to 40 characters.")
+    tab.type("Which cart", "Blue dolly")
+    tab.click("Start a load")
+    expect numbers_on(move, 4) == [20, 21] and tab.is_disabled("Take them all from Kitchen")
+    tab.click("Open load 4")
+    expect tab.address() == "/loads/4" and tab.has_text(css("hgroup"), "Blue dolly · mo")
+  })
+}
+
+test "boxes are taken once and the mover is told, even if the reply is lost or he doesn't wait"
+    with test_tabs {
+  play(() => {
+    move = new_office()
+    move.report_elsewhere(move.pack(move.ann, 1, "Studio"), "Kitchen")
+    tab = move.mo.open_tab("/fetch")
+    tab.click("Take them all from Kitchen")
+    tab.set_network(each(:lost_reply(1), :late_request(5s), :repeat(5s)))
+    tab.click("Start a load")
+    if tab.is_visible("Cancel") { tab.press("escape") }
+    wait(45s)
+    expect tab.texts(css("dialog h2")) == ["1 box ticked onto load 1"]
+    expect move.mo.send(Server.load_sheets.list()).size == 1
   })
 }

@@ -3,6 +3,7 @@ import icons { Icon }
 import text_search
 import ../../src/fetching { Clue, Pickup, Stray }
 import ./box_parts { Carton, FragileMark, StageBadge }
+import ./haul_dialogs { ChooseLoadDialog, Outcome, OutcomeDialog }
 import ./layout { Shell }
 
 view FetchScreen(edit search: Text = "") at "/fetch" in Shell {
@@ -14,6 +15,10 @@ view FetchScreen(edit search: Text = "") at "/fetch" in Shell {
     text_search.contains(pickup.room.name, @search.trim())
       or text_search.contains(pickup.room.floor, @search.trim())
   })
+
+  // This is a copy from when the button was pressed, so a box that's listed later isn't taken unseen.
+  var taking: Pickup? = none
+  var outcomes: List<Outcome> = []  // On a slow network, a second may come before the first is read.
 
   <title>"To fetch"</title>
   <main class="flow narrow">
@@ -39,16 +44,36 @@ view FetchScreen(edit search: Text = "") at "/fetch" in Shell {
     }
     <div>
       for pickup in @shown key pickup.room.id row_height 500 {
-        <PickupSection pickup={pickup}/>
+        <PickupSection pickup={pickup} on.take={@taking = pickup}/>
       }
     </div>
+    if @taking is some(pickup) {
+      <ChooseLoadDialog
+        pickup={pickup}
+        on.close={@taking = none}
+        on.take={
+          @taking = none
+          @outcomes.push(value)
+        }
+      />
+    }
+    if @outcomes.first() is some(outcome) {
+      <OutcomeDialog outcome={outcome} on.close={_ = @outcomes.remove(0)}/>
+    }
   </main>
 }
 
-view PickupSection(pickup: Pickup) {
+view PickupSection(pickup: Pickup, on.take) {
   <section class="pickup">
     <header>
       <hgroup><h2>{pickup.room.name}</h2><p>{pickup.room.floor}</p></hgroup>
+      <button
+        aria-label="Take them all from {pickup.room.name}"
+        disabled={pickup.boxes.all(stray => stray.obstacle is not none)}
+        on.click={on.take()}
+      >
+        <Icon name={icons.baggage_claim}/>"Take them all"
+      </button>
     </header>
     <ul>
       for stray in pickup.boxes row_height 84 { <StrayRow stray={stray}/> }
