@@ -1,15 +1,20 @@
 // Plays random moves on the server and on a plain model of NOTES.md, and compares what each accepts
-// and what owners are shown. The model shares no logic with the server, and keeps a list of boxes
+// and what people are shown. The model shares no logic with the server, and keeps a list of boxes
 // for each load, where the server keeps a list of loads for each box.
-import calls { Seen }
+import calls { Edit, Seen }
 import random
-import server/scenarios { Reply }
+import server/scenarios { Reply, wait }
 import ./box_details
+import ./boxes { Label }
+import ./fetching { Pickup }
+import ./hauls { ShownBox }
 import ./loads { Closing, Drop }
 import ./main { play }
 import ./office { Office }
 import ./records { BoxNumber }
 import ./searches { Search, Spot }
+import ./sightings
+import ./stages { Stage }
 import ./verdicts
 
 // These are in name order. Boxes, loads and rooms are all counted from 0 here.
@@ -19,7 +24,7 @@ const box_count = 6
 // The numbers go down, so that a list which forgets to sort them is noticed.
 fn number_of(box: Int) -> BoxNumber { BoxNumber.of(12 - box) else panic("there are six boxes") }
 
-type Said = nothing | missing | found
+type Said = nothing | missing | found | elsewhere(room: Int)
 
 type Step =
   | tick(load: Int, box: Int, is_aboard: Bool)
@@ -27,6 +32,9 @@ type Step =
   | close(load: Int)
   | say(box: Int, said: Said)
   | search(load: Int, box: Int, room: Int)
+  | see(box: Int, room: Int)
+  | give(box: Int, room: Int)
+  | take_all(load: Int, room: Int, shown: List<Int>)
 
 data Cart { is_open: Bool = true, boxes: List<Int> = [], left_in: Map<Int, Int> = Map() }
 
@@ -35,6 +43,12 @@ data Model {
   ticks: List<(Int, Int)> = [],  // a load and a box, oldest first
   said: List<Said> = List.filled(box_count, Said.nothing),
   searched: List<(Int, Int, Int)> = [],  // a load, a box and a room
+  homes: List<Int> = List.filled(box_count, 0),
+  sightings: Map<Int, Int> = Map(),  // a box and a room
+
+  // The ticks that had been made when each box's verdict or sighting was, and are still there.
+  before_said: List<(Int, Int)> = [],
+  before_seen: List<(Int, Int)> = [],
 }
 
 fn Model.latest_load(self, box: Int) -> Int? {
@@ -52,12 +66,29 @@ fn Model.apply(edit self, step: Step) -> Bool {
     }
     :close(load) => @carts[load].is_open = false
     :say(box, said) => {
+      if said is :elsewhere(room) and (@said[box] == :found or room == @homes[box]) { return false }
+      if said is :found | :elsewhere(_) { _ = @sightings.swap_remove(box) }
       @said[box] = said
+      @before_said = @before_said.filter(it => it.1 != box) + @ticks.filter(it => it.1 == box)
       @searched.retain(it => it.1 != box)
     }
     :search(load, box, room) => {
       if @said[box] != :missing or @latest_load(box) != load { return false }
       @searched.push((load, box, room))
+    }
+    :see(box, room) => {
+      @sightings[box] = room
+      @before_seen = @before_seen.filter(it => it.1 != box) + @ticks.filter(it => it.1 == box)
+    }
+    :give(box, room) => {
+      if @said[box] == :found { return false }
+      @homes[box] = room
+    }
+    :take_all(load, room, shown) => {
+      if not @carts[load].is_open { return false }
+      for box in shown {
+        if @to_fetch_from(room).has(box) { _ = @tick(load, box, true) }
+      }
     }
   }
 
@@ -76,9 +107,70 @@ fn Model.tick(edit self, load: Int, box: Int, is_aboard: Bool) -> Bool {
     if @carts[load].left_in.has(box) { return false }
     @carts[load].boxes.retain(it => it != box)
     @ticks.retain(it => it != (load, box))
+    @before_said.retain(it => it != (load, box))
+    @before_seen.retain(it => it != (load, box))
   }
 
   true
+}
+
+fn Model.has_later_tick(self, box: Int, earlier: [(Int, Int)]) -> Bool {
+  @ticks.any(it => it.1 == box and not earlier.has(it))
+}
+
+fn Model.found_in(self, box: Int) -> Int? {
+  :elsewhere(room) = @said[box] else return none
+  if @has_later_tick(box, @before_said) { none } else { room }
+}
+
+// A room, and what placed the box there on whose word.
+fn Model.last_known(self, box: Int) -> (Int, Text)? {
+  if @sightings.get(box) is some(room) and not @has_later_tick(box, @before_seen) {
+    return (room, "seen by bo")
+  }
+
+  if @found_in(box) is some(room) { return (room, "found by ann") }
+  if @said[box] == :missing { return none }
+  (try @carts[try @latest_load(box)].left_in.get(box), "left by mo")
+}
+
+// In order of number.
+fn Model.to_fetch_from(self, room: Int) -> List<Int> {
+  List.filled_by(box_count, box => box).reversed().filter(box => {
+    @said[box] != :found and @homes[box] != room and @last_known(box)?.0 == room
+  })
+}
+
+fn Model.fetch_lines(self) -> List<Text> {
+  var lines = List<Text>()
+  for room, name in room_names {
+    for box in @to_fetch_from(room) {
+      is_held = @carts.any(it => it.is_open and it.boxes.has(box))
+      about = "{number_of(box)} for {room_names[@homes[box]]}, {@last_known(box)?.1 else ""}"
+      lines.push("{name}: {about}, missing: {@said[box] == :missing}, held: {is_held}")
+    }
+  }
+
+  lines
+}
+
+fn shown_fetch_lines(pickup: Pickup) -> List<Text> {
+  pickup.boxes.map(it => {
+    about = "{it.number} for {it.belongs_in}, {it.clue.name} by {it.said_by}"
+    "{pickup.room.name}: {about}, missing: {it.is_missing}, held: {it.obstacle is not none}"
+  })
+}
+
+fn Model.stage(self, box: Int) -> Stage {
+  if @said[box] == :found { return :found }
+  if @said[box] == :missing { return :missing }
+  if @found_in(box) is some(room) {
+    return if room == @homes[box] { :delivered } else { :elsewhere }
+  }
+
+  cart = @carts[@latest_load(box) else return :packed]
+  room = cart.left_in.get(box) else return if cart.is_open { :on_cart } else { :unrecorded }
+  if room == @homes[box] { :delivered } else { :wrong_room }
 }
 
 fn Model.search_lines(self, box: Int) -> List<Text> {
@@ -124,7 +216,7 @@ fn line(room: Str, count: Int, numbers: [Int], is_searched: Bool) -> Text {
   "{room}: {count} ({numbers.map(it => "{it}").join(" ")}), searched: {is_searched}"
 }
 
-// Takes a step on the server, from a screen that shows what the model does.
+// Takes a step on the server, from a screen that shows what the model does unless the step says.
 fn send(move: Office, ids: [Text], model: Model, step: Step) -> Reply {
   room_ids = room_names.map(name => move.room_id(name))
   match step {
@@ -146,11 +238,22 @@ fn send(move: Office, ids: [Text], model: Model, step: Step) -> Reply {
         :nothing => Server.verdicts.take_back(seen)
         :missing => Server.verdicts.report_missing(seen)
         :found => Server.verdicts.confirm_found(seen)
+        :elsewhere(room) => Server.verdicts.report_elsewhere(seen, room_ids[room])
       })
     }
     :search(load, box, room) => {
       spot = Spot { box_id: ids[box], load: load + 1, room_id: room_ids[room] }
       move.ann.post_call(Server.searches.set_searched(spot, true))
+    }
+    :see(box, room) => move.bo.post_call(Server.sightings.report(number_of(box), room_ids[room]))
+    :give(box, room) => {
+      label = Label { number: number_of(box), room_id: room_ids[model.homes[box]] }
+      change = Edit.of(label, Label { ..label, room_id: room_ids[room] })
+      move.ann.post_call(Server.boxes.relabel(ids[box], change))
+    }
+    :take_all(load, room, shown) => {
+      on_screen = shown.map(box => ShownBox { id: ids[box], number: number_of(box) })
+      move.mo.post_call(Server.hauls.take_all(room_ids[room], on_screen, :open_load(load + 1)))
     }
   }
 }
@@ -160,14 +263,21 @@ fn random_step(edit rng: random.Rng, model: Model) -> Step {
   open = List.filled_by(model.carts.size, i => i).filter(i => model.carts[i].is_open)
   load = if rng.below(5) == 0 { rng.below(model.carts.size) } else { open[rng.below(open.size)] }
   (box, room) = (rng.below(box_count), rng.below(room_names.size))
-  match rng.below(24) {
+  match rng.below(34) {
     0..=6 => :tick(load, box, true)
     7 => :tick(load, box, false)
     8..=15 => :leave(load, box, some(room))
     16 => :leave(load, box, none)
     17 => :close(load)
     18..=19 => :say(box, :missing)
-    20 => :say(box, Said.all[rng.below(3)])
+    20 => :say(box, [Said.nothing, Said.missing, Said.found][rng.below(3)])
+    21..=23 => :say(box, :elsewhere(room))
+    24..=25 => :see(box, room)
+    26 => :give(box, room)
+    27 => :tick(model.latest_load(box) else load, box, false)
+
+    // The screen may be behind, so it can lack a box that's there and show one that isn't.
+    28..=30 => :take_all(load, room, List.filled_by(box_count, it => it).filter(it => it != box))
     else => :search(load, box, room)
   }
 }
@@ -176,18 +286,23 @@ test "the server accepts and shows what a plain model of the move does" (seed: u
   set_time_limit(5m)
   play(() => {
     move = Office()
-    ids = List.filled_by(box_count, box => move.pack(move.ann, number_of(box), "Studio"))
+    ids = List.filled_by(box_count, box => move.pack(move.ann, number_of(box), room_names[0]))
     var rng = random.new(seed), model = Model {}
-    for _ in 0..100 {
+    for _ in 0..140 {
       while model.carts.count(it => it.is_open) < 2 {
         model.carts.push(Cart {})
         expect move.start_load() == model.carts.size
       }
 
       step = random_step(edit rng, model)
+      wait(1s)  // A tick in the same instant as a sighting ends it for good.
       status = send(move, ids, model, step).status()
       is_accepted = model.apply(step)
       expect status == if is_accepted { 200 } else { 400 }
+
+      expect move.mo.send(Server.fetching.list()).flat_map(shown_fetch_lines) == model.fetch_lines()
+      expect move.ann.send(Server.boxes.mine()).reversed().map(row => row.box.stage)
+        == List.filled_by(box_count, box => model.stage(box))
 
       reports = move.mo.send(Server.searches.missing())
       expect reports.size == model.said.count(it => it == :missing)
