@@ -68,6 +68,16 @@ class Tab {
     await this.query(selector, ([it]) => (it.focus(), it.select()));
     await this.send("Input.insertText", { text });
   }
+
+  // Times each step, and checks that it leaves the page no wider than the phone.
+  async takeSteps(steps) {
+    for (const [name, step] of Object.entries(steps)) {
+      const start = performance.now();
+      await step(this);
+      console.log(`${name}: ${Math.round(performance.now() - start)} ms`);
+      await this.waitFor("html", ([page]) => page.scrollWidth - page.clientWidth, 0);
+    }
+  }
 }
 
 // Fails if the page throws or logs an error.

@@ -110,19 +110,10 @@ const steps = {
   },
 };
 
-async function takeSteps(tab) {
-  for (const [name, step] of Object.entries(steps)) {
-    const start = performance.now();
-    await step(tab);
-    console.log(`${name}: ${Math.round(performance.now() - start)} ms`);
-    await tab.waitFor("html", ([page]) => page.scrollWidth - page.clientWidth, 0);
-  }
-}
-
 if (chromium) {
   await withServer(async () => {
     await moveHalfTheOffice();
-    await withTab(takeSteps);
+    await withTab((tab) => tab.takeSteps(steps));
   });
 } else {
   writeFileSync(process.env.SKIP_FILE, "Chromium isn't on the PATH.");
