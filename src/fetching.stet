@@ -36,6 +36,13 @@ pub data Stray {
 
 // This is none unless the box is to be fetched.
 pub fn as_stray(db: State, id: Str, box: Box) -> Stray? {
+  claim if result is some(stray) { stray.id == id }
+  claim if identical(db.boxes.row(id), some(box)) {
+    every room_id: Text {
+      fetch_rule.is_to_fetch(db, id, room_id) == (result?.in_room_id == room_id)
+    }
+  }
+
   (clue, placing) = try last_known(db, id, box)
   if box.verdict is :found(_) or placing.room_id == box.room_id { return none }
   Stray {
@@ -61,12 +68,39 @@ export query list(user: User, db: State) -> List<Pickup> {
   claim if succeeds { fetch_rule.has_every_stray(db, result) }
   claim if succeeds { fetch_rule.has_no_repeats(result) }
 
-  strays = access.all_boxes(db, user).filter_map(((id, box)) => as_stray(db, id, box))
+  strays = all_strays(db, user)
   pickups = rooms.in_name_order(db).map(room => pickup_from(room, strays))
   pickups.filter(pickup => not pickup.boxes.is_empty())
 }
 
+fn all_strays(db: State, user: User) -> List<Stray> {
+  claim if succeeds {
+    every stray in result { fetch_rule.is_to_fetch(db, stray.id, stray.in_room_id) }
+  }
+
+  claim if succeeds {
+    every (id, _) in db.boxes.entries() {
+      every room_id: Text {
+        if fetch_rule.is_to_fetch(db, id, room_id) {
+          any stray in result { stray.id == id and stray.in_room_id == room_id }
+        }
+      }
+    }
+  }
+
+  claim if succeeds { result.all_distinct(stray => stray.id) }
+
+  saved = access.all_boxes(db, user)
+  prove saved.all_distinct(row => row.0)
+  saved.filter_map(((id, box)) => as_stray(db, id, box))
+}
+
 fn pickup_from(room: ListedRoom, strays: [Stray]) -> Pickup {
+  claim result.room == room
+  claim every stray in result.boxes { strays.has(stray) and stray.in_room_id == room.id }
+  claim every stray in strays { stray.in_room_id != room.id or result.boxes.has(stray) }
+  claim if strays.all_distinct(stray => stray.id) { result.boxes.all_distinct(stray => stray.id) }
+
   there = strays.filter(stray => stray.in_room_id == room.id)
   Pickup { room, boxes: there.sorted_by(stray => stray.number) }
 }

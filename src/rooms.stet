@@ -49,6 +49,9 @@ pub fn in_name_order(db: State) -> List<ListedRoom> {
     any room in result { room.id == id }
   }
 
+  claim every room in result { db.rooms.row(room.id)?.name == room.name }
+  claim result.all_distinct(room => room.id)
+
   listed = db.rooms.all().to_list().map(((id, room)) => ListedRoom(id, room))
   listed.sorted_by(room => room_names.order_key(room.name))
 }

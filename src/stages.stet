@@ -17,6 +17,10 @@ pub fn stage_of(box: Box, is_load_open: Bool) -> Stage {
   // Nothing that a mover records makes a box count as found, or hides that it's missing.
   claim (result is :found) == (box.verdict is :found(_))
   claim (result is :missing) == (box.verdict is :missing(_))
+  claim (result is :elsewhere)
+    == (box.verdict is :elsewhere(find)
+      and box.ticks_since_verdict == 0
+      and find.room_id != box.room_id)
 
   if box.verdict is :found(_) { return :found }
   if box.verdict is :missing(_) { return :missing }

@@ -38,7 +38,9 @@ view AllBoxesScreen(
     data_table.column("number", "Box", width: 100),
     data_table.column("owner", "Owner", filter: true),
     data_table.column("room", "Belongs in", filter: true),
-    data_table.column("stage", "Stage", options: @stages, cell_class: "card-top", also_shows: ["found_in"]),
+    data_table.column("stage", "Stage", options: @stages, cell_class: "card-top", also_shows: [
+      "found_in",
+    ]),
     data_table.column("left_in", "Left in"),
     data_table.column("load", "Load"),
   ]

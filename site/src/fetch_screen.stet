@@ -16,16 +16,21 @@ view FetchScreen(edit search: Text = "") at "/fetch" in Shell {
       or text_search.contains(pickup.room.floor, @search.trim())
   })
 
-  // This is a copy from when the button was pressed, so a box that's listed later isn't taken unseen.
+  // This is a copy from when the button was pressed, so a box that's listed later isn't taken
+  // unseen.
   var taking: Pickup? = none
-  var outcomes: List<Outcome> = []  // On a slow network, a second may come before the first is read.
+
+  // On a slow network, a second may come before the first is read.
+  var outcomes: List<Outcome> = []
 
   <title>"To fetch"</title>
   <main class="flow narrow">
     <hgroup>
       <h1>"To fetch"</h1>
       if @box_count > 0 {
-        <p>"{@box_count.with_noun("box", "boxes")} in {@pickups.size.with_noun("room", "rooms")}"</p>
+        <p>
+          "{@box_count.with_noun("box", "boxes")} in {@pickups.size.with_noun("room", "rooms")}"
+        </p>
       }
     </hgroup>
     if @pickups.is_empty() {

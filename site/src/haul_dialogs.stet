@@ -23,6 +23,7 @@ pub view ChooseLoadDialog(pickup: Pickup, on.close, on.take: Outcome) {
   }
 
   <dialog.Dialog aria-label="Choose a load" on.close={on.close()}>
+    // allow(unchecked-edit): this replaces nothing, and the server checks each box again.
     <form data-never-store="" on.submit={await take_all(form)}>
       <h2>"Take {pickup.boxes.size.with_noun("box", "boxes")} from {pickup.room.name}"</h2>
       <div class="ticks choices" role="radiogroup" aria-label="Load">
@@ -37,7 +38,9 @@ pub view ChooseLoadDialog(pickup: Pickup, on.close, on.take: Outcome) {
           </LoadChoice>
         }
       </div>
-      if @chosen is none { <Field label="Which cart" name="cart" placeholder="Optional"/> }
+      if @chosen is none {
+        <Field label="Which cart" name="cart" placeholder="Optional"/>
+      }
       <footer>
         <button type="button" on.click={on.close()}>"Cancel"</button>
         <button class="primary">
