@@ -75,6 +75,6 @@ The brief and its tickets are silent on these. Each has the answer that the app 
 
 ### To fetch
 - A box's last known room is the first that it has of: the room of a sighting that still shows; the room where it was found elsewhere, unless a tick has overridden that; and the room recorded from its latest load, unless it's missing.
-- The rooms are in name order, and each one's boxes are by number. Each box says what placed it there, on whose word, and why it can't be ticked onto a load if it can't.
-- "Take them all" ticks a room's boxes onto an open load or a new one, each as an ordinary tick. It takes only those that were listed when the button was pressed.
+- The rooms are in name order, and each one's boxes are by number. Each box says what placed it there, on whose word, and why it can't be ticked onto a load if it can't. A search narrows the list to whole rooms, by name or floor.
+- "Take them all" ticks a room's boxes onto an open load or a new one, each as an ordinary tick. It takes only those that were listed when the button was pressed, and it's disabled if none of them can be ticked.
 - It skips a box that's no longer listed under that room or is on an open load, even the chosen one, and gives each skipped number and the reason. If the load has closed, it takes nothing.
