@@ -3,14 +3,14 @@
 ## Open questions
 The brief and its tickets are silent on these. Each has the answer that the app gives today.
 
-- **Does a sighting that comes after "found elsewhere" end when that's taken back?** No. It's someone else's newer word, so the box is still to fetch from where it was seen.
-- **Is a new load started if "Take them all" then has to skip every box?** Yes. It's left open and empty, for the mover to fill or close.
+- **Should anyone's word on "Seen a box?" confirm a box that's in its own room?** The ticket doesn't say whose does, but the brief lets only the box's owner or the coordinator confirm it. So from a mover or a colleague it's still a sighting, even in the box's own room.
+- **Should staff be told that a colleague's box is in its own room, or is already confirmed?** No. They may only see their own boxes, so they get the same thanks for any box of someone else's.
 
 ## Rules that always hold
 
 ### What each person may see and do
 - **A visitor** can only join, sign in or reset their password.
-- **Staff** see the rooms' names and their own boxes. They add, edit and remove their boxes, report them missing, say that they're found elsewhere and confirm them found. They can say where they've seen anyone's box, by its number.
+- **Staff** see the rooms' names and their own boxes. They add, edit and remove their boxes, report them missing, say that they're found elsewhere and confirm them found. They can say where they've seen anyone's box, by its number. If it isn't theirs, the reply only shows that it exists.
 - **A mover** can do what staff can. They also see every box and load, start and close loads, tick boxes onto them, record where each was left, help to search, and see and take the boxes to fetch.
 - **The coordinator** can do what a mover can, and what an owner can for any box. They also keep the list of rooms, see which are complete, invite people and give out roles.
 
@@ -25,6 +25,8 @@ The brief and its tickets are silent on these. Each has the answer that the app 
 - Only its owner can read or change the note of what's in a box. The coordinator can't.
 - Nobody can report a sighting, or say that a box is found, missing or elsewhere, in someone else's name.
 - A sighting ends when its box is confirmed found, or found elsewhere.
+- On "Seen a box?", giving a room that isn't the box's own never confirms it found.
+- Sending that form changes no other box, and none of the movers' records.
 
 ### Loads
 - A box is never on two open loads, or on one load twice, even when a room's boxes are taken all at once.
@@ -62,13 +64,20 @@ The brief and its tickets are silent on these. Each has the answer that the app 
 - A box's journey lists each room with the load that left it there, even if it was recorded after a later load.
 - A box shows only the latest sighting of it, until it's found or ticked onto a load. Undoing the tick brings the sighting back, but taking back the confirmation doesn't. A sighting doesn't change the ranking.
 - A drop-off doesn't end a sighting or untick a searched room, since movers may record a room long after they were there.
-- A sighting of a box that's already confirmed found is only listed in its journey, unless the box stops being found.
+- If a box that's already confirmed found is seen in another room, that's only listed in its journey, unless the box stops being found.
 - A box that's confirmed found counts toward the room that it belongs in, wherever it was left.
+
+### Seen a box?
+- The form takes a room and a box's number, and goes by the room that the box belongs in when it's sent. An unknown number or a removed room is refused.
+- In the box's own room, its owner or the coordinator confirms it found, at any stage, just as with "Found it". From anyone else, or in any other room, it's a sighting.
+- In its own room, a box that's already confirmed found doesn't change, whoever sends the form.
+- A saved sighting never turns into a confirmation, even if it's in the box's own room or the box is given to that room.
+- The screen says what happened, with the box's number. The room stays chosen, and the number field is emptied for the next, unless the number was refused.
 
 ### Found elsewhere
 - Any room but the box's own can be named. "It's here", beside a room to search, names that room, or confirms the box found if the room is its own.
 - The box shows as "Found elsewhere", with the room. Its missing report, searched ticks and sighting end, and the movers' records don't change.
-- Naming a room again, reporting the box missing, confirming it found or taking it back replaces what was said. Taking it back revives no report or sighting.
+- Naming a room again, reporting the box missing, confirming it found or taking it back replaces what was said. Taking it back revives no report or sighting, and doesn't end a sighting that was made since.
 - Until it's replaced, the journey shows it and that room can't be removed, even while a tick overrides it.
 - A later tick onto a load overrides it, and undoing that tick brings it back. An earlier tick doesn't, and nor does a drop-off. "Later" goes by the order of events, whatever the clock says.
 - If the box is given to the room where it was found, it shows as Delivered, and still needs confirming.
@@ -77,4 +86,4 @@ The brief and its tickets are silent on these. Each has the answer that the app 
 - A box's last known room is the first that it has of: the room of a sighting that still shows; the room where it was found elsewhere, unless a tick has overridden that; and the room recorded from its latest load, unless it's missing.
 - The rooms are in name order, and each one's boxes are by number. Each box says what placed it there, on whose word, and why it can't be ticked onto a load if it can't. A search narrows the list to whole rooms, by name or floor.
 - "Take them all" ticks a room's boxes onto an open load or a new one, each as an ordinary tick. It takes only those that were listed when the button was pressed, and it's disabled if none of them can be ticked.
-- It skips a box that's no longer listed under that room or is on an open load, even the chosen one, and gives each skipped number and the reason. If the load has closed, it takes nothing.
+- It skips a box that's no longer listed under that room or is on an open load, even the chosen one, and gives each skipped number and the reason. If the load has closed, it takes nothing. A new load stays open even if every box was skipped.
