@@ -26,6 +26,8 @@ pub fn is_in_charge(user: User, box: Box) -> Bool {
   box.owner_id == user.id or is_coordinator(user)
 }
 
+pub fn may_see(user: User, box: Box) -> Bool { box.owner_id == user.id or is_crew(user) }
+
 // Staff get the same answer for someone else's box as for one that doesn't exist.
 pub const no_such_box = "That box has been removed, or it isn't yours."
 
@@ -34,7 +36,7 @@ pub fn box_to_see(db: State, user: User, id: Str) -> Box {
     == (db.boxes.row(id) is some(saved)
       and (saved.owner_id == user.id or user.role >= Role.mover.rank))
 
-  if db.boxes.get(id) is some(box) and (box.owner_id == user.id or is_crew(user)) { return box }
+  if db.boxes.get(id) is some(box) and may_see(user, box) { return box }
   fail calls.not_found(no_such_box)
 }
 

@@ -29,7 +29,7 @@ test "a sighting and a report are listed at the time that they were made" {
     move = Office()
     (id, load) = (move.pack(move.ann, 1, "Studio"), move.start_load())
     move.tick(id, load)
-    move.bo.send(Server.sightings.report(1, move.room_id("kitchen")))
+    _ = move.bo.send(Server.sightings.report(1, move.room_id("kitchen")))
     wait(1m)
     move.report_missing(id)
     wait(1m)

@@ -127,5 +127,5 @@ pub fn Office.journey(self, id: Str) -> List<Text> {
 // ## What Bo does
 
 pub fn Office.see(self, number: BoxNumber, room: Str) {
-  @bo.send(Server.sightings.report(number, @room_id(room)))
+  _ = @bo.send(Server.sightings.report(number, @room_id(room)))
 }

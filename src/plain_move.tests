@@ -26,13 +26,16 @@ fn number_of(box: Int) -> BoxNumber { BoxNumber.of(12 - box) else panic("there a
 
 type Said = nothing | missing | found | elsewhere(room: Int)
 
+// Ann owns every box, Bo is a colleague and Mo is a mover.
+type Person = ann | bo | mo | coordinator
+
 type Step =
   | tick(load: Int, box: Int, is_aboard: Bool)
   | leave(load: Int, box: Int, room: Int?)
   | close(load: Int)
   | say(box: Int, said: Said)
   | search(load: Int, box: Int, room: Int)
-  | see(box: Int, room: Int)
+  | see(box: Int, room: Int, who: Person)
   | give(box: Int, room: Int)
   | take_all(load: Int, room: Int, shown: List<Int>)
 
@@ -44,7 +47,7 @@ data Model {
   said: List<Said> = List.filled(box_count, Said.nothing),
   searched: List<(Int, Int, Int)> = [],  // a load, a box and a room
   homes: List<Int> = List.filled(box_count, 0),
-  sightings: Map<Int, Int> = Map(),  // a box and a room
+  sightings: Map<Int, (Int, Person)> = Map(),  // a box, its room and who saw it
 
   // The ticks that had been made when each box's verdict or sighting was, and are still there.
   before_said: List<(Int, Int)> = [],
@@ -76,8 +79,13 @@ fn Model.apply(edit self, step: Step) -> Bool {
       if @said[box] != :missing or @latest_load(box) != load { return false }
       @searched.push((load, box, room))
     }
-    :see(box, room) => {
-      @sightings[box] = room
+    :see(box, room, who) => {
+      if room == @homes[box] {
+        if @said[box] == :found { return true }
+        if who is :ann | :coordinator { return @apply(:say(box, :found)) }
+      }
+
+      @sightings[box] = (room, who)
       @before_seen = @before_seen.filter(it => it.1 != box) + @ticks.filter(it => it.1 == box)
     }
     :give(box, room) => {
@@ -125,8 +133,8 @@ fn Model.found_in(self, box: Int) -> Int? {
 
 // A room, and what placed the box there on whose word.
 fn Model.last_known(self, box: Int) -> (Int, Text)? {
-  if @sightings.get(box) is some(room) and not @has_later_tick(box, @before_seen) {
-    return (room, "seen by bo")
+  if @sightings.get(box) is some((room, who)) and not @has_later_tick(box, @before_seen) {
+    return (room, "seen by {if who is :coordinator { "Coordinator" } else { who.name }}")
   }
 
   if @found_in(box) is some(room) { return (room, "found by ann") }
@@ -245,7 +253,16 @@ fn send(move: Office, ids: [Text], model: Model, step: Step) -> Reply {
       spot = Spot { box_id: ids[box], load: load + 1, room_id: room_ids[room] }
       move.ann.post_call(Server.searches.set_searched(spot, true))
     }
-    :see(box, room) => move.bo.post_call(Server.sightings.report(number_of(box), room_ids[room]))
+    :see(box, room, who) => {
+      sender = match who {
+        :ann => move.ann
+        :bo => move.bo
+        :mo => move.mo
+        :coordinator => move.coordinator
+      }
+
+      sender.post_call(Server.sightings.report(number_of(box), room_ids[room]))
+    }
     :give(box, room) => {
       label = Label { number: number_of(box), room_id: room_ids[model.homes[box]] }
       change = Edit.of(label, Label { ..label, room_id: room_ids[room] })
@@ -272,7 +289,7 @@ fn random_step(edit rng: random.Rng, model: Model) -> Step {
     18..=19 => :say(box, :missing)
     20 => :say(box, [Said.nothing, Said.missing, Said.found][rng.below(3)])
     21..=23 => :say(box, :elsewhere(room))
-    24..=25 => :see(box, room)
+    24..=25 => :see(box, room, Person.all[rng.below(Person.all.size)])
     26 => :give(box, room)
     27 => :tick(model.latest_load(box) else load, box, false)
 
@@ -315,8 +332,11 @@ test "the server accepts and shows what a plain model of the move does" (seed: u
     for box, id in ids {
       details = move.ann.send(Server.box_details.get(id))
       expect shown_lines(details.search) == model.search_lines(box)
-      by_movers = details.journey.filter(step => step.who == "mo")
+      by_movers =
+        details.journey.filter(step => step.who == "mo" and not step.what.starts_with("Seen in"))
       expect by_movers.map(step => copy step.what) == model.trip_lines(box)
+      seen = details.journey.first_where(step => step.what.starts_with("Seen in"))
+      expect seen?.what == model.sightings.get(box).map(it => "Seen in {room_names[it.0]}")
     }
   })
 }

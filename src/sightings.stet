@@ -1,19 +1,46 @@
-// Anyone who comes across a stray box can tell its owner where it is.
-import calls
+// Anyone who comes across a box can say which room it's in. If that's its own room, its owner or
+// the coordinator thereby confirms it found.
+import calls { Seen }
 import server/backend { Tx, User }
+import ./access
 import ./records { Box, BoxNumber, Placing, Stamp }
 import ./rooms
 import ./state { State }
+import ./verdicts { Standing }
 
-// The reply says nothing about the box, which may be anyone's.
-export mutation report(_: User, edit db: State, edit tx: Tx, number: BoxNumber, room_id: Text) {
+// Someone who may not see the box always gets `undisclosed`, since each of the others would tell
+// them whether it belongs in that room or has been found.
+pub type Outcome = confirmed | already_confirmed | seen_in_own_room | seen_astray | undisclosed
+
+export mutation report(
+  user: User,
+  edit db: State,
+  edit tx: Tx,
+  number: BoxNumber,
+  room_id: Text,
+) -> Outcome {
   (box_id, box) = db.boxes.find(it => it.number, number)
     else fail calls.invalid("There's no box {number}. Check the number on it.", field: "number")
   rooms.check_exists(db, room_id)
 
-  // It follows the box's latest tick, even if the clock has been put back since.
-  at: Moment = if box.trips.last() is some(trip) { max(trip.loaded.at, tx.now) } else { tx.now }
-  db.sightings.put(box_id, Placing { room_id, stamp: Stamp { user_id: tx.user_id, at } })
+  outcome =
+    outcome_of(room_id == box.room_id, box.verdict is :found(_), access.is_in_charge(user, box))
+  if outcome is :confirmed {
+    verdicts.confirm_found(user, edit db, edit tx, Seen.of(Standing(box_id, box)))
+  } else if outcome is not :already_confirmed {
+    // It follows the box's latest tick, even if the clock has been put back since.
+    at: Moment = if box.trips.last() is some(trip) { max(trip.loaded.at, tx.now) } else { tx.now }
+    db.sightings.put(box_id, Placing { room_id, stamp: Stamp { user_id: tx.user_id, at } })
+  }
+
+  if access.may_see(user, box) { outcome } else { :undisclosed }
+}
+
+table outcome_of(is_own_room: Bool, is_found: Bool, is_in_charge: Bool) -> Outcome {
+  false | _     | _     => :seen_astray
+  true  | true  | _     => :already_confirmed
+  true  | false | true  => :confirmed
+  true  | false | false => :seen_in_own_room
 }
 
 // A tick ends a sighting by being later, so unticking brings it back. But if the clock has stood

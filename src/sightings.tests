@@ -34,12 +34,12 @@ test "a sighting stops showing once the box is loaded, or the room is removed" {
   play(() => {
     move = Office()
     id = move.pack(move.ann, 1, "Studio")
-    move.bo.send(Server.sightings.report(1, move.room_id("kitchen")))
+    _ = move.bo.send(Server.sightings.report(1, move.room_id("kitchen")))
     wait(1s)
     move.deliver([(id, "Studio")])
     expect move.box(id).seen_in is none
 
-    move.bo.send(Server.sightings.report(1, move.room_id("Atrium")))
+    _ = move.bo.send(Server.sightings.report(1, move.room_id("Atrium")))
     expect move.box(id).seen_in == "Atrium"
     move.coordinator.send(Server.rooms.remove(Seen.of(move.bo.send(Server.rooms.list())[0])))
     expect move.box(id).seen_in is none
@@ -53,7 +53,7 @@ test "a sighting ends when its box is found, and doesn't come back with a new ve
     (id, other) = (move.pack(move.ann, 1, "Studio"), move.pack(move.bo, 2, "Studio"))
     move.report_missing(id)
     for number in [1, 2] {
-      move.mo.send(Server.sightings.report(number, move.room_id("kitchen")))
+      _ = move.mo.send(Server.sightings.report(number, move.room_id("kitchen")))
     }
 
     tab = move.ann.open_tab("/box/{id}")
@@ -73,7 +73,7 @@ test "a sighting of a found box only shows if the confirmation is taken back" {
     move = Office()
     id = move.pack(move.ann, 1, "Studio")
     move.confirm(id)
-    move.bo.send(Server.sightings.report(1, move.room_id("kitchen")))
+    _ = move.bo.send(Server.sightings.report(1, move.room_id("kitchen")))
     expect move.box(id).seen_in is none
     move.ann.send(Server.verdicts.take_back(move.standing(id)))
     expect move.box(id).seen_in == "kitchen"
@@ -85,12 +85,12 @@ test "a load ends only the sightings before it, even if the clock is put back" {
   play(() => {
     move = Office()
     (id, load) = (move.pack(move.ann, 1, "Studio"), move.start_load())
-    move.bo.send(Server.sightings.report(1, move.room_id("kitchen")))
+    _ = move.bo.send(Server.sightings.report(1, move.room_id("kitchen")))
     move_clock(step)
     move.tick(id, load)
     expect move.box(id).seen_in is none
     move_clock(step)
-    move.bo.send(Server.sightings.report(1, move.room_id("Atrium")))
+    _ = move.bo.send(Server.sightings.report(1, move.room_id("Atrium")))
     expect move.box(id).seen_in == "Atrium"
   })
 }
@@ -99,7 +99,7 @@ test "a tick that's taken back doesn't end a sighting" {
   play(() => {
     move = Office()
     (id, load) = (move.pack(move.ann, 1, "Studio"), move.start_load())
-    move.bo.send(Server.sightings.report(1, move.room_id("kitchen")))
+    _ = move.bo.send(Server.sightings.report(1, move.room_id("kitchen")))
     wait(1s)
     for is_aboard in [true, false] { move.mo.send(Server.loads.set_aboard(id, load, is_aboard)) }
     expect move.box(id).seen_in == "kitchen"

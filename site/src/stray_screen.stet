@@ -11,7 +11,7 @@ view StrayScreen() at "/stray" in Shell {
 
   fn report(number: BoxNumber, room_id: Text) {
     @reported = none
-    await Server.sightings.report(number, room_id)
+    _ = await Server.sightings.report(number, room_id)
     @reported = number
   }
 

@@ -1,0 +1,131 @@
+// The cases of the ticket "A box seen in its own room is found", and whose word confirms a box.
+import server/scenarios { TestClient, wait }
+import ./box_details
+import ./fetching { to_fetch }
+import ./hauls { numbers_on }
+import ./main { play }
+import ./office { Office }
+import ./records { BoxNumber }
+import ./searches
+import ./sightings { Outcome }
+import ./verdicts
+
+with scenarios
+
+// Every case starts from here. It returns the ids of boxes 1 to 3.
+pub fn three_delivered() -> (Office, List<Text>) {
+  move = Office(room_names: ["Studio", "Kitchen", "Finance"])
+  ids: List<Text> = [
+    move.pack(move.ann, 1, "Studio"),
+    move.pack(move.ann, 2, "Studio"),
+    move.pack(move.bo, 3, "Finance"),
+  ]
+
+  move.deliver([(ids[0], "Studio"), (ids[1], "Studio"), (ids[2], "Finance")])
+  (move, ids)
+}
+
+fn send(move: Office, sender: TestClient, number: BoxNumber, room: Str) -> Outcome {
+  sender.send(Server.sightings.report(number, move.room_id(room)))
+}
+
+test "case 2: its own room ends a report and a sighting, and taking that back revives neither" {
+  play(() => {
+    (move, ids) = three_delivered()
+    move.ann.send(Server.verdicts.report_missing(move.standing(ids[0])))
+    move.see(1, "Kitchen")
+    expect to_fetch(move) == ["Kitchen (1)"]
+
+    expect send(move, move.ann, 1, "Studio") is :confirmed
+    expect move.box(ids[0]).stage is :found and move.box(ids[0]).seen_in is none
+    expect move.journey(ids[0])[3..] == ["Confirmed found: ann"]
+    expect move.mo.send(Server.searches.missing()).is_empty() and to_fetch(move).is_empty()
+
+    move.ann.send(Server.verdicts.take_back(move.standing(ids[0])))
+    expect move.box(ids[0]).stage is :delivered and move.box(ids[0]).seen_in is none
+    expect move.journey(ids[0]).size == 3
+  })
+}
+
+test "case 3: its own room replaces a find elsewhere" {
+  play(() => {
+    (move, ids) = three_delivered()
+    move.ann.send(Server.verdicts.report_elsewhere(move.standing(ids[1]), move.room_id("Kitchen")))
+    expect send(move, move.ann, 2, "Studio") is :confirmed
+    expect move.box(ids[1]).stage is :found and to_fetch(move).is_empty()
+    move.remove_room("Kitchen")
+    expect not move.is_complete("Studio")
+  })
+}
+
+test "case 4: the first confirmation stands, whoever sends the box's own room" {
+  play(() => {
+    (move, ids) = three_delivered()
+    move.ann.send(Server.verdicts.confirm_found(move.standing(ids[0])))
+    before = move.ann.send(Server.box_details.get(ids[0]))
+    wait(1h)
+    for sender in [move.coordinator, move.ann, move.mo] {
+      expect send(move, sender, 1, "Studio") is :already_confirmed
+    }
+
+    expect send(move, move.bo, 1, "Studio") is :undisclosed
+    expect move.ann.send(Server.box_details.get(ids[0])) == before
+    expect move.journey(ids[0])[3..] == ["Confirmed found: ann"]
+  })
+}
+
+test "case 6: a box that's confirmed on an open load stays on it, with no room recorded" {
+  play(() => {
+    (move, _) = three_delivered()
+    (id, load) = (move.pack(move.ann, 4, "Studio"), move.start_load())
+    move.tick(id, load)
+    expect send(move, move.ann, 4, "Studio") is :confirmed
+    box = move.box(id)
+    expect box.stage is :found and box.load == 2 and box.is_load_open and box.left_in is none
+    expect numbers_on(move, load) == [4]
+  })
+}
+
+test "from a mover or a colleague, a box's own room is still a sighting" {
+  play(() => {
+    (move, ids) = three_delivered()
+    move.report_missing(ids[0])
+    expect send(move, move.mo, 1, "Studio") is :seen_in_own_room
+    expect send(move, move.bo, 2, "Studio") is :undisclosed
+    expect move.box(ids[0]).stage is :missing and move.box(ids[1]).stage is :delivered
+    expect move.journey(ids[0]).last() == "Seen in Studio: mo"
+    expect move.journey(ids[1]).last() == "Seen in Studio: bo"
+  })
+}
+
+test "another room is a sighting even from the owner, and doesn't undo a confirmation" {
+  play(() => {
+    (move, ids) = three_delivered()
+    move.confirm(ids[1])
+    for number in [1, 2] {
+      expect send(move, move.ann, number, "Kitchen") is :seen_astray
+    }
+
+    expect move.box(ids[0]).stage is :delivered and to_fetch(move) == ["Kitchen (1)"]
+    expect move.journey(ids[1])[3..] == ["Confirmed found: Coordinator", "Seen in Kitchen: ann"]
+  })
+}
+
+test "a sighting stays a sighting if the box is then given to that room" {
+  play(() => {
+    (move, ids) = three_delivered()
+    _ = send(move, move.ann, 1, "Kitchen")
+    move.give_to(ids[0], "Kitchen")
+    expect move.box(ids[0]).stage is :wrong_room and move.box(ids[0]).seen_in == "Kitchen"
+  })
+}
+
+test "a removed room is refused" {
+  play(() => {
+    (move, ids) = three_delivered()
+    move.remove_room("Kitchen")
+    expect send(move, move.ann, 1, "Kitchen") fails e
+      and e.message == "That room has been removed. Choose another."
+    expect move.journey(ids[0]).size == 3
+  })
+}
