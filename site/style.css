@@ -140,6 +140,11 @@ li:has(.covers-row), li:has(.covers-row) :is(button, .button) { position: relati
 .stray > div { display: grid; flex: 1 }
 .stray .row { flex-wrap: wrap; gap: 0 .6rem }
 
+/* The button is beside the number, so that the answer below them shows above a phone's keyboard. */
+.seen-number { display: grid; grid-template-columns: minmax(0, 1fr) 5.5rem; gap: .4rem .5rem }
+.seen-number > :is(label, .field-error) { grid-column: 1 / -1; margin: 0 }
+.seen-number > :is(input, button) { grid-row: 2; min-height: 2.75rem }
+
 /* The coordinator's overview, in which each stage has a color. */
 .is-packed { --stage: #b3aca3 }
 .is-on_cart { --stage: var(--moving) }

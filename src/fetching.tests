@@ -212,7 +212,7 @@ test "the screen says all about each box, and follows other people's changes" wi
 test "staff aren't offered the list, and are refused it" with test_tabs {
   play(() => {
     tab = new_office().ann.open_tab("/")
-    expect tab.is_visible("Seen a stray?") and not tab.is_visible("To fetch")
+    expect tab.is_visible("Seen a box?") and not tab.is_visible("To fetch")
     tab.visit("/fetch")
     expect tab.is_visible("That's only for movers and the coordinator.")
   })

@@ -1,5 +1,6 @@
 // The cases of the ticket "A box seen in its own room is found", and whose word confirms a box.
-import server/scenarios { TestClient, wait }
+import test_tabs { BrowserTab, css }
+import server/scenarios { TestClient, becomes_true, wait }
 import ./box_details
 import ./fetching { to_fetch }
 import ./hauls { numbers_on }
@@ -27,6 +28,52 @@ pub fn three_delivered() -> (Office, List<Text>) {
 
 fn send(move: Office, sender: TestClient, number: BoxNumber, room: Str) -> Outcome {
   sender.send(Server.sightings.report(number, move.room_id(room)))
+}
+
+fn open_form(sender: TestClient, room: Str) -> BrowserTab {
+  tab = sender.open_tab("/stray")
+  tab.type("Room it's in", room)
+  tab
+}
+
+// Types a number into the form and sends it. Returns what the screen then says has happened.
+fn enter(tab: BrowserTab, number: Int) -> Text {
+  tab.type("Number on the box", "{number}")
+  tab.click("Send")
+  tab.texts(css("main .alert")).join("")
+}
+
+fn is_ready_for_next(move: Office, tab: BrowserTab, room: Str) -> Bool {
+  tab.value("Room it's in") == move.room_id(room)
+    and tab.value("Number on the box") == ""
+    and tab.is_focused("Number on the box")
+}
+
+test "case 1: the coordinator chooses a room once, and sends each box in it" with test_tabs {
+  play(() => {
+    (move, ids) = three_delivered()
+    tab = open_form(move.coordinator, "Studio")
+    for (number, said) in [
+      (1, "Box 1 is confirmed found in Studio."),
+      (3, "Box 3 is marked as seen in Studio, but belongs in another room."),
+      (2, "Box 2 is confirmed found in Studio."),
+    ] {
+      expect enter(tab, number) == said
+      expect is_ready_for_next(move, tab, "Studio")
+    }
+
+    for id in ids[..2] {
+      expect move.journey(id)[3..] == ["Confirmed found: Coordinator"]
+    }
+
+    expect move.is_complete("Studio") and to_fetch(move) == ["Studio (3)"]
+    expect move.box(ids[2]).stage is :delivered and move.box(ids[2]).seen_in == "Studio"
+
+    // The next room stays chosen in its turn.
+    tab.type("Room it's in", "Finance")
+    expect enter(tab, 3) == "Box 3 is confirmed found in Finance."
+    expect is_ready_for_next(move, tab, "Finance")
+  })
 }
 
 test "case 2: its own room ends a report and a sighting, and taking that back revives neither" {
@@ -58,12 +105,14 @@ test "case 3: its own room replaces a find elsewhere" {
   })
 }
 
-test "case 4: the first confirmation stands, whoever sends the box's own room" {
+test "case 4: the first confirmation stands, whoever sends the box's own room" with test_tabs {
   play(() => {
     (move, ids) = three_delivered()
     move.ann.send(Server.verdicts.confirm_found(move.standing(ids[0])))
     before = move.ann.send(Server.box_details.get(ids[0]))
     wait(1h)
+    expect enter(open_form(move.coordinator, "Studio"), 1)
+      == "Box 1 was already confirmed found, so nothing has changed."
     for sender in [move.coordinator, move.ann, move.mo] {
       expect send(move, sender, 1, "Studio") is :already_confirmed
     }
@@ -71,6 +120,17 @@ test "case 4: the first confirmation stands, whoever sends the box's own room" {
     expect send(move, move.bo, 1, "Studio") is :undisclosed
     expect move.ann.send(Server.box_details.get(ids[0])) == before
     expect move.journey(ids[0])[3..] == ["Confirmed found: ann"]
+  })
+}
+
+test "case 5: it goes by where the box belongs when the form is sent" with test_tabs {
+  play(() => {
+    (move, ids) = three_delivered()
+    tab = open_form(move.coordinator, "Studio")
+    move.give_to(ids[1], "Kitchen")
+    expect enter(tab, 2) == "Box 2 is marked as seen in Studio, but belongs in another room."
+    expect move.box(ids[1]).stage is :wrong_room and move.box(ids[1]).seen_in == "Studio"
+    expect to_fetch(move) == ["Studio (2)"]
   })
 }
 
@@ -86,11 +146,53 @@ test "case 6: a box that's confirmed on an open load stays on it, with no room r
   })
 }
 
-test "from a mover or a colleague, a box's own room is still a sighting" {
+test "case 7: a refused number stays, with its room, to be corrected" with test_tabs {
+  play(() => {
+    (move, ids) = three_delivered()
+    tab = open_form(move.ann, "Studio")
+    expect enter(tab, 99) == "" and tab.is_visible("There's no box 99. Check the number on it.")
+    expect tab.value("Number on the box") == "99"
+    expect tab.value("Room it's in") == move.room_id("Studio")
+    expect enter(tab, 1) == "Box 1 is confirmed found in Studio."
+    expect move.box(ids[0]).stage is :found and tab.count(css(".field-error")) == 0
+
+    // The last box's good news doesn't stay beside a refusal.
+    for number in [99, 0] {
+      _ = enter(tab, 1)
+      expect enter(tab, number) == "" and tab.value("Number on the box") == "{number}"
+    }
+  })
+}
+
+test "a confirmation whose reply is lost is still told as new" with test_tabs {
+  play(() => {
+    (move, _) = three_delivered()
+    tab = open_form(move.ann, "Studio")
+    tab.set_network(:lost_reply(1))
+    _ = enter(tab, 1)
+    expect becomes_true(1m, () => tab.is_visible("Box 1 is confirmed found in Studio."))
+    expect is_ready_for_next(move, tab, "Studio")
+  })
+}
+
+test "if the chosen room is removed, no other takes its place" with test_tabs {
+  play(() => {
+    (move, ids) = three_delivered()
+    tab = open_form(move.ann, "Kitchen")
+    _ = enter(tab, 2)
+    move.remove_room("Kitchen")
+    expect becomes_true(15s, () => tab.count(css("option", text: "Kitchen")) == 0)
+    expect enter(tab, 1) == "" and tab.count(css(".field-error")) == 1
+    expect tab.value("Number on the box") == "1" and move.journey(ids[0]).size == 3
+  })
+}
+
+test "from a mover or a colleague, a box's own room is still a sighting" with test_tabs {
   play(() => {
     (move, ids) = three_delivered()
     move.report_missing(ids[0])
-    expect send(move, move.mo, 1, "Studio") is :seen_in_own_room
+    expect enter(open_form(move.mo, "Studio"), 1)
+      == "Box 1 is marked as seen in Studio, where it belongs. Only its owner or the coordinator can confirm it found."
     expect send(move, move.bo, 2, "Studio") is :undisclosed
     expect move.box(ids[0]).stage is :missing and move.box(ids[1]).stage is :delivered
     expect move.journey(ids[0]).last() == "Seen in Studio: mo"

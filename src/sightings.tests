@@ -15,11 +15,13 @@ test "a colleague tells an owner where their box is, but can't mark it found" wi
     bo = move.bo.open_tab("/stray")
     bo.type("Number on the box", "2")
     bo.type("Room it's in", "kitchen")
-    bo.click("Tell its owner")
+    bo.click("Send")
     expect bo.is_visible("There's no box 2. Check the number on it.")
     bo.type("Number on the box", "1")
-    bo.click("Tell its owner")
-    expect bo.is_visible("Thank you. The owner of box 1 can now see where it is.")
+    bo.click("Send")
+    expect bo.is_visible(
+      "Thank you. The owner of box 1 can see that it's in kitchen. Only they or the coordinator can confirm it found."
+    )
 
     ann = move.ann.open_tab("/my-boxes")
     expect ann.is_visible("Seen in kitchen") and ann.texts(css(".stage")) == ["Missing"]

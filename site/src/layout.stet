@@ -45,7 +45,7 @@ pub view Shell(children: view()) in Layout {
         }
         <NavLink section="my-boxes"><Icon name={icons.package}/>"My boxes"</NavLink>
         if not @me.is_crew {
-          <NavLink section="stray"><Icon name={icons.eye}/>"Seen a stray?"</NavLink>
+          <NavLink section="stray"><Icon name={icons.eye}/>"Seen a box?"</NavLink>
         }
       </nav>
       <AccountMenu me={@me}/>

@@ -16,7 +16,7 @@ view MissingScreen() at "/missing" in Shell {
         <h1>"Missing boxes"</h1>
         <p>"Each has the rooms that received its companions, with the likeliest first."</p>
       </hgroup>
-      <a class="button" href="/stray"><Icon name={icons.eye}/>"Seen a stray?"</a>
+      <a class="button" href="/stray"><Icon name={icons.eye}/>"Seen a box?"</a>
     </header>
     if @reports.is_empty() {
       <div class="empty"><Icon name={icons.package_check}/><p>"Nothing is missing."</p></div>
