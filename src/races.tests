@@ -1,6 +1,6 @@
 // People acting at once. The store makes one change at a time, so a race comes down to the order of
 // its calls. `simulate` only samples those, so each test also forces every one.
-import calls { Seen }
+import calls { Edit, Seen }
 import tasks
 import server/scenarios { Reply, wait }
 import ./box_details
@@ -10,8 +10,10 @@ import ./hauls { first_room_shown, numbers_on }
 import ./loads { Closing }
 import ./main { play }
 import ./office { Office }
+import ./own_room { three_delivered }
 import ./people { invited }
 import ./searches { Spot }
+import ./sightings
 import ./verdicts
 
 with scenarios
@@ -170,5 +172,45 @@ test "if one mover takes a room's boxes as another closes the load, one of them 
     })
 
     expect numbers_on(move, load).size == if race.winner(replies) == 0 { 2 } else { 0 }
+  })
+}
+
+test "of three people who send a box's own room at once, one confirms it, and no sighting stays" {
+  set_time_limit(5m)
+  race = Race(3)
+  play(() => {
+    (move, ids) = three_delivered()
+    senders = [copy move.ann, copy move.coordinator, copy move.mo]
+    sending = Server.sightings.report(1, move.room_id("Studio"))
+    replies = race.run(i => senders[i].post_call(sending))
+    expect replies.all(reply => reply.status() == 200)
+    expect replies[..2].count(reply => reply.contains("already_confirmed")) == 1
+    first = if replies[0].contains("already_confirmed") { "Coordinator" } else { "ann" }
+    expect move.journey(ids[0])[3..] == ["Confirmed found: {first}"]
+  })
+}
+
+test "a box that's given to another room as its old one is sent isn't confirmed for the new one" {
+  race = Race(2)
+  play(() => {
+    (move, ids) = three_delivered()
+    label = Label { number: 1, room_id: move.room_id("Studio") }
+    giving = Server.boxes.relabel(ids[0], Edit.of(label, Label {
+      ..label,
+      room_id: move.room_id("Kitchen"),
+    }))
+
+    sending = Server.sightings.report(1, move.room_id("Studio"))
+    replies = race.run(i => {
+      if i == 0 { move.ann.post_call(giving) } else { move.coordinator.post_call(sending) }
+    })
+
+    box = move.box(ids[0])
+    expect replies[1].status() == 200
+    if replies[0].status() == 200 {
+      expect box.room.name == "Kitchen" and box.stage is :wrong_room and box.seen_in == "Studio"
+    } else {
+      expect box.room.name == "Studio" and box.stage is :found
+    }
   })
 }
