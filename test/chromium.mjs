@@ -69,6 +69,16 @@ class Tab {
     await this.send("Input.insertText", { text });
   }
 
+  async choose(selector, value) {
+    await this.expectCount(selector, 1);
+    await this.query(`${selector} [value="${value}"]`, ([option]) => {
+      option.selected = true;
+      for (const type of ["input", "change"]) {
+        option.parentNode.dispatchEvent(new Event(type, { bubbles: true }));
+      }
+    });
+  }
+
   // Times each step, and checks that it leaves the page no wider than the phone.
   async takeSteps(steps) {
     for (const [name, step] of Object.entries(steps)) {

@@ -1,6 +1,6 @@
 #!/usr/bin/env node
-// Works "To fetch" in Chromium with 2,000 boxes on it, in 100 rooms and then in one, and times each
-// step.
+// Works "To fetch" in Chromium with 2,000 boxes on it, in 100 rooms and then in one. It then confirms
+// them all by their numbers, and times each step.
 import assert from "node:assert/strict";
 import { writeFileSync } from "node:fs";
 import { call, login, withServer } from "./built_server.mjs";
@@ -39,6 +39,14 @@ async function takeAll(tab, room) {
   await tab.click("dialog .primary");
 }
 
+// Types wherever the focus is, since the form has to leave that in the number's field.
+async function sendNumber(tab, number, answer) {
+  await tab.send("Input.insertText", { text: `${number}` });
+  await tab.click("form .primary");
+  await tab.expectTexts("main .alert", [answer]);
+  await tab.waitFor("[name=number]:focus", (all) => all.map((it) => it.value), [""]);
+}
+
 const steps = {
   async "sign in, and see the list"(tab) {
     await tab.visit("/fetch");
@@ -69,6 +77,22 @@ const steps = {
     await tab.expectTexts(".haul h2", ["1,980 boxes ticked onto load 2"]);
     await tab.expectTexts(".haul .carton", range(0, 19).map((i) => `${i * 100 + 57}`));
     await tab.expectTexts("h1 + p", ["20 boxes in 1 room"]);
+  },
+  async "choose their own room on the form"(tab) {
+    await tab.visit("/stray");
+    await tab.choose("[name=room_id]", rooms[100]);
+    await tab.type("[name=number]", "");
+  },
+  async "send ten numbers in a row"(tab) {
+    for (const n of range(1, 10)) await sendNumber(tab, n, `Box ${n} is confirmed found in Room 100.`);
+  },
+  async "send all 2,000"(tab) {
+    await forEveryBox(async (number) => {
+      const outcome = await call("sightings/report", { number, room_id: rooms[100] });
+      assert.equal(outcome, number <= 10 ? "already_confirmed" : "confirmed");
+    });
+    await tab.click('nav [href="/rooms"]');
+    await tab.expectTexts("h1 + p", ["1 of 1 complete"]);
   },
 };
 
