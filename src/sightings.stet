@@ -4,8 +4,10 @@ import calls { Seen }
 import server/backend { Tx, User }
 import ./access
 import ./records { Box, BoxNumber, Placing, Stamp }
+import ./roles { Role }
 import ./rooms
-import ./state { State }
+import ./sighting_rule { is_handled, is_untouched, keeps_movers_records }
+import ./state { State, stamp }
 import ./verdicts { Standing }
 
 // Someone who may not see the box always gets `undisclosed`, since each of the others would tell
@@ -19,6 +21,36 @@ export mutation report(
   number: BoxNumber,
   room_id: Text,
 ) -> Outcome {
+  spec is_known = any id: Text { (old db).boxes.row(id)?.number == number }
+  claim succeeds == (is_known and (old db).rooms.row(room_id) is not none)
+  claim if succeeds {
+    every id: Text {
+      if (old db).boxes.row(id)?.number == number {
+        is_handled(old db, db, user, stamp(old tx), id, room_id, result)
+      } else {
+        is_untouched(old db, db, id)
+      }
+    }
+  }
+
+  claim keeps_movers_records(old db, db)
+
+  // No box is confirmed found, or loses its report, unless it's in its own room.
+  claim every id: Text {
+    if (old db).boxes.row(id) is some(was) and was.room_id != room_id {
+      db.boxes.row(id)?.verdict == was.verdict
+    }
+  }
+
+  // Staff can't use the form to find out where a colleague's box belongs, or whether it's found.
+  claim if succeeds and user.role < Role.mover.rank {
+    every id: Text {
+      if (old db).boxes.row(id) is some(was) and was.number == number and was.owner_id != user.id {
+        result is :undisclosed
+      }
+    }
+  }
+
   (box_id, box) = db.boxes.find(it => it.number, number)
     else fail calls.invalid("There's no box {number}. Check the number on it.", field: "number")
   rooms.check_exists(db, room_id)

@@ -30,6 +30,10 @@ pub data BoxIndexes {
 
 pub BoxIndexes is store.Indexes<Text, Box> {
   fn add_keys(edit self, _id: Text, box: Box) {
+    claim every number: Int {
+      @number.has(number) == ((old @number).has(number) or number == box.number)
+    }
+
     claim every id: Text {
       @owner.has(id) == ((old @owner).has(id) or id == box.owner_id)
     }
