@@ -17,8 +17,13 @@
 h1 { font-weight: 750 }
 .roomy { --gap: 1.75rem }
 .roomy > * { --gap: .75rem }
-main { overflow-wrap: anywhere }
 .shell > header { background: var(--paper); border-bottom: 3px solid var(--cardboard) }
+.shell > header .wide-only { max-width: calc(100vw - 59rem); overflow: hidden; text-overflow: ellipsis }
+
+/* A name may be long and have no spaces, so it wraps, even where the look would keep to one line. */
+body { overflow-wrap: anywhere }
+.sighting, .drops .badge, .found-in, .list small, select, [role=menuitem] { max-width: 100%; white-space: normal }
+select, [role=menuitem] { height: auto; padding-block: .25rem }
 
 /* On a tablet, the top bar only has room for the coordinator's six links as words. */
 @media (48rem < width < 68rem) {
@@ -62,7 +67,6 @@ td .carton { font-size: .85rem }
 .standing > p { flex: 1 1 12rem }
 
 .boxes .title { flex-wrap: wrap; gap: .15rem .6rem }
-.boxes small { white-space: normal }
 .verdicts:empty { display: none }
 @media (max-width: 40rem) {
   .boxes > li { display: grid; grid-template-columns: auto 1fr }

@@ -36,12 +36,12 @@ view AllBoxesScreen(
   live stages = Stage.all.map(stage => FilterOption { value: stage.name, label: stage.label })
   live columns = [
     data_table.column("number", "Box", width: 100),
-    data_table.column("owner", "Owner", filter: true),
-    data_table.column("room", "Belongs in", filter: true),
+    data_table.column("owner", "Owner", filter: true, cell_class: "wrap"),
+    data_table.column("room", "Belongs in", filter: true, cell_class: "wrap"),
     data_table.column("stage", "Stage", options: @stages, cell_class: "card-top", also_shows: [
       "found_in",
     ]),
-    data_table.column("left_in", "Left in"),
+    data_table.column("left_in", "Left in", cell_class: "wrap"),
     data_table.column("load", "Load"),
   ]
   live lines = @all_boxes.map(box => Line(box))
