@@ -1,11 +1,12 @@
 import calls { Seen }
-import test_tabs { css }
+import test_tabs { BrowserTab, css }
 import server/scenarios { becomes_true, wait }
 import ./boxes
 import ./fetching { new_office, to_fetch }
 import ./load_sheets
 import ./main { play }
 import ./office { Office }
+import ./verdicts
 
 with scenarios
 
@@ -177,5 +178,38 @@ test "boxes are taken once and the mover is told, even if the reply is lost or h
     wait(45s)
     expect tab.texts(css("dialog h2")) == ["1 box ticked onto load 1"]
     expect move.mo.send(Server.load_sheets.list()).size == 1
+  })
+}
+
+// ## Leaving before the answer
+
+// Mo has gone from `start` to "To fetch", and pressed "Take them all" for boxes 1 and 2. Ann has
+// then confirmed box 2.
+fn about_to_skip_box_2(move: Office, start: Str) -> BrowserTab {
+  ids = [1, 2].map(number => move.pack(move.ann, number, "Studio"))
+  for id in ids { move.report_elsewhere(id, "Kitchen") }
+  tab = move.mo.open_tab(start)
+  for step in ["To fetch", "Take them all from Kitchen"] { tab.click(step) }
+  move.ann.send(Server.verdicts.confirm_found(move.standing(ids[1])))
+  tab
+}
+
+fn skipped_shown(tab: BrowserTab) -> List<Text> { tab.texts(css(".haul li :is(.carton, p)")) }
+
+test "a mover who presses Back before the answer is told on Loads what was skipped" with test_tabs {
+  play(() => {
+    move = new_office()
+    tab = about_to_skip_box_2(move, "/loads")
+    tab.set_network(:late_request(3s))
+    tab.click("Start a load")
+    tab.back()
+    for time in [5s, 1m] {
+      wait(time)
+      expect tab.address() == "/loads" and tab.texts(css("h1")) == ["Loads"]
+      expect skipped_shown(tab) == ["2", "Box 2 has been confirmed found."]
+    }
+
+    tab.click("Done")
+    expect tab.count(css("dialog")) == 0 and numbers_on(move, 1) == [1]
   })
 }
