@@ -1,6 +1,8 @@
 import calls { Seen }
+import test_server { NetworkMode }
 import test_tabs { BrowserTab, css }
 import server/scenarios { becomes_true, wait }
+import ./account { sign_in_by_form, signed_in }
 import ./boxes
 import ./fetching { new_office, to_fetch }
 import ./load_sheets
@@ -183,15 +185,12 @@ test "boxes are taken once and the mover is told, even if the reply is lost or h
 
 // ## Leaving before the answer
 
-// Mo has gone from `start` to "To fetch", and pressed "Take them all" for boxes 1 and 2. Ann has
-// then confirmed box 2.
-fn about_to_skip_box_2(move: Office, start: Str) -> BrowserTab {
+// Mo goes to "To fetch", and presses "Take them all" for boxes 1 and 2. Ann then confirms box 2.
+fn press_for_two_boxes(move: Office, tab: BrowserTab) {
   ids = [1, 2].map(number => move.pack(move.ann, number, "Studio"))
   for id in ids { move.report_elsewhere(id, "Kitchen") }
-  tab = move.mo.open_tab(start)
   for step in ["To fetch", "Take them all from Kitchen"] { tab.click(step) }
   move.ann.send(Server.verdicts.confirm_found(move.standing(ids[1])))
-  tab
 }
 
 fn skipped_shown(tab: BrowserTab) -> List<Text> { tab.texts(css(".haul li :is(.carton, p)")) }
@@ -199,7 +198,8 @@ fn skipped_shown(tab: BrowserTab) -> List<Text> { tab.texts(css(".haul li :is(.c
 test "a mover who presses Back before the answer is told on Loads what was skipped" with test_tabs {
   play(() => {
     move = new_office()
-    tab = about_to_skip_box_2(move, "/loads")
+    tab = move.mo.open_tab("/loads")
+    press_for_two_boxes(move, tab)
     tab.set_network(:late_request(3s))
     tab.click("Start a load")
     tab.back()
@@ -210,6 +210,69 @@ test "a mover who presses Back before the answer is told on Loads what was skipp
     }
 
     tab.click("Done")
+    expect tab.count(css("dialog")) == 0 and numbers_on(move, 1) == [1]
+  })
+}
+
+test "a skipped box is shown on every screen until it's dismissed, whenever the answer comes"
+    with test_tabs {
+  set_time_limit(2m)
+  network = each(NetworkMode.late_request(3s), :late_reply(3s), :lost_reply(1))
+  leaves_after = each(0s, 20s)
+  play(() => {
+    move = new_office()
+
+    // The error page isn't in the frame that the other screens share.
+    tab = move.mo.open_tab("/loads/9")
+    for step in ["Back to the start", "My boxes"] { tab.click(step) }
+    press_for_two_boxes(move, tab)
+    tab.set_network(network)
+    tab.click("Start a load")
+    wait(leaves_after)
+    for heading in ["My boxes", "Loads", "There's no load 9."] {
+      tab.back()
+      wait(20s)
+      expect tab.texts(css("h1")) == [heading]
+      expect skipped_shown(tab) == ["2", "Box 2 has been confirmed found."]
+    }
+
+    tab.click("Done")
+    for _ in 0..3 {
+      tab.forward()
+      expect tab.count(css("dialog")) == 0
+    }
+  })
+}
+
+test "a skipped box is hidden while the mover is signed out, and then shown again" with test_tabs {
+  play(() => {
+    move = new_office()
+    tab = move.mo.open_tab("/loads")
+    press_for_two_boxes(move, tab)
+    tab.click("Start a load")
+    tab.back()
+    signed_in("mo").send(Server.account.change_password("a-password", "a-longer-one"))
+    expect becomes_true(1m, () => tab.is_visible("Your session has ended."))
+    expect skipped_shown(tab) == []
+    sign_in_by_form(tab, "mo", "a-longer-one")
+    expect skipped_shown(tab) == ["2", "Box 2 has been confirmed found."]
+
+    // Following its link dismisses it too.
+    tab.click("Open load 1")
+    expect tab.address() == "/loads/1" and tab.count(css("dialog")) == 0
+  })
+}
+
+test "a mover who has left isn't interrupted if nothing was skipped" with test_tabs {
+  play(() => {
+    move = new_office()
+    move.report_elsewhere(move.pack(move.ann, 1, "Studio"), "Kitchen")
+    tab = move.mo.open_tab("/loads")
+    for step in ["To fetch", "Take them all from Kitchen"] { tab.click(step) }
+    tab.set_network(:late_request(3s))
+    tab.click("Start a load")
+    tab.back()
+    wait(5s)
     expect tab.count(css("dialog")) == 0 and numbers_on(move, 1) == [1]
   })
 }
