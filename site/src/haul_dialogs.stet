@@ -10,6 +10,11 @@ import ./loads_screen { Byline }
 
 pub data Outcome { room: Text, taken: Int, haul: Haul }
 
+// The outcomes that skipped a box, and haven't been dismissed. No screen owns them, since the mover
+// may leave it before he has read them.
+var unread_skips: List<Outcome> = []
+
+// `on.take` is only told of an outcome that skipped nothing.
 pub view ChooseLoadDialog(pickup: Pickup, on.close, on.take: Outcome) {
   live all_loads = Server.load_sheets.list()
   var chosen: Int? = none  // None is a new load.
@@ -19,7 +24,13 @@ pub view ChooseLoadDialog(pickup: Pickup, on.close, on.take: Outcome) {
     shown = pickup.boxes.map(stray => ShownBox { id: stray.id, number: stray.number })
     room = copy pickup.room
     haul = await Server.hauls.take_all(room.id, shown, onto)
-    await on.take(Outcome { room: room.name, taken: shown.size - haul.skipped.size, haul })
+    outcome = Outcome { room: room.name, taken: shown.size - haul.skipped.size, haul }
+    if outcome.haul.skipped.is_empty() {
+      await on.take(outcome)
+    } else {
+      @unread_skips.push(outcome)
+      on.close()
+    }
   }
 
   <dialog.Dialog aria-label="Choose a load" on.close={on.close()}>
@@ -58,6 +69,12 @@ view LoadChoice(label: Str, children: view() = view() {}, ...input) {
   </label>
 }
 
+pub view UnreadSkips() {
+  if @unread_skips.first() is some(outcome) {
+    <OutcomeDialog outcome={outcome} on.close={_ = @unread_skips.remove(0)}/>
+  }
+}
+
 // This stays until it's answered, so that nobody wheels off a box that was skipped.
 pub view OutcomeDialog(outcome: Outcome, on.close) {
   live haul = outcome.haul
@@ -74,7 +91,9 @@ pub view OutcomeDialog(outcome: Outcome, on.close) {
         </ul>
       }
       <footer class="row">
-        <a class="button end" href="/loads/{@haul.load}">"Open load {@haul.load}"</a>
+        <a class="button end" href="/loads/{@haul.load}" on.click={on.close()}>
+          "Open load {@haul.load}"
+        </a>
         <button class="primary" autofocus on.click={on.close()}>"Done"</button>
       </footer>
     </div>
