@@ -231,3 +231,45 @@ test "a removed room is refused" {
     expect move.journey(ids[0]).size == 3
   })
 }
+
+// ## Correcting a sighting of a box that's confirmed found
+
+test "its own room ends the sighting for good, and the confirmation stands" with test_tabs {
+  is_colleague = each(false, true)
+  play(() => {
+    move = Office(room_names: ["Studio", "Kitchen"])
+    id = move.pack(move.ann, 1, "Studio")
+    move.ann.send(Server.verdicts.confirm_found(move.standing(id)))
+    before = move.ann.send(Server.box_details.get(id))
+    wait(1h)
+    tab = open_form(if is_colleague { move.bo } else { move.coordinator }, "Kitchen")
+    said = ["Kitchen", "Studio"].map(room => {
+      tab.type("Room it's in", room)
+      enter(tab, 1)
+    })
+
+    expect move.journey(id) == ["Packed: ann", "Confirmed found: ann"]
+    expect move.ann.send(Server.box_details.get(id)) == before
+    if is_colleague {
+      expect said == ["Kitchen", "Studio"].map(room => {
+        "Thank you. The owner of box 1 can see that it's in {room}. Only they or the coordinator can confirm it found."
+      })
+    } else {
+      expect said[1] == "Box 1 was already confirmed found. Its earlier sighting has now ended."
+    }
+
+    move.ann.send(Server.verdicts.report_missing(move.standing(id)))
+    expect move.box(id).seen_in is none and to_fetch(move).is_empty()
+  })
+}
+
+test "a sighting that comes after its own room still counts" {
+  play(() => {
+    move = Office(room_names: ["Studio", "Kitchen"])
+    id = move.pack(move.ann, 1, "Studio")
+    move.ann.send(Server.verdicts.confirm_found(move.standing(id)))
+    for room in ["Studio", "Kitchen"] { move.see(1, room) }
+    move.ann.send(Server.verdicts.report_missing(move.standing(id)))
+    expect move.box(id).seen_in == "Kitchen" and to_fetch(move) == ["Kitchen (1)"]
+  })
+}
