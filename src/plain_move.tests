@@ -4,7 +4,7 @@
 import calls { Edit, Seen }
 import random
 import server/scenarios { Reply, wait }
-import ./box_details
+import ./box_details { BoxDetails }
 import ./boxes { Label }
 import ./fetching { Pickup }
 import ./hauls { ShownBox }
@@ -81,6 +81,7 @@ fn Model.apply(edit self, step: Step) -> Bool {
     }
     :see(box, room, who) => {
       if room == @homes[box] {
+        _ = @sightings.swap_remove(box)
         if @said[box] == :found { return true }
         if who is :ann | :coordinator { return @apply(:say(box, :found)) }
       }
@@ -210,6 +211,14 @@ fn Model.trip_lines(self, box: Int) -> List<Text> {
   lines
 }
 
+fn Model.seen_step(self, box: Int) -> Text? {
+  @sightings.get(box).map(it => "Seen in {room_names[it.0]}")
+}
+
+fn seen_step(details: BoxDetails) -> Text? {
+  details.journey.first_where(step => step.what.starts_with("Seen in"))?.what
+}
+
 fn shown_lines(shown: Search?) -> List<Text> {
   search = shown else return []
   var lines: List<Text> = ["load {search.load}, with {search.companions}"]
@@ -280,7 +289,8 @@ fn random_step(edit rng: random.Rng, model: Model) -> Step {
   open = List.filled_by(model.carts.size, i => i).filter(i => model.carts[i].is_open)
   load = if rng.below(5) == 0 { rng.below(model.carts.size) } else { open[rng.below(open.size)] }
   (box, room) = (rng.below(box_count), rng.below(room_names.size))
-  match rng.below(34) {
+  who = Person.all[rng.below(Person.all.size)]
+  match rng.below(38) {
     0..=6 => :tick(load, box, true)
     7 => :tick(load, box, false)
     8..=15 => :leave(load, box, some(room))
@@ -289,12 +299,15 @@ fn random_step(edit rng: random.Rng, model: Model) -> Step {
     18..=19 => :say(box, :missing)
     20 => :say(box, [Said.nothing, Said.missing, Said.found][rng.below(3)])
     21..=23 => :say(box, :elsewhere(room))
-    24..=25 => :see(box, room, Person.all[rng.below(Person.all.size)])
+    24..=25 => :see(box, room, who)
     26 => :give(box, room)
     27 => :tick(model.latest_load(box) else load, box, false)
 
     // The screen may be behind, so it can lack a box that's there and show one that isn't.
     28..=30 => :take_all(load, room, List.filled_by(box_count, it => it).filter(it => it != box))
+
+    // Few boxes stay confirmed found for long, so these seek one out.
+    31..=34 => :see(model.said.find(:found) else box, room, who)
     else => :search(load, box, room)
   }
 }
@@ -321,6 +334,10 @@ test "the server accepts and shows what a plain model of the move does" (seed: u
       expect move.ann.send(Server.boxes.mine()).reversed().map(row => row.box.stage)
         == List.filled_by(box_count, box => model.stage(box))
 
+      if step is :see(box, _, _) {
+        expect seen_step(move.ann.send(Server.box_details.get(ids[box]))) == model.seen_step(box)
+      }
+
       reports = move.mo.send(Server.searches.missing())
       expect reports.size == model.said.count(it => it == :missing)
       for box, id in ids {
@@ -335,8 +352,7 @@ test "the server accepts and shows what a plain model of the move does" (seed: u
       by_movers =
         details.journey.filter(step => step.who == "mo" and not step.what.starts_with("Seen in"))
       expect by_movers.map(step => copy step.what) == model.trip_lines(box)
-      seen = details.journey.first_where(step => step.what.starts_with("Seen in"))
-      expect seen?.what == model.sightings.get(box).map(it => "Seen in {room_names[it.0]}")
+      expect seen_step(details) == model.seen_step(box)
     }
   })
 }

@@ -42,6 +42,20 @@ export mutation report(
     }
   }
 
+  // Once a box is seen in its own room, no earlier sighting is left to send anyone elsewhere.
+  claim if succeeds {
+    every id: Text {
+      if (old db).boxes.row(id) is some(was)
+          and was.number == number
+          and was.room_id == room_id
+          and db.sightings.row(id) is some(left) {
+        left.room_id == room_id
+          and left.stamp.user_id == old tx.user_id
+          and left.stamp.at >= old tx.now
+      }
+    }
+  }
+
   // Staff can't use the form to find out where a colleague's box belongs, or whether it's found.
   claim if succeeds and user.role < Role.mover.rank {
     every id: Text {
