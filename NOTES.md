@@ -22,6 +22,7 @@ There are none.
 - Only its owner can read or change the note of what's in a box. The coordinator can't.
 - Nobody can report a sighting, or say that a box is found, missing or elsewhere, in someone else's name.
 - A sighting ends when its box is confirmed found, or found elsewhere.
+- Once a box is seen in its own room, no earlier sighting of it ever shows again.
 - On "Seen a box?", giving a room that isn't the box's own never confirms it found.
 - Sending that form changes no other box, and none of the movers' records.
 
@@ -69,7 +70,7 @@ There are none.
 ### Seen a box?
 - The form takes a room and a box's number, and goes by the room that the box belongs in when it's sent. An unknown number or a removed room is refused.
 - In the box's own room, its owner or the coordinator confirms it found, at any stage, just as with "Found it". From anyone else, or in any other room, it's a sighting.
-- In its own room, a box that's already confirmed found doesn't change, whoever sends the form.
+- In its own room, a box that's already confirmed found loses any sighting, whoever sends the form. The confirmation stands, with its name and time. The screen only says that nothing has changed if there was no sighting.
 - A saved sighting never turns into a confirmation, even if it's in the box's own room or the box is given to that room.
 - The screen says what happened, with the box's number. The room stays chosen, and the number field is emptied for the next, unless the number was refused.
 

@@ -21,7 +21,10 @@ pub spec fn is_handled(
   is_own_room = room_id == box.room_id
   may_be_told = is_owner or user.role >= Role.mover.rank
   if is_own_room and box.verdict is :found(_) {
-    is_untouched(before, after, id) and (not may_be_told or told is :already_confirmed)
+    was_seen = before.sightings.row(id) is not none
+    identical(after.boxes.row(id), some(box))
+      and after.sightings.row(id) is none
+      and (not may_be_told or told == if was_seen { :sighting_ended } else { :already_confirmed })
   } else if is_own_room and (is_owner or user.role >= Role.coordinator.rank) {
     after.boxes.row(id)?.verdict == some(:found(sent))
       and changes_only(before, after, id, :verdict)

@@ -12,7 +12,13 @@ import ./verdicts { Standing }
 
 // Someone who may not see the box always gets `undisclosed`, since each of the others would tell
 // them whether it belongs in that room or has been found.
-pub type Outcome = confirmed | already_confirmed | seen_in_own_room | seen_astray | undisclosed
+pub type Outcome =
+  | confirmed
+  | already_confirmed  // and nothing has changed
+  | sighting_ended     // of a box that was already confirmed
+  | seen_in_own_room
+  | seen_astray
+  | undisclosed
 
 export mutation report(
   user: User,
@@ -69,10 +75,17 @@ export mutation report(
     else fail calls.invalid("There's no box {number}. Check the number on it.", field: "number")
   rooms.check_exists(db, room_id)
 
-  outcome =
-    outcome_of(room_id == box.room_id, box.verdict is :found(_), access.is_in_charge(user, box))
+  outcome = outcome_of(
+    room_id == box.room_id,
+    box.verdict is :found(_),
+    db.sightings.has(box_id),
+    access.is_in_charge(user, box),
+  )
+
   if outcome is :confirmed {
     verdicts.confirm_found(user, edit db, edit tx, Seen.of(Standing(box_id, box)))
+  } else if outcome is :sighting_ended {
+    db.sightings.remove(box_id)
   } else if outcome is not :already_confirmed {
     // It follows the box's latest tick, even if the clock has been put back since.
     at: Moment = if box.trips.last() is some(trip) { max(trip.loaded.at, tx.now) } else { tx.now }
@@ -82,11 +95,12 @@ export mutation report(
   if access.may_see(user, box) { outcome } else { :undisclosed }
 }
 
-table outcome_of(is_own_room: Bool, is_found: Bool, is_in_charge: Bool) -> Outcome {
-  false | _     | _     => :seen_astray
-  true  | true  | _     => :already_confirmed
-  true  | false | true  => :confirmed
-  true  | false | false => :seen_in_own_room
+table outcome_of(is_own_room: Bool, is_found: Bool, was_seen: Bool, is_in_charge: Bool) -> Outcome {
+  false | _     | _     | _     => :seen_astray
+  true  | true  | false | _     => :already_confirmed
+  true  | true  | true  | _     => :sighting_ended
+  true  | false | _     | true  => :confirmed
+  true  | false | _     | false => :seen_in_own_room
 }
 
 // A tick ends a sighting by being later, so unticking brings it back. But if the clock has stood

@@ -78,6 +78,8 @@ fn what_happened(sent: Sent) -> Text {
   match outcome {
     :confirmed => "Box {number} is confirmed found in {room}."
     :already_confirmed => "Box {number} was already confirmed found, so nothing has changed."
+    :sighting_ended =>
+      "Box {number} was already confirmed found. Its earlier sighting has now ended."
     :seen_astray => "Box {number} is marked as seen in {room}, but belongs in another room."
     :seen_in_own_room => "Box {number} is marked as seen in {room}, where it belongs. Only its owner or the coordinator can confirm it found."
     :undisclosed => "Thank you. The owner of box {number} can see that it's in {room}. Only they or the coordinator can confirm it found."
