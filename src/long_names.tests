@@ -2,16 +2,13 @@
 // mislead the movers".
 import test_tabs { BrowserTab, css }
 import server/scenarios { TestClient, anonymous, checkpoint, wait }
-import ./account { mailed_code, signed_in }
 import ./main { play }
 import ./office { Office }
-import ./records { CartName, Floor, RoomName, UserName }
-import ./roles { Role }
+import ./records { CartName, Floor, RoomName }
 import ./rooms { RoomDetails }
 import ./searches { Spot }
 import ./loads
-import ./people
-import ./reset
+import ./people { invited }
 
 with scenarios
 
@@ -96,18 +93,11 @@ fn Spelling.filling(self, size: Int, ending: Str) -> Text {
 
 fn Spelling.room(self, number: Int) -> Text { @filling(60, "{number}") }
 
-fn Spelling.person(self, login: Str, role: Role) -> TestClient {
-  (name, since) = (UserName.of(@filling(100, login)) else panic("it fits"), checkpoint())
-  signed_in("coordinator").send(Server.people.invite(name, "{login}@example.com", role))
-  anonymous().send(Server.reset.set_password(mailed_code(login, since), "a-password"))
-  signed_in(login)
-}
-
 // Returns the ids of Cora's boxes, which are for room 0. In order, they're missing and seen, in the
 // wrong room, found elsewhere, on a cart, and found. Load 1 is open, and 2 is closed. Room 3 has no
 // boxes.
 fn long_named_move(spelling: Spelling) -> (Office, List<Text>) {
-  cora = spelling.person("cora", :coordinator)
+  cora = invited("cora", :coordinator, shown_as: spelling.filling(100, "C")).0
   (rooms, floor) = ([0, 1, 2, 3].map(i => spelling.room(i)), Floor.of(spelling.filling(60, "F")))
   var room_ids = Map<Text, Text>()
   for name in rooms {
@@ -119,7 +109,7 @@ fn long_named_move(spelling: Spelling) -> (Office, List<Text>) {
     room_ids[name] = cora.send(Server.rooms.add(details))
   }
 
-  mo = spelling.person("mo", :mover)
+  mo = invited("mo", :mover, shown_as: spelling.filling(100, "M")).0
   move = Office { coordinator: cora, mo, ann: cora, bo: mo, room_ids }
   ids = [99_991, 99_992, 99_993, 99_994, 99_995].map(number => move.pack(cora, number, rooms[0]))
   cart = CartName.of(spelling.filling(40, "C")) else panic("it fits")

@@ -4,7 +4,9 @@ import test_tabs { BrowserTab, css }
 import server/scenarios { wait }
 import ./main { play }
 import ./office { Office }
-import ./records { BoxNumber }
+import ./people { invited }
+import ./records { BoxNumber, Floor, RoomName }
+import ./rooms { Gap, RoomDetails, Unseen }
 
 with scenarios
 
@@ -38,5 +40,56 @@ test "case 6: a room is found as it reads, on the list to fetch and on a checkli
     tab.visit("/loads/{move.start_load()}")
     expect found_by(tab, "Find a box", "Room 3") == "3"
     expect found_by(tab, "Find a box", "Room  2") == "2"
+  })
+}
+
+// Two words, with what a page draws as nothing around and inside them.
+fn spelled(first: Str, second: Str, oddity: (Gap, Unseen)) -> Text {
+  (gap, unseen) = oddity
+  "{unseen.text}{first[..2]}{unseen.text}{first[2..]}{gap.text}{second}{unseen.text}"
+}
+
+test "no search notices an extra space or a hidden character, saved or typed" with test_tabs {
+  set_time_limit(2m)
+
+  // Each oddity is saved once and typed once, against another or against the plain spelling.
+  at = each(0..5)
+  next = (at + 1) % 5
+  saved = (Gap.all[at], Unseen.all[at])
+  typed = (Gap.all[next], Unseen.all[next])
+  play(() => {
+    var move = Office(room_names: ["Studio", "Kitchen"])
+    room = RoomName.of(spelled("Map", "room", saved)) else panic("it's short")
+    floor = Floor.of(spelled("East", "wing", saved)) else panic("it's short")
+    move.room_ids[room] = move.coordinator.send(Server.rooms.add(RoomDetails { name: room, floor }))
+    zoe = invited("zoe", shown_as: spelled("Zoe", "Park", saved)).0
+
+    // Box 1 is for that room, 2 is left there, 3 is found there and 4 is Zoe's. 5 is a stray
+    // elsewhere.
+    _ = move.pack(move.ann, 1, room)
+    move.deliver([(move.pack(move.ann, 2, "Studio"), room)])
+    move.report_elsewhere(move.pack(move.ann, 3, "Studio"), room)
+    _ = move.pack(zoe, 4, "Studio")
+    move.report_elsewhere(move.pack(move.ann, 5, "Studio"), "Kitchen")
+
+    (gap, unseen) = typed
+    (by_room, by_owner) = (spelled("map", "room", typed), spelled("zoe", "park", typed))
+    (by_number, blank) = ("{gap.text}{unseen.text}4{gap.text}", "{unseen.text}{gap.text}")
+    tab = move.mo.open_tab("/fetch")
+    for search in [by_room, spelled("east", "wing", typed)] {
+      expect found_by(tab, "Find a room", search) == "2 3"
+    }
+
+    expect found_by(tab, "Find a room", blank) == "5 2 3"
+
+    // A checklist only offers a delivered box to someone who searches for it.
+    move.deliver([(move.pack(move.ann, 6, "Studio"), "Studio")])
+    tab.visit("/loads/{move.start_load()}")
+    expect [by_room, by_owner, by_number, blank].map(it => found_by(tab, "Find a box", it))
+      == ["1", "4", "4", "1 2 3 4 5"]
+
+    tab.visit("/boxes")
+    expect [by_room, by_owner, by_number, blank].map(it => found_by(tab, "Search", it))
+      == ["1 2 3", "4", "4", "1 2 3 4 5 6"]
   })
 }

@@ -6,10 +6,13 @@ import ./people
 import ./reset
 import ./roles { Role }
 
-// Returns someone whom the coordinator has invited, and their account's id.
-pub fn invited(name: Str, role: Role = :staff) -> (TestClient, Text) {
+// Returns someone whom the coordinator has invited, and their account's id. `shown_as` is for a
+// name that wouldn't do as the start of an email address.
+pub fn invited(name: Str, role: Role = :staff, shown_as: Str? = none) -> (TestClient, Text) {
   (coordinator, since) = (signed_in("coordinator"), checkpoint())
-  coordinator.send(Server.people.invite(name, "{name.lower_ascii()}@example.com", role))
+  coordinator.send(
+    Server.people.invite(shown_as else name, "{name.lower_ascii()}@example.com", role)
+  )
   anonymous().send(Server.reset.set_password(mailed_code(name, since), "a-password"))
   (signed_in(name), id_of(coordinator, name))
 }

@@ -64,16 +64,16 @@ test "a space or a character that doesn't show can't make a name into a new one"
 }
 
 // A page draws each of these as one space.
-table Gap  | text: Str {
-  space    | " "
-  double   | "  "
-  tab      | "\t"
-  no_break | "\u{a0}"
-  split    | " \u{200b} "
+pub table Gap | text: Str {
+  space       | " "
+  double      | "  "
+  tab         | "\t"
+  no_break    | "\u{a0}"
+  split       | " \u{200b} "
 }
 
 // It draws these as nothing.
-table Unseen     | text: Str {
+pub table Unseen | text: Str {
   nothing        | ""
   zero_width     | "\u{200b}"
   soft_hyphen    | "\u{ad}"
