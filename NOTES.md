@@ -37,6 +37,7 @@ There are none.
 - Rooms to search are ranked by how many of the box's companions they received, with ties in name order.
 - A room is complete when it has boxes, and all of them are confirmed found.
 - Only the coordinator can add, edit or remove a room.
+- Every list and search treats a room's name as it reads.
 - No room's name covers a button or makes a phone's screen scroll sideways.
 - No two rooms have the same name, and every room that a box belongs in, was left in or was found in exists.
 - "To fetch" has every box that isn't confirmed found and has a last known room other than its own, once, under that room, and no other box.
@@ -52,6 +53,7 @@ There are none.
 - A box can be renumbered or given to another room until it's confirmed found, even if it's missing or on a load. A missing box can be removed if it was never on a load. Its room may then count as complete.
 - Name order is a person's: capitals and accents make no difference, and Room 2 comes before Room 10. Names that differ only by accents or leading zeros go by their exact spelling, so Room 01 comes before Room 1.
 - Rooms' names are sorted and told apart as they read, so an extra space or a character that doesn't show makes no difference. If two saved rooms already read the same, editing either means renaming it.
+- In every search, an extra space or a character that doesn't show makes no difference, in what's saved or what's typed. That goes for floors and owners too.
 - On a screen of 340 px or more, a long name of a room, floor, cart or person wraps, so that all of it can be read. Only your own name in the top bar may be cut short.
 - Any mover can work any load, since crews work together.
 - A box that has been left in a room is still on its load until a mover closes that, and can't be ticked onto another before then.

@@ -1,5 +1,5 @@
 // Ranks the rooms to search for a missing box. Its companions are the other boxes on its load.
-import ./room_names
+import ../share/room_names
 
 // A box on a load, and the name of the room that it was left in, if that was recorded.
 pub data Traveler { number: Int, left_in: Text? }

@@ -2,8 +2,8 @@
 import calls { Edit, Seen }
 import unicode
 import server/backend { Staff, Tx, User }
+import ../share/room_names
 import ./records { Floor, Room, RoomName }
-import ./room_names
 import ./state { State }
 
 pub data RoomDetails { name: RoomName, floor: Floor }

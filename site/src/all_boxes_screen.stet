@@ -1,6 +1,7 @@
 // Every box in the move, for the crew to search, sort and filter.
 import fields
 import extra/data_table { DataTable, FilterOption, Query }
+import ../../share/room_names { as_it_reads }
 import ../../src/boxes { ListedBox }
 import ../../src/stages { Stage }
 import ./box_parts { Carton, StageBadge }
@@ -15,13 +16,25 @@ data Line {
   left_in: Text?,
   found_in: Text?,
   load: Int?,
+  as_read: Names,
 }
 
+// The names in a line, as they read. They're only for the search.
+data Names { owner: Text, room: Text, left_in: Text?, found_in: Text? }
+
 Line is fields.Fields
+Names is fields.Fields
 
 fn Line.new(box: ListedBox) -> Line {
   ListedBox { id, number, owner, room, stage, left_in, found_in, load, .. } = box
-  Line { id, number, owner, room: room.name, stage, left_in, found_in, load }
+  as_read = Names {
+    owner: as_it_reads(owner),
+    room: as_it_reads(room.name),
+    left_in: left_in.map(as_it_reads),
+    found_in: found_in.map(as_it_reads),
+  }
+
+  Line { id, number, owner, room: room.name, stage, left_in, found_in, load, as_read }
 }
 
 // The search, filters and order are in the address, so they're still there after Back.
@@ -36,17 +49,19 @@ view AllBoxesScreen(
   live stages = Stage.all.map(stage => FilterOption { value: stage.name, label: stage.label })
   live columns = [
     data_table.column("number", "Box", width: 100),
-    data_table.column("owner", "Owner", filter: true, cell_class: "wrap"),
-    data_table.column("room", "Belongs in", filter: true, cell_class: "wrap"),
+    data_table.column("owner", "Owner", filter: true, cell_class: "wrap", also_shows: ["as_read.owner"]),
+    data_table.column("room", "Belongs in", filter: true, cell_class: "wrap", also_shows: ["as_read.room"]),
     data_table.column("stage", "Stage", options: @stages, cell_class: "card-top", also_shows: [
-      "found_in",
+      "as_read.found_in",
     ]),
-    data_table.column("left_in", "Left in", cell_class: "wrap"),
+    data_table.column("left_in", "Left in", cell_class: "wrap", also_shows: ["as_read.left_in"]),
     data_table.column("load", "Load"),
   ]
   live lines = @all_boxes.map(box => Line(box))
+
+  // The table splits a search into words by itself, and has to keep a space that's just been typed.
   live query = Query {
-    search: @search,
+    search: room_names.visible_part(@search),
     filter: @filter,
     sort: @sort,
     page: @page,

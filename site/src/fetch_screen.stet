@@ -1,6 +1,6 @@
 // The crew's list of boxes that are in the wrong rooms.
 import icons { Icon }
-import text_search
+import ../../share/room_names { is_found_by }
 import ../../src/fetching { Clue, Pickup, Stray }
 import ./box_parts { Carton, FragileMark, StageBadge }
 import ./haul_dialogs { ChooseLoadDialog, Outcome, OutcomeDialog }
@@ -12,8 +12,8 @@ view FetchScreen(edit search: Text = "") at "/fetch" in Shell {
 
   // A search leaves out whole rooms, so a room never shows only some of its boxes.
   live shown = @pickups.filter(pickup => {
-    text_search.contains(pickup.room.name, @search.trim())
-      or text_search.contains(pickup.room.floor, @search.trim())
+    is_found_by(pickup.room.name, @search)
+      or is_found_by(pickup.room.floor, @search)
   })
 
   // This is a copy from when the button was pressed, so a box that's listed later isn't taken

@@ -1,5 +1,5 @@
 // The checklist from which a mover ticks boxes onto a load.
-import text_search
+import ../../share/room_names { as_it_reads, is_found_by }
 import ../../src/boxes { ListedBox }
 import ../../src/load_sheets { Candidate }
 import ../../src/loads
@@ -8,7 +8,7 @@ import ./box_parts { Carton, FragileMark, StageBadge }
 // It starts with the boxes that still have to be moved. A search looks among all of them.
 pub view TickList(load: Int, candidates: [Candidate]) {
   var search = ""
-  live wanted = Text(@search.trim())
+  live wanted = as_it_reads(@search)
   live shown = candidates.filter(candidate => {
     if @wanted.is_empty() {
       is_offered(candidate.box, load)
@@ -48,8 +48,8 @@ fn is_offered(box: ListedBox, load: Int) -> Bool {
 
 fn is_match(box: ListedBox, wanted: Str) -> Bool {
   "{box.number}".starts_with(wanted)
-    or text_search.contains(box.owner, wanted)
-    or text_search.contains(box.room.name, wanted)
+    or is_found_by(box.owner, wanted)
+    or is_found_by(box.room.name, wanted)
 }
 
 view TickRow(load: Int, box: ListedBox, obstacle: Text?) {
