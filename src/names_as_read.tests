@@ -93,3 +93,24 @@ test "no search notices an extra space or a hidden character, saved or typed" wi
       == ["1 2 3", "4", "4", "1 2 3 4 5 6"]
   })
 }
+
+// ## Sorting
+
+// The boxes in the order that one click on a column's header gives, and then a second.
+fn sorted_both_ways(tab: BrowserTab, column: Str) -> List<Text> {
+  [1, 2].map(_ => {
+    tab.click(css("th button", text: column))
+    numbers_shown(tab)
+  })
+}
+
+test "case 7: the table of all boxes sorts rooms in name order, or its reverse" with test_tabs {
+  play(() => {
+    (move, drops) = five_packed()
+    move.deliver(drops)
+    tab = move.mo.open_tab("/boxes")
+    for column in ["Belongs in", "Left in"] {
+      expect sorted_both_ways(tab, column) == ["4 1 5 2 3", "3 2 1 5 4"]
+    }
+  })
+}
