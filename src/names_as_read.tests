@@ -1,7 +1,8 @@
 // Searches and lists go by how a name reads. The cases are from the ticket "Five faults that
 // mislead the movers".
-import test_tabs { BrowserTab, css }
+import test_tabs { BrowserTab, css, open_blank_tab }
 import server/scenarios { wait }
+import ./account { sign_in_by_form }
 import ./main { play }
 import ./office { Office }
 import ./people { invited }
@@ -111,6 +112,45 @@ test "case 7: the table of all boxes sorts rooms in name order, or its reverse" 
     tab = move.mo.open_tab("/boxes")
     for column in ["Belongs in", "Left in"] {
       expect sorted_both_ways(tab, column) == ["4 1 5 2 3", "3 2 1 5 4"]
+    }
+  })
+}
+
+// These are in name order, worked out by hand. A browser's own order misplaces several.
+const awkward_names: List<RoomName> = [
+  "#1", "2nd floor", "10th floor", "Ängen", "Atrium", "Cafe", "Café", "Ha\u{ad}ll", "Hall 2",
+  "Room 01", "Room  1", "\u{200b}Room 2", "Room\u{a0}3", "Room 10", "studio", "Zoo",
+]
+
+test "every list of rooms has one order, whatever the browser's language" with test_tabs {
+  set_time_limit(2m)
+  language = each("en-US", "sv")
+  play(() => {
+    move = Office(room_names: awkward_names.reversed())
+    expect move.mo.send(Server.rooms.list()).map(room => copy room.name) == awkward_names
+
+    // Each room has a box of its own, and has received the next room's. The numbers are shuffled.
+    count = awkward_names.size
+    numbers = List.filled_by(count, i => BoxNumber.of(1 + i * 7 % count) else panic("it's small"))
+    ids = List.filled_by(count, i => move.pack(move.ann, numbers[i], awkward_names[i]))
+    move.deliver(List.filled_by(count, i => (copy ids[(i + 1) % count], Text(awkward_names[i]))))
+    own = numbers.map(number => Text("{number}"))
+    received = own[1..] + own[..1]
+
+    tab = open_blank_tab()
+    tab.set_language(language)
+    tab.visit("/boxes")
+    sign_in_by_form(tab, "mo", "a-password")
+    for (column, boxes) in [("Belongs in", own), ("Left in", received)] {
+      expect sorted_both_ways(tab, column) == [boxes.join(" "), boxes.reversed().join(" ")]
+    }
+
+    tab.click("Filter by Belongs in")
+    for i, number in own {
+      choice = css(":popover-open label:nth-of-type({i + 1}) input")
+      tab.click(choice)
+      expect numbers_shown(tab) == number
+      tab.click(choice)
     }
   })
 }

@@ -3,6 +3,7 @@ import server/scenarios
 import ./account { joined, signed_in }
 import ./main { play }
 import ./office { Office }
+import ./ranking { Traveler }
 
 with scenarios
 
@@ -95,4 +96,19 @@ test "a name is sorted and taken as it reads" (gap: Gap, first: Unseen, second: 
   expect save(edit db, other, plain) fails e and e.kind is :invalid
   save(edit db, "five", plain)
   expect save(edit db, other, RoomDetails { name: typed, floor: "" }) fails e and e.kind is :invalid
+}
+
+test "Room 01 comes before Room 1, whatever can't be seen in either" (gap: Gap, unseen: Unseen) {
+  odd = each(0, 1)
+  names = [(0, "01"), (1, "1")].map(((at, number)) => {
+    typed: Text = if at == odd { "{unseen.text}Room{gap.text}{number}" } else { "Room {number}" }
+    RoomName.of(typed) else panic("it's short")
+  })
+
+  var db = State {}
+  for id, name in names.reversed() { save(edit db, "{id}", RoomDetails { name, floor: "" }) }
+  expect in_name_order(db).map(room => copy room.id) == ["1", "0"]
+
+  load = names.reversed().map(name => Traveler { number: 1, left_in: name })
+  expect ranking.rank(2, load).map(lead => copy lead.room) == names.map(name => Text(name))
 }
