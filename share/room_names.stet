@@ -24,4 +24,4 @@ pub fn read_the_same(one: Str, other: Str) -> Bool {
 pub fn sort_key(name: Str) -> Text { text_order.sort_key(as_it_reads(name)) }
 
 // Sort by this for name order. No two names have the same key.
-pub fn order_key(name: Str) -> (Text, Text) { (sort_key(name), name) }
+pub fn order_key(name: Str) -> (Text, Text, Text) { (sort_key(name), as_it_reads(name), name) }

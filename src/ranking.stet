@@ -59,8 +59,14 @@ spec fn may_come_before(first: Lead, second: Lead) -> Bool {
     or (first.companions == second.companions and is_in_name_order(first.room, second.room))
 }
 
-// If two names sort alike, as Room 01 and Room 1 do, their exact spelling decides.
+// If two names sort alike, as Room 01 and Room 1 do, their spelling decides. What can't be seen
+// only counts if they read exactly the same.
 pub spec fn is_in_name_order(first: Text, second: Text) -> Bool {
-  room_names.sort_key(first) < room_names.sort_key(second)
-    or (room_names.sort_key(first) == room_names.sort_key(second) and first < second)
+  if room_names.sort_key(first) != room_names.sort_key(second) {
+    room_names.sort_key(first) < room_names.sort_key(second)
+  } else if room_names.as_it_reads(first) != room_names.as_it_reads(second) {
+    room_names.as_it_reads(first) < room_names.as_it_reads(second)
+  } else {
+    first < second
+  }
 }
