@@ -51,8 +51,9 @@ There are none.
 ### Boxes, rooms and loads
 - Box numbers go from 1 to 99,999, and are shared by the whole office. Anyone who has signed in can tell which are taken.
 - A box can be renumbered or given to another room until it's confirmed found, even if it's missing or on a load. A missing box can be removed if it was never on a load. Its room may then count as complete.
-- Name order is a person's: capitals and accents make no difference, and Room 2 comes before Room 10. Names that differ only by accents or leading zeros go by their exact spelling, so Room 01 comes before Room 1.
+- Name order is a person's: capitals and accents make no difference, and Room 2 comes before Room 10. Names that differ only by accents or leading zeros go by their spelling, so Room 01 comes before Room 1.
 - Rooms' names are sorted and told apart as they read, so an extra space or a character that doesn't show makes no difference. If two saved rooms already read the same, editing either means renaming it.
+- On "All boxes", sorting by "Belongs in" or "Left in" follows name order or its reverse, and the filter of rooms is in name order. Boxes that weren't left anywhere come last both ways.
 - In every search, an extra space or a character that doesn't show makes no difference, in what's saved or what's typed. That goes for floors and owners too.
 - On a screen of 340 px or more, a long name of a room, floor, cart or person wraps, so that all of it can be read. Only your own name in the top bar may be cut short.
 - Any mover can work any load, since crews work together.

@@ -12,8 +12,7 @@ view FetchScreen(edit search: Text = "") at "/fetch" in Shell {
 
   // A search leaves out whole rooms, so a room never shows only some of its boxes.
   live shown = @pickups.filter(pickup => {
-    is_found_by(pickup.room.name, @search)
-      or is_found_by(pickup.room.floor, @search)
+    is_found_by(pickup.room.name, @search) or is_found_by(pickup.room.floor, @search)
   })
 
   // This is a copy from when the button was pressed, so a box that's listed later isn't taken
