@@ -72,6 +72,11 @@ const steps = {
     await tab.click(labeled("Box 2000"));
     await tab.expectTexts("[role=tab]", ["Load the cart (1)", "Drop off (0 of 1)"]);
   },
+  async "find boxes by room"(tab) {
+    await tab.type(labeled("Find a box"), "Room 57");
+    await tab.expectTexts(".ticks li:has([aria-label='Box 57']) strong", ["For Room 57"]);
+    await tab.expectCount(labeled("Box 1"), 0);
+  },
   async "find boxes by number"(tab) {
     await tab.type(labeled("Find a box"), "150");
     await tab.expectTexts(".ticks .carton", [150, ...range(1500, 1509)].map(String));
@@ -92,6 +97,11 @@ const steps = {
   async "open the table of boxes"(tab) {
     await tab.click('nav [href="/boxes"]');
     await tab.expectTexts(".row-link", range(1, 25).map(String));
+  },
+  async "sort it by room"(tab) {
+    await tab.choose("main select:has([value='-room'])", "-room");
+    const [last, next] = [99, 98].map((n) => range(0, 19).map((i) => `${i * 100 + n}`));
+    await tab.expectTexts(".row-link", [...last, ...next.slice(0, 5)]);
   },
   async "search the table"(tab) {
     await tab.type("main [type=search]", "1503");
