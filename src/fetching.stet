@@ -70,6 +70,12 @@ export query list(user: User, db: State) -> List<Pickup> {
 
   strays = all_strays(db, user)
   pickups = rooms.in_name_order(db).map(room => pickup_from(room, strays))
+
+  // Each room has a pickup.
+  prove every (id, _) in db.rooms.entries() {
+    any pickup in pickups { pickup.room.id == id }
+  }
+
   pickups.filter(pickup => not pickup.boxes.is_empty())
 }
 
