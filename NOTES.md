@@ -90,4 +90,4 @@ There are none.
 - The rooms are in name order, and each one's boxes are by number. Each box says what placed it there, on whose word, and why it can't be ticked onto a load if it can't. A search narrows the list to whole rooms, by name or floor.
 - "Take them all" ticks a room's boxes onto an open load or a new one, each as an ordinary tick. It takes only those that were listed when the button was pressed, and it's disabled if none of them can be ticked.
 - It skips a box that's no longer listed under that room or is on an open load, even the chosen one, and gives each skipped number and the reason. If the load has closed, it takes nothing. A new load stays open even if every box was skipped.
-- What was skipped stays in front of the mover, on whichever screen he goes to, until he dismisses it or opens the load from it. Closing or reloading the page ends it too. If nothing was skipped, he's only told on "To fetch".
+- What was skipped stays in front of the mover, on whichever screen they go to, until they dismiss it or open the load from it. Closing or reloading the page ends it too. If nothing was skipped, they're only told on "To fetch".

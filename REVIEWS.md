@@ -1,5 +1,7 @@
 # Reviews
 
+Each describes the app as it was then. The ticket "Five faults that mislead the movers" had the three bugs below fixed, and settled the questions. NOTES.md has today's rules.
+
 ## 2027-01-08, of 093a04f
 Two small bugs, both about rooms' names on the page. I saw no lost data, wrong ranking or breach of who may see or do what.
 
