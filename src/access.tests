@@ -2,15 +2,15 @@ import calls { Edit, Seen }
 import server/access_test { Customer }
 import server/scenarios { TestClient, anonymous }
 import server/two_worlds
-import ./account { joined, signed_in }
 import ./boxes { Label }
 import ./loads { Closing, Drop }
+import ./logins { invited, joined, signed_in }
 import ./main { play }
 import ./office { Office }
-import ./people { invited }
 import ./rooms { RoomDetails }
 import ./searches { Spot }
 import ./verdicts
+import ./people
 
 // This finds every export by itself. It fails if one lets someone see or change what's another's,
 // or use what's only for a higher role.

@@ -1,6 +1,6 @@
 import test_tabs { css }
 import server/scenarios
-import ./account { joined }
+import ./logins { joined }
 import ./main { play }
 import ./office { Office }
 import ./box_details

@@ -1,11 +1,10 @@
 // A move that's half done, for looking at the screens and for checking that they fit a phone.
 import test_tabs { css }
 import server/scenarios
-import ./account { signed_in }
 import ./boxes { Label }
+import ./logins { invited, signed_in }
 import ./main { play }
 import ./office { Office }
-import ./people { invited }
 import ./rooms { RoomDetails }
 import ./loads
 

@@ -2,13 +2,14 @@ import calls { Seen }
 import test_server { NetworkMode }
 import test_tabs { BrowserTab, css }
 import server/scenarios { becomes_true, wait }
-import ./account { sign_in_by_form, signed_in }
 import ./boxes
 import ./fetching { new_office, to_fetch }
 import ./load_sheets
+import ./logins { sign_in_by_form, signed_in }
 import ./main { play }
 import ./office { Office }
 import ./verdicts
+import ./account
 
 with scenarios
 

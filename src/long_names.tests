@@ -2,13 +2,13 @@
 // mislead the movers".
 import test_tabs { BrowserTab, css }
 import server/scenarios { TestClient, anonymous, checkpoint, wait }
+import ./logins { invited }
 import ./main { play }
 import ./office { Office }
 import ./records { CartName, Floor, RoomName }
 import ./rooms { RoomDetails }
 import ./searches { Spot }
 import ./loads
-import ./people { invited }
 
 with scenarios
 

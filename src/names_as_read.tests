@@ -2,10 +2,9 @@
 // mislead the movers".
 import test_tabs { BrowserTab, css, open_blank_tab }
 import server/scenarios { wait }
-import ./account { sign_in_by_form }
+import ./logins { invited, sign_in_by_form }
 import ./main { play }
 import ./office { Office }
-import ./people { invited }
 import ./records { BoxNumber, Floor, RoomName }
 import ./rooms { Gap, RoomDetails, Unseen }
 

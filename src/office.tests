@@ -1,10 +1,9 @@
 // A small office for scenes to play in.
 import calls { Edit, Seen }
 import server/scenarios { TestClient }
-import ./account { joined, signed_in }
 import ./boxes { Label, ListedBox }
 import ./loads { Closing, Drop }
-import ./people { invited }
+import ./logins { invited, joined, signed_in }
 import ./records { BoxNumber, RoomName }
 import ./rooms { RoomDetails }
 import ./verdicts { Standing }

@@ -1,27 +1,8 @@
 import test_tabs { open_tab }
-import server/scenarios { TestClient, anonymous, checkpoint }
-import ./account { mailed_code, signed_in }
+import server/scenarios { anonymous, checkpoint }
+import ./logins { id_of, invited, mailed_code, signed_in }
 import ./main { play }
-import ./people
 import ./reset
-import ./roles { Role }
-
-// Returns someone whom the coordinator has invited, and their account's id. `shown_as` is for a
-// name that wouldn't do as the start of an email address.
-pub fn invited(name: Str, role: Role = :staff, shown_as: Str? = none) -> (TestClient, Text) {
-  (coordinator, since) = (signed_in("coordinator"), checkpoint())
-  coordinator.send(
-    Server.people.invite(shown_as else name, "{name.lower_ascii()}@example.com", role)
-  )
-  anonymous().send(Server.reset.set_password(mailed_code(name, since), "a-password"))
-  (signed_in(name), id_of(coordinator, name))
-}
-
-fn id_of(coordinator: TestClient, name: Str) -> Text {
-  everyone = coordinator.send(Server.people.list())
-  copy (everyone.first_where(it => it.email == "{name.lower_ascii()}@example.com")
-    else panic("not listed")).id
-}
 
 test "the coordinator invites a mover, makes them staff, and disables them"
     with scenarios, test_tabs {

@@ -8,10 +8,10 @@ import ./boxes { Label }
 import ./fetching { new_office, to_fetch }
 import ./hauls { first_room_shown, numbers_on }
 import ./loads { Closing }
+import ./logins { invited }
 import ./main { play }
 import ./office { Office }
 import ./own_room { three_delivered }
-import ./people { invited }
 import ./searches { Spot }
 import ./sightings
 import ./verdicts
