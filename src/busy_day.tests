@@ -2,10 +2,9 @@
 import test_tabs { css }
 import server/scenarios
 import ./boxes { Label }
-import ./logins { invited, signed_in }
+import ./logins { invited }
 import ./main { play }
-import ./office { Office }
-import ./rooms { RoomDetails }
+import ./office { Cast, Office }
 import ./loads
 
 const room_names: List<Text> = [
@@ -17,7 +16,7 @@ const notes: List<Text> = ["Monitor, keyboard and cables", "Sketchbooks", "Desk 
 // Returns the office and its boxes' ids. The second box is Amara's, and is missing, and the sixth
 // is found elsewhere.
 pub fn half_done_move() -> (Office, List<Text>) {
-  move = staffed_office()
+  move = Office(room_names: room_names, cast: Cast { mo: "Marek", ann: "Amara", bo: "Benedict" })
   owners = [copy move.ann, copy move.bo, invited("Priya").0, invited("Tomas").0]
   var ids = List<Text>(), homes = List<Text>()
   for i in 0..36 {
@@ -35,18 +34,6 @@ pub fn half_done_move() -> (Office, List<Text>) {
   for i in [1, 33] { move.report_missing(ids[i]) }
   move.report_elsewhere(ids[5], "Finance")
   (move, ids)
-}
-
-fn staffed_office() -> Office {
-  coordinator = signed_in("coordinator")
-  var room_ids = Map<Text, Text>()
-  for name in room_names {
-    floor = if name.starts_with("Room") { "Second floor" } else { "Ground floor" }
-    room_ids[name] = coordinator.send(Server.rooms.add(RoomDetails { name, floor }))
-  }
-
-  (mo, ann, bo) = (invited("Marek", :mover).0, invited("Amara").0, invited("Benedict").0)
-  Office { coordinator, mo, ann, bo, room_ids }
 }
 
 test "no screen is wider than a small phone" with scenarios, test_tabs {

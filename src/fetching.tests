@@ -11,10 +11,6 @@ import ./verdicts
 
 with scenarios
 
-pub fn new_office() -> Office {
-  Office(room_names: ["Studio", "Room 10", "Kitchen", "Room 2", "Finance"])
-}
-
 // Each room on the list, and its boxes' numbers.
 pub fn to_fetch(move: Office) -> List<Text> {
   move.mo.send(Server.fetching.list()).map(pickup => {
@@ -29,46 +25,46 @@ fn clues(move: Office) -> List<Text> {
 }
 
 // Case 1, which cases 2 to 5 start from. It returns the ids of boxes 1 to 3.
-fn find_a_box_in_finance(move: Office) -> List<Text> {
+fn find_a_box_in_the_atrium(move: Office) -> List<Text> {
   ids: List<Text> = [
     move.pack(move.ann, 1, "Studio"),
-    move.pack(move.bo, 2, "Finance"),
-    move.pack(move.bo, 3, "Finance"),
+    move.pack(move.bo, 2, "Atrium"),
+    move.pack(move.bo, 3, "Atrium"),
   ]
 
-  move.deliver([(ids[0], "Studio"), (ids[1], "Finance"), (ids[2], "Finance")])
+  move.deliver([(ids[0], "Studio"), (ids[1], "Atrium"), (ids[2], "Atrium")])
   tab = move.ann.open_tab("/box/{ids[0]}")
   tab.click("It's missing: box 1")
   expect move.box(ids[0]).stage is :missing and to_fetch(move).is_empty()
-  tab.click("It's here: Finance")
+  tab.click("It's here: Atrium")
   ids
 }
 
 test "case 1: a box that's found elsewhere is to fetch, on its owner's word" with test_tabs {
   play(() => {
-    move = new_office()
-    ids = find_a_box_in_finance(move)
+    move = Office()
+    ids = find_a_box_in_the_atrium(move)
     expect move.box(ids[0]).stage is :elsewhere
     expect move.mo.send(Server.searches.missing()).is_empty()
-    expect to_fetch(move) == ["Finance (1)"] and clues(move) == ["found by ann"]
+    expect to_fetch(move) == ["Atrium (1)"] and clues(move) == ["found by ann"]
     expect not move.is_complete("Studio")
   })
 }
 
 test "case 2: a tick takes it off the list, and its owner still has to confirm it" with test_tabs {
   play(() => {
-    move = new_office()
-    (id, load) = (copy find_a_box_in_finance(move)[0], move.start_load())
+    move = Office()
+    (id, load) = (copy find_a_box_in_the_atrium(move)[0], move.start_load())
     move.tick(id, load)
     expect move.box(id).stage is :on_cart and to_fetch(move).is_empty()
     move.untick(id, load)
-    expect move.box(id).stage is :elsewhere and to_fetch(move) == ["Finance (1)"]
+    expect move.box(id).stage is :elsewhere and to_fetch(move) == ["Atrium (1)"]
 
     move.tick(id, load)
     move.leave(id, load, "Studio")
     expect move.box(id).stage is :delivered and not move.is_complete("Studio")
     expect move.journey(id)[3..]
-      == ["Found in Finance: ann", "Ticked onto load 2: mo", "Left in Studio: mo"]
+      == ["Found in Atrium: ann", "Ticked onto load 2: mo", "Left in Studio: mo"]
     move.ann.send(Server.verdicts.confirm_found(move.standing(id)))
     expect move.is_complete("Studio")
   })
@@ -76,11 +72,11 @@ test "case 2: a tick takes it off the list, and its owner still has to confirm i
 
 test "case 3: who is refused, and a companion's search is unchanged" with test_tabs {
   play(() => {
-    move = new_office()
-    ids = find_a_box_in_finance(move)
+    move = Office()
+    ids = find_a_box_in_the_atrium(move)
     seen = move.standing(ids[0])
     for call in [
-      Server.verdicts.report_elsewhere(seen, move.room_id("Kitchen")),
+      Server.verdicts.report_elsewhere(seen, move.room_id("kitchen")),
       Server.verdicts.take_back(seen),
     ] {
       expect move.bo.send(call) fails e and e.kind is :not_found
@@ -90,20 +86,20 @@ test "case 3: who is refused, and a companion's search is unchanged" with test_t
     expect move.ann.send(Server.verdicts.report_elsewhere(seen, move.room_id("Studio"))) fails e
       and e.kind is :invalid
     expect move.ann.send(Server.fetching.list()) fails e and e.kind is :forbidden
-    expect to_fetch(move) == ["Finance (1)"]
+    expect to_fetch(move) == ["Atrium (1)"]
 
     move.bo.send(Server.verdicts.report_missing(move.standing(ids[1])))
     search = move.bo.send(Server.box_details.get(ids[1])).search else panic("it's missing")
-    expect search.rooms.map(it => "{it.room.name}: {it.companions}") == ["Finance: 1", "Studio: 1"]
+    expect search.rooms.map(it => "{it.room.name}: {it.companions}") == ["Atrium: 1", "Studio: 1"]
   })
 }
 
 test "case 4: a sighting outranks a find, until the next find ends it" with test_tabs {
   play(() => {
-    move = new_office()
-    id = copy find_a_box_in_finance(move)[0]
-    move.see(1, "Kitchen")
-    expect to_fetch(move) == ["Kitchen (1)"] and clues(move) == ["seen by bo"]
+    move = Office()
+    id = copy find_a_box_in_the_atrium(move)[0]
+    move.see(1, "kitchen")
+    expect to_fetch(move) == ["kitchen (1)"] and clues(move) == ["seen by bo"]
 
     move.ann.send(Server.verdicts.report_elsewhere(move.standing(id), move.room_id("Room 2")))
     expect to_fetch(move) == ["Room 2 (1)"] and move.box(id).seen_in is none
@@ -117,10 +113,10 @@ test "case 4: a sighting outranks a find, until the next find ends it" with test
 
 test "case 5: a box that's given to the room where it was found is delivered" with test_tabs {
   play(() => {
-    move = new_office()
-    ids = find_a_box_in_finance(move)
+    move = Office()
+    ids = find_a_box_in_the_atrium(move)
     label = Label { number: 1, room_id: move.room_id("Studio") }
-    change = Edit.of(label, Label { ..label, room_id: move.room_id("Finance") })
+    change = Edit.of(label, Label { ..label, room_id: move.room_id("Atrium") })
     _ = move.ann.send(Server.boxes.relabel(ids[0], change))
     expect move.box(ids[0]).stage is :delivered and to_fetch(move).is_empty()
 
@@ -128,22 +124,22 @@ test "case 5: a box that's given to the room where it was found is delivered" wi
       move.bo.send(Server.verdicts.confirm_found(move.standing(id)))
     }
 
-    expect not move.is_complete("Finance")
+    expect not move.is_complete("Atrium")
     move.ann.send(Server.verdicts.confirm_found(move.standing(ids[0])))
-    expect move.is_complete("Finance")
+    expect move.is_complete("Atrium")
   })
 }
 
 test "case 6: a missing box is only listed where it has been seen" {
   play(() => {
-    move = new_office()
+    move = Office()
     ids = [11, 10, 9].map(number => move.pack(move.ann, number, "Studio"))
     move.deliver([(ids[0], "Room 2"), (ids[1], "Room 10"), (ids[2], "Room 10")])
     expect to_fetch(move) == ["Room 2 (11)", "Room 10 (9, 10)"]
     move.report_missing(ids[1])
     expect to_fetch(move) == ["Room 2 (11)", "Room 10 (9)"]
-    move.see(10, "Kitchen")
-    expect to_fetch(move) == ["Kitchen (10)", "Room 2 (11)", "Room 10 (9)"]
+    move.see(10, "kitchen")
+    expect to_fetch(move) == ["kitchen (10)", "Room 2 (11)", "Room 10 (9)"]
     expect clues(move) == ["seen by bo", "left by mo", "left by mo"]
     move.see(10, "Studio")
     expect to_fetch(move) == ["Room 2 (11)", "Room 10 (9)"] and move.box(ids[1]).stage is :missing
@@ -152,46 +148,46 @@ test "case 6: a missing box is only listed where it has been seen" {
 
 test "once a sighting's room is removed, the box is listed by what else is known" {
   play(() => {
-    move = new_office()
+    move = Office()
     id = move.pack(move.ann, 1, "Studio")
-    move.report_elsewhere(id, "Finance")
-    move.see(1, "Kitchen")
-    move.remove_room("Kitchen")
-    expect to_fetch(move) == ["Finance (1)"]
+    move.report_elsewhere(id, "Atrium")
+    move.see(1, "kitchen")
+    move.remove_room("kitchen")
+    expect to_fetch(move) == ["Atrium (1)"]
   })
 }
 
 test "a sighting that came after a find outlasts it" {
   play(() => {
-    move = new_office()
+    move = Office()
     id = move.pack(move.ann, 1, "Studio")
-    move.report_elsewhere(id, "Finance")
-    move.see(1, "Kitchen")
+    move.report_elsewhere(id, "Atrium")
+    move.see(1, "kitchen")
     move.take_back(id)
-    expect to_fetch(move) == ["Kitchen (1)"]
+    expect to_fetch(move) == ["kitchen (1)"]
   })
 }
 
 test "the screen says all about each box, and follows other people's changes" with test_tabs {
   play(() => {
-    move = new_office()
+    move = Office()
     tab = move.mo.open_tab("/")
     tab.click("To fetch")
     expect tab.is_visible("No box is known to be in the wrong room.")
 
-    label = Label { number: 10, room_id: move.room_id("Finance"), is_fragile: true }
+    label = Label { number: 10, room_id: move.room_id("Atrium"), is_fragile: true }
     (vase, files) = (move.bo.send(Server.boxes.add(label, "")), move.pack(move.ann, 9, "Studio"))
     (lost, load) = (move.pack(move.ann, 11, "Studio"), move.start_load())
     move.tick(files, load)
     move.leave(files, load, "Room 10")
     move.report_elsewhere(vase, "Room 10")
     move.report_missing(lost)
-    move.see(11, "Kitchen")
+    move.see(11, "kitchen")
     expect becomes_true(15s, () => tab.is_visible("3 boxes in 2 rooms"))
     expect tab.texts(css(".pickup :is(h2, hgroup p, .carton)"))
-      == ["Kitchen", "Ground floor", "11", "Room 10", "Upstairs", "9", "10"]
+      == ["kitchen", "Ground floor", "11", "Room 10", "Upstairs", "9", "10"]
     expect tab.texts(css(".stray :is(strong, .stage, .fragile)"))
-      == ["For Studio", "Missing", "For Studio", "For Finance", "Fragile"]
+      == ["For Studio", "Missing", "For Studio", "For Atrium", "Fragile"]
     expect tab.texts(css(".stray small")) == [
       "ann's box",
       "Seen here by bo",
@@ -202,7 +198,7 @@ test "the screen says all about each box, and follows other people's changes" wi
       "Found here by Coordinator",
     ]
 
-    for (typed, numbers) in [("kit", "11"), ("UPSTAIRS ", "9 10"), ("Studio", "")] {
+    for (typed, numbers) in [("Kit", "11"), ("UPSTAIRS ", "9 10"), ("Studio", "")] {
       tab.type("Find a room", typed)
       expect tab.texts(css(".stray .carton")).join(" ") == numbers
     }
@@ -211,7 +207,7 @@ test "the screen says all about each box, and follows other people's changes" wi
 
 test "staff aren't offered the list, and are refused it" with test_tabs {
   play(() => {
-    tab = new_office().ann.open_tab("/")
+    tab = Office().ann.open_tab("/")
     expect tab.is_visible("Seen a box?") and not tab.is_visible("To fetch")
     tab.visit("/fetch")
     expect tab.is_visible("That's only for movers and the coordinator.")

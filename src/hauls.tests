@@ -3,7 +3,7 @@ import test_server { NetworkMode }
 import test_tabs { BrowserTab, css }
 import server/scenarios { becomes_true, wait }
 import ./boxes
-import ./fetching { new_office, to_fetch }
+import ./fetching { to_fetch }
 import ./load_sheets
 import ./logins { sign_in_by_form, signed_in }
 import ./main { play }
@@ -24,7 +24,7 @@ pub fn numbers_on(move: Office, load: Int) -> List<Int> {
 }
 
 fn take_from_kitchen(move: Office, shown: List<ShownBox>, onto: Onto) -> Haul {
-  move.mo.send(Server.hauls.take_all(move.room_id("Kitchen"), shown, onto))
+  move.mo.send(Server.hauls.take_all(move.room_id("kitchen"), shown, onto))
 }
 
 fn reasons(haul: Haul) -> List<Text> { haul.skipped.map(it => copy it.reason) }
@@ -32,48 +32,48 @@ fn reasons(haul: Haul) -> List<Text> { haul.skipped.map(it => copy it.reason) }
 // The start of case 7, which returns the ids of boxes 20 to 23. Load 3 is open and empty.
 fn leave_three_in_the_kitchen(move: Office) -> List<Text> {
   ids: List<Text> = [20, 21, 22, 23].map(number => move.pack(move.ann, number, "Studio"))
-  move.deliver([(ids[0], "Kitchen"), (ids[1], "Kitchen")])
+  move.deliver([(ids[0], "kitchen"), (ids[1], "kitchen")])
   move.tick(ids[2], move.start_load())
-  move.leave(ids[2], 2, "Kitchen")
-  expect move.start_load() == 3 and to_fetch(move) == ["Kitchen (20, 21, 22)"]
+  move.leave(ids[2], 2, "kitchen")
+  expect move.start_load() == 3 and to_fetch(move) == ["kitchen (20, 21, 22)"]
   ids
 }
 
 test "case 7: only the boxes that were shown are taken, and none if the load has closed" {
   is_closed = each(false, true)
   play(() => {
-    move = new_office()
+    move = Office()
     ids = leave_three_in_the_kitchen(move)
     shown = first_room_shown(move)
     move.confirm(ids[1])
-    move.see(23, "Kitchen")
+    move.see(23, "kitchen")
     if is_closed {
       move.close(3)
       expect take_from_kitchen(move, shown, :open_load(3)) fails e
         and e.message == "Load 3 has been closed, so its boxes can't change."
-      expect numbers_on(move, 3).is_empty() and to_fetch(move) == ["Kitchen (20, 22, 23)"]
+      expect numbers_on(move, 3).is_empty() and to_fetch(move) == ["kitchen (20, 22, 23)"]
       return
     }
 
     expect reasons(take_from_kitchen(move, shown, :open_load(3)))
       == ["Box 21 has been confirmed found.", "Box 22 is already on load 2, which is still open."]
-    expect numbers_on(move, 3) == [20] and to_fetch(move) == ["Kitchen (22, 23)"]
+    expect numbers_on(move, 3) == [20] and to_fetch(move) == ["kitchen (22, 23)"]
   })
 }
 
 test "a box that has moved, gone missing, come home or been removed since is skipped" {
   play(() => {
-    move = new_office()
+    move = Office()
     ids = [1, 2, 3, 4, 5].map(number => move.pack(move.ann, number, "Studio"))
-    for id in ids { move.report_elsewhere(id, "Kitchen") }
+    for id in ids { move.report_elsewhere(id, "kitchen") }
     shown = first_room_shown(move)
-    move.see(1, "Finance")
+    move.see(1, "Atrium")
     move.report_missing(ids[1])
-    move.give_to(ids[2], "Kitchen")
+    move.give_to(ids[2], "kitchen")
     move.ann.send(Server.boxes.remove(Seen.of(move.box(ids[3]))))
 
     // Another box takes the number of the one that was removed.
-    move.report_elsewhere(move.pack(move.bo, 4, "Studio"), "Kitchen")
+    move.report_elsewhere(move.pack(move.bo, 4, "Studio"), "kitchen")
     haul = take_from_kitchen(move, shown, :new_load("Blue dolly"))
     expect reasons(haul) == [
       "Box 1 is no longer listed under this room.",
@@ -89,17 +89,17 @@ test "a box that has moved, gone missing, come home or been removed since is ski
 
 test "each box gets one ordinary tick, however often it's asked for, which can be undone singly" {
   play(() => {
-    move = new_office()
+    move = Office()
     ids = [1, 2].map(number => move.pack(move.ann, number, "Studio"))
-    move.report_elsewhere(ids[0], "Kitchen")
-    move.see(2, "Kitchen")
+    move.report_elsewhere(ids[0], "kitchen")
+    move.see(2, "kitchen")
     wait(1s)
     (shown, load) = (first_room_shown(move), move.start_load())
     _ = take_from_kitchen(move, shown + shown, :open_load(load))
     expect to_fetch(move).is_empty()
 
     // It's listed again while it's still on the load.
-    move.see(1, "Kitchen")
+    move.see(1, "kitchen")
     expect reasons(take_from_kitchen(move, first_room_shown(move), :open_load(load)))
       == ["Box 1 is already on load 1, which is still open."]
     for id in ids {
@@ -107,16 +107,16 @@ test "each box gets one ordinary tick, however often it's asked for, which can b
     }
 
     move.untick(ids[1], load)
-    expect numbers_on(move, load) == [1] and to_fetch(move) == ["Kitchen (1, 2)"]
+    expect numbers_on(move, load) == [1] and to_fetch(move) == ["kitchen (1, 2)"]
   })
 }
 
 test "staff can't take boxes, even their own" {
   onto = each(Onto.open_load(3), Onto.new_load(""))
   play(() => {
-    move = new_office()
+    move = Office()
     _ = leave_three_in_the_kitchen(move)
-    taking = Server.hauls.take_all(move.room_id("Kitchen"), first_room_shown(move), onto)
+    taking = Server.hauls.take_all(move.room_id("kitchen"), first_room_shown(move), onto)
     expect move.ann.send(taking) fails e and e.kind is :forbidden
   })
 }
@@ -125,17 +125,17 @@ test "staff can't take boxes, even their own" {
 
 test "case 7 on a screen: the mover is told why each box was skipped" with test_tabs {
   play(() => {
-    move = new_office()
+    move = Office()
     ids = leave_three_in_the_kitchen(move)
     tab = move.mo.open_tab("/fetch")
-    tab.click("Take them all from Kitchen")
+    tab.click("Take them all from kitchen")
     move.confirm(ids[1])
-    move.see(23, "Kitchen")
+    move.see(23, "kitchen")
 
     // The list catches up behind the dialog, which keeps to the boxes that he saw.
     expect becomes_true(15s, () => tab.texts(css(".pickup .carton")) == ["20", "22", "23"])
     expect tab.texts(css("dialog h2, dialog strong"))
-      == ["Take 3 boxes from Kitchen", "A new load", "Load 3", "Load 2"]
+      == ["Take 3 boxes from kitchen", "A new load", "Load 3", "Load 2"]
     for step in ["Load 3", "Tick onto load 3"] { tab.click(step) }
     expect tab.texts(css(".haul h2, .haul .carton")) == ["1 box ticked onto load 3", "21", "22"]
     expect tab.texts(css(".haul li p"))
@@ -148,10 +148,10 @@ test "case 7 on a screen: the mover is told why each box was skipped" with test_
 
 test "a mover whose load has closed is told so, and can start another" with test_tabs {
   play(() => {
-    move = new_office()
+    move = Office()
     _ = leave_three_in_the_kitchen(move)
     tab = move.mo.open_tab("/fetch")
-    for step in ["Take them all from Kitchen", "Load 3"] { tab.click(step) }
+    for step in ["Take them all from kitchen", "Load 3"] { tab.click(step) }
     move.close(3)
     tab.click("Tick onto load 3")
     expect tab.is_visible("Load 3 has been closed, so its boxes can't change.")
@@ -162,7 +162,7 @@ test "a mover whose load has closed is told so, and can start another" with test
     expect tab.is_visible("Keep this to 40 characters.")
     tab.type("Which cart", "Blue dolly")
     tab.click("Start a load")
-    expect numbers_on(move, 4) == [20, 21] and tab.is_disabled("Take them all from Kitchen")
+    expect numbers_on(move, 4) == [20, 21] and tab.is_disabled("Take them all from kitchen")
     tab.click("Open load 4")
     expect tab.address() == "/loads/4" and tab.has_text(css("hgroup"), "Blue dolly · mo")
   })
@@ -171,10 +171,10 @@ test "a mover whose load has closed is told so, and can start another" with test
 test "boxes are taken once and the mover is told, even if the reply is lost or he doesn't wait"
     with test_tabs {
   play(() => {
-    move = new_office()
-    move.report_elsewhere(move.pack(move.ann, 1, "Studio"), "Kitchen")
+    move = Office()
+    move.report_elsewhere(move.pack(move.ann, 1, "Studio"), "kitchen")
     tab = move.mo.open_tab("/fetch")
-    tab.click("Take them all from Kitchen")
+    tab.click("Take them all from kitchen")
     tab.set_network(each(:lost_reply(1), :late_request(5s), :repeat(5s)))
     tab.click("Start a load")
     if tab.is_visible("Cancel") { tab.press("escape") }
@@ -189,8 +189,8 @@ test "boxes are taken once and the mover is told, even if the reply is lost or h
 // Mo goes to "To fetch", and presses "Take them all" for boxes 1 and 2. Ann then confirms box 2.
 fn press_for_two_boxes(move: Office, tab: BrowserTab) {
   ids = [1, 2].map(number => move.pack(move.ann, number, "Studio"))
-  for id in ids { move.report_elsewhere(id, "Kitchen") }
-  for step in ["To fetch", "Take them all from Kitchen"] { tab.click(step) }
+  for id in ids { move.report_elsewhere(id, "kitchen") }
+  for step in ["To fetch", "Take them all from kitchen"] { tab.click(step) }
   move.ann.send(Server.verdicts.confirm_found(move.standing(ids[1])))
 }
 
@@ -198,7 +198,7 @@ fn skipped_shown(tab: BrowserTab) -> List<Text> { tab.texts(css(".haul li :is(.c
 
 test "a mover who presses Back before the answer is told on Loads what was skipped" with test_tabs {
   play(() => {
-    move = new_office()
+    move = Office()
     tab = move.mo.open_tab("/loads")
     press_for_two_boxes(move, tab)
     tab.set_network(:late_request(3s))
@@ -221,7 +221,7 @@ test "a skipped box is shown on every screen until it's dismissed, whenever the 
   network = each(NetworkMode.late_request(3s), :late_reply(3s), :lost_reply(1))
   leaves_after = each(0s, 20s)
   play(() => {
-    move = new_office()
+    move = Office()
 
     // The error page isn't in the frame that the other screens share.
     tab = move.mo.open_tab("/loads/9")
@@ -247,7 +247,7 @@ test "a skipped box is shown on every screen until it's dismissed, whenever the 
 
 test "a skipped box is hidden while the mover is signed out, and then shown again" with test_tabs {
   play(() => {
-    move = new_office()
+    move = Office()
     tab = move.mo.open_tab("/loads")
     press_for_two_boxes(move, tab)
     tab.click("Start a load")
@@ -266,10 +266,10 @@ test "a skipped box is hidden while the mover is signed out, and then shown agai
 
 test "a mover who has left isn't interrupted if nothing was skipped" with test_tabs {
   play(() => {
-    move = new_office()
-    move.report_elsewhere(move.pack(move.ann, 1, "Studio"), "Kitchen")
+    move = Office()
+    move.report_elsewhere(move.pack(move.ann, 1, "Studio"), "kitchen")
     tab = move.mo.open_tab("/loads")
-    for step in ["To fetch", "Take them all from Kitchen"] { tab.click(step) }
+    for step in ["To fetch", "Take them all from kitchen"] { tab.click(step) }
     tab.set_network(:late_request(3s))
     tab.click("Start a load")
     tab.back()

@@ -1,4 +1,7 @@
 // Helpers that sign people in for a scene. office.tests uses them to fill a whole office.
+//
+// `Server.FILE.NAME(…)` makes the call that the page would. A client's `send` sends it and returns
+// the result, or fails as it would on the page. `post_call` returns the whole reply.
 import test_tabs { BrowserTab }
 import server/scenarios {
   Checkpoint, Reply, TestClient, anonymous, as_user, becomes_true, checkpoint, last_as_reply,
@@ -15,21 +18,20 @@ pub fn signed_in(name: Str) -> TestClient {
   as_user(name).with_login(anonymous().post_call(signing_in))
 }
 
-// `Server.FILE.NAME(…)` makes the call that the page would. A client's `send` sends it and returns
-// the result, or fails as it would on the page. `post_call` returns the whole reply.
-pub fn joined(name: Str) -> TestClient {
-  if not anyone_may_join { return invited(name).0 }
+// Their email address starts with `name`. `shown_as` is for a name that wouldn't do there.
+pub fn joined(name: Str, shown_as: Str? = none) -> TestClient {
+  if not anyone_may_join { return invited(name, shown_as: shown_as).0 }
   since = checkpoint()
-  _ = post_join(name, none)
-  as_user(name).with_login(post_join(name, mailed_code(name, since)))
+  _ = post_join(name, none, shown_as: shown_as)
+  as_user(name).with_login(post_join(name, mailed_code(name, since), shown_as: shown_as))
 }
 
-pub fn post_join(name: Str, code: Text?) -> Reply {
-  anonymous().post_call(Server.account.join(name, "{name}@example.com", "a-password", code))
+pub fn post_join(name: Str, code: Text?, shown_as: Str? = none) -> Reply {
+  joining = Server.account.join(shown_as else name, "{name}@example.com", "a-password", code)
+  anonymous().post_call(joining)
 }
 
-// Returns someone whom the coordinator has invited, and their account's id. `shown_as` is for a
-// name that wouldn't do as the start of an email address.
+// Returns someone whom the coordinator has invited, and their account's id.
 pub fn invited(name: Str, role: Role = :staff, shown_as: Str? = none) -> (TestClient, Text) {
   (coordinator, since) = (signed_in("coordinator"), checkpoint())
   coordinator.send(

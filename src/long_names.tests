@@ -1,20 +1,18 @@
 // Long names, on a phone and on wider screens. The cases are from the ticket "Five faults that
 // mislead the movers".
 import test_tabs { BrowserTab, css }
-import server/scenarios { TestClient, anonymous, checkpoint, wait }
-import ./logins { invited }
+import server/scenarios { wait }
 import ./main { play }
-import ./office { Office }
-import ./records { CartName, Floor, RoomName }
-import ./rooms { RoomDetails }
+import ./office { Cast, Office }
+import ./records { BoxNumber, CartName }
 import ./searches { Spot }
 import ./loads
 
 with scenarios
 
-const accounts: RoomName = "Accounts Payable and Receivable"
-const payroll: RoomName = "Human Resources and Payroll, second floor of the east wing B"
-const widest: RoomName = "WWWWWWWWWWWWWWWWWWWWWWWWWWWWWWWWWWWWWWWWWWWWWWWWWWWWWWWWWWWW"
+const accounts: Text = "Accounts Payable and Receivable"
+const payroll: Text = "Human Resources and Payroll, second floor of the east wing B"
+const widest: Text = "WWWWWWWWWWWWWWWWWWWWWWWWWWWWWWWWWWWWWWWWWWWWWWWWWWWWWWWWWWWW"
 
 test "case 1: a tap on a long room name doesn't undo its drop-off" with test_tabs {
   width = each(390, 340)
@@ -93,34 +91,30 @@ fn Spelling.filling(self, size: Int, ending: Str) -> Text {
 
 fn Spelling.room(self, number: Int) -> Text { @filling(60, "{number}") }
 
-// Returns the ids of Cora's boxes, which are for room 0. In order, they're missing and seen, in the
-// wrong room, found elsewhere, on a cart, and found. Load 1 is open, and 2 is closed. Room 3 has no
-// boxes.
+// Returns the ids of the coordinator's boxes, which are for room 0. In order, they're missing and
+// seen, in the wrong room, found elsewhere, on a cart, and found. Load 1 is open, and 2 is closed.
+// Room 3 has no boxes.
 fn long_named_move(spelling: Spelling) -> (Office, List<Text>) {
-  cora = invited("cora", :coordinator, shown_as: spelling.filling(100, "C")).0
-  (rooms, floor) = ([0, 1, 2, 3].map(i => spelling.room(i)), Floor.of(spelling.filling(60, "F")))
-  var room_ids = Map<Text, Text>()
-  for name in rooms {
-    details = RoomDetails {
-      name: RoomName.of(name) else panic("it fits"),
-      floor: floor else panic("it fits"),
-    }
-
-    room_ids[name] = cora.send(Server.rooms.add(details))
+  cast = Cast {
+    coordinator: spelling.filling(100, "C"),
+    mo: spelling.filling(100, "M"),
+    bo: spelling.filling(100, "B"),
   }
 
-  mo = invited("mo", :mover, shown_as: spelling.filling(100, "M")).0
-  move = Office { coordinator: cora, mo, ann: cora, bo: mo, room_ids }
-  ids = [99_991, 99_992, 99_993, 99_994, 99_995].map(number => move.pack(cora, number, rooms[0]))
+  var move = Office(room_names: [], cast: cast)
+  rooms = [0, 1, 2, 3].map(i => spelling.room(i))
+  for name in rooms { move.add_room(name, floor: spelling.filling(60, "F")) }
+  numbers: List<BoxNumber> = [99_991, 99_992, 99_993, 99_994, 99_995]
+  ids = numbers.map(number => move.pack(move.coordinator, number, rooms[0]))
   cart = CartName.of(spelling.filling(40, "C")) else panic("it fits")
-  for _ in 0..2 { _ = mo.send(Server.loads.start(cart)) }
+  for _ in 0..2 { _ = move.mo.send(Server.loads.start(cart)) }
   move.tick(ids[4], 2)
   move.close(2, unrecorded: [99_995])
   for id in ids[..4] { move.tick(id, 1) }
   for i in 0..3 { move.leave(ids[i], 1, rooms[i]) }
   move.report_missing(ids[0])
   spot = Spot { box_id: ids[0], load: 1, room_id: move.room_id(rooms[1]) }
-  mo.send(Server.searches.set_searched(spot, true))
+  move.mo.send(Server.searches.set_searched(spot, true))
   move.see(99_991, rooms[1])
   move.report_elsewhere(ids[2], rooms[1])
   move.confirm(ids[4])

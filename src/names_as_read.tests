@@ -5,8 +5,8 @@ import server/scenarios { wait }
 import ./logins { invited, sign_in_by_form }
 import ./main { play }
 import ./office { Office }
-import ./records { BoxNumber, Floor, RoomName }
-import ./rooms { Gap, RoomDetails, Unseen }
+import ./records { BoxNumber }
+import ./rooms { Gap, Unseen }
 
 with scenarios
 
@@ -59,9 +59,8 @@ test "no search notices an extra space or a hidden character, saved or typed" wi
   typed = (Gap.all[next], Unseen.all[next])
   play(() => {
     var move = Office(room_names: ["Studio", "Kitchen"])
-    room = RoomName.of(spelled("Map", "room", saved)) else panic("it's short")
-    floor = Floor.of(spelled("East", "wing", saved)) else panic("it's short")
-    move.room_ids[room] = move.coordinator.send(Server.rooms.add(RoomDetails { name: room, floor }))
+    room = spelled("Map", "room", saved)
+    move.add_room(room, floor: spelled("East", "wing", saved))
     zoe = invited("zoe", shown_as: spelled("Zoe", "Park", saved)).0
 
     // Box 1 is for that room, 2 is left there, 3 is found there and 4 is Zoe's. 5 is a stray
@@ -116,7 +115,7 @@ test "case 7: the table of all boxes sorts rooms in name order, or its reverse" 
 }
 
 // These are in name order, worked out by hand. A browser's own order misplaces several.
-const awkward_names: List<RoomName> = [
+const awkward_names: List<Text> = [
   "#1", "2nd floor", "10th floor", "Ängen", "Atrium", "Cafe", "Café", "Ha\u{ad}ll", "Hall 2",
   "Room 01", "Room  1", "\u{200b}Room 2", "Room\u{a0}3", "Room 10", "studio", "Zoo",
 ]
@@ -126,13 +125,13 @@ test "every list of rooms has one order, whatever the browser's language" with t
   language = each("en-US", "sv")
   play(() => {
     move = Office(room_names: awkward_names.reversed())
-    expect move.mo.send(Server.rooms.list()).map(room => copy room.name) == awkward_names
+    expect move.mo.send(Server.rooms.list()).map(room => Text(room.name)) == awkward_names
 
     // Each room has a box of its own, and has received the next room's. The numbers are shuffled.
     count = awkward_names.size
     numbers = List.filled_by(count, i => BoxNumber.of(1 + i * 7 % count) else panic("it's small"))
     ids = List.filled_by(count, i => move.pack(move.ann, numbers[i], awkward_names[i]))
-    move.deliver(List.filled_by(count, i => (copy ids[(i + 1) % count], Text(awkward_names[i]))))
+    move.deliver(List.filled_by(count, i => (copy ids[(i + 1) % count], copy awkward_names[i])))
     own = numbers.map(number => Text("{number}"))
     received = own[1..] + own[..1]
 

@@ -4,7 +4,7 @@ import server/scenarios { TestClient }
 import ./boxes { Label, ListedBox }
 import ./loads { Closing, Drop }
 import ./logins { invited, joined, signed_in }
-import ./records { BoxNumber, RoomName }
+import ./records { BoxNumber, Floor, RoomName }
 import ./rooms { RoomDetails }
 import ./verdicts { Standing }
 import ./box_details
@@ -20,24 +20,40 @@ pub data Office {
   room_ids: Map<Text, Text>,
 }
 
+// What the screens call each person. A coordinator with a name is a second one, invited by the
+// first.
+pub data Cast { coordinator: Text? = none, mo: Text = "mo", ann: Text = "ann", bo: Text = "bo" }
+
 // The rooms are added out of name order, so that a list which forgets to sort them is noticed.
 pub fn Office.new(
-  room_names: List<RoomName> = ["Studio", "Room 10", "kitchen", "Room 2", "Atrium"],
+  room_names: List<Text> = ["Studio", "Room 10", "kitchen", "Room 2", "Atrium"],
+  cast: Cast = Cast {},
 ) -> Office {
-  coordinator = signed_in("coordinator")
-  var room_ids = Map<Text, Text>()
-  for name in room_names {
-    floor = if name.starts_with("Room") { "Upstairs" } else { "Ground floor" }
-    room_ids[name] = coordinator.send(Server.rooms.add(RoomDetails { name, floor }))
+  var office = Office {
+    coordinator: match cast.coordinator {
+      some(name) => invited("cora", :coordinator, shown_as: name).0
+      none => signed_in("coordinator")
+    },
+    mo: invited("mo", :mover, shown_as: cast.mo).0,
+    ann: joined("ann", shown_as: cast.ann),
+    bo: joined("bo", shown_as: cast.bo),
+    room_ids: Map(),
   }
 
-  Office {
-    coordinator,
-    mo: invited("mo", :mover).0,
-    ann: joined("ann"),
-    bo: joined("bo"),
-    room_ids,
+  for name in room_names {
+    office.add_room(name, floor: if name.starts_with("Room") { "Upstairs" } else { "Ground floor" })
   }
+
+  office
+}
+
+pub fn Office.add_room(edit self, name: Str, floor: Str = "") {
+  details = RoomDetails {
+    name: RoomName.of(Text(name)) else panic("the name doesn't fit"),
+    floor: Floor.of(Text(floor)) else panic("the floor doesn't fit"),
+  }
+
+  @room_ids[name] = @coordinator.send(Server.rooms.add(details))
 }
 
 pub fn Office.room_id(self, name: Str) -> Text { @room_ids.get(name) else panic("no such room") }

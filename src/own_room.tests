@@ -15,14 +15,14 @@ with scenarios
 
 // Every case starts from here. It returns the ids of boxes 1 to 3.
 pub fn three_delivered() -> (Office, List<Text>) {
-  move = Office(room_names: ["Studio", "Kitchen", "Finance"])
+  move = Office()
   ids: List<Text> = [
     move.pack(move.ann, 1, "Studio"),
     move.pack(move.ann, 2, "Studio"),
-    move.pack(move.bo, 3, "Finance"),
+    move.pack(move.bo, 3, "Atrium"),
   ]
 
-  move.deliver([(ids[0], "Studio"), (ids[1], "Studio"), (ids[2], "Finance")])
+  move.deliver([(ids[0], "Studio"), (ids[1], "Studio"), (ids[2], "Atrium")])
   (move, ids)
 }
 
@@ -70,9 +70,9 @@ test "case 1: the coordinator chooses a room once, and sends each box in it" wit
     expect move.box(ids[2]).stage is :delivered and move.box(ids[2]).seen_in == "Studio"
 
     // The next room stays chosen in its turn.
-    tab.type("Room it's in", "Finance")
-    expect enter(tab, 3) == "Box 3 is confirmed found in Finance."
-    expect is_ready_for_next(move, tab, "Finance")
+    tab.type("Room it's in", "Atrium")
+    expect enter(tab, 3) == "Box 3 is confirmed found in Atrium."
+    expect is_ready_for_next(move, tab, "Atrium")
   })
 }
 
@@ -80,8 +80,8 @@ test "case 2: its own room ends a report and a sighting, and taking that back re
   play(() => {
     (move, ids) = three_delivered()
     move.ann.send(Server.verdicts.report_missing(move.standing(ids[0])))
-    move.see(1, "Kitchen")
-    expect to_fetch(move) == ["Kitchen (1)"]
+    move.see(1, "kitchen")
+    expect to_fetch(move) == ["kitchen (1)"]
 
     expect send(move, move.ann, 1, "Studio") is :confirmed
     expect move.box(ids[0]).stage is :found and move.box(ids[0]).seen_in is none
@@ -97,10 +97,10 @@ test "case 2: its own room ends a report and a sighting, and taking that back re
 test "case 3: its own room replaces a find elsewhere" {
   play(() => {
     (move, ids) = three_delivered()
-    move.ann.send(Server.verdicts.report_elsewhere(move.standing(ids[1]), move.room_id("Kitchen")))
+    move.ann.send(Server.verdicts.report_elsewhere(move.standing(ids[1]), move.room_id("kitchen")))
     expect send(move, move.ann, 2, "Studio") is :confirmed
     expect move.box(ids[1]).stage is :found and to_fetch(move).is_empty()
-    move.remove_room("Kitchen")
+    move.remove_room("kitchen")
     expect not move.is_complete("Studio")
   })
 }
@@ -127,7 +127,7 @@ test "case 5: it goes by where the box belongs when the form is sent" with test_
   play(() => {
     (move, ids) = three_delivered()
     tab = open_form(move.coordinator, "Studio")
-    move.give_to(ids[1], "Kitchen")
+    move.give_to(ids[1], "kitchen")
     expect enter(tab, 2) == "Box 2 is marked as seen in Studio, but belongs in another room."
     expect move.box(ids[1]).stage is :wrong_room and move.box(ids[1]).seen_in == "Studio"
     expect to_fetch(move) == ["Studio (2)"]
@@ -178,10 +178,10 @@ test "a confirmation whose reply is lost is still told as new" with test_tabs {
 test "if the chosen room is removed, no other takes its place" with test_tabs {
   play(() => {
     (move, ids) = three_delivered()
-    tab = open_form(move.ann, "Kitchen")
+    tab = open_form(move.ann, "kitchen")
     _ = enter(tab, 2)
-    move.remove_room("Kitchen")
-    expect becomes_true(15s, () => tab.count(css("option", text: "Kitchen")) == 0)
+    move.remove_room("kitchen")
+    expect becomes_true(15s, () => tab.count(css("option", text: "kitchen")) == 0)
     expect enter(tab, 1) == "" and tab.count(css(".field-error")) == 1
     expect tab.value("Number on the box") == "1" and move.journey(ids[0]).size == 3
   })
@@ -205,28 +205,28 @@ test "another room is a sighting even from the owner, and doesn't undo a confirm
     (move, ids) = three_delivered()
     move.confirm(ids[1])
     for number in [1, 2] {
-      expect send(move, move.ann, number, "Kitchen") is :seen_astray
+      expect send(move, move.ann, number, "kitchen") is :seen_astray
     }
 
-    expect move.box(ids[0]).stage is :delivered and to_fetch(move) == ["Kitchen (1)"]
-    expect move.journey(ids[1])[3..] == ["Confirmed found: Coordinator", "Seen in Kitchen: ann"]
+    expect move.box(ids[0]).stage is :delivered and to_fetch(move) == ["kitchen (1)"]
+    expect move.journey(ids[1])[3..] == ["Confirmed found: Coordinator", "Seen in kitchen: ann"]
   })
 }
 
 test "a sighting stays a sighting if the box is then given to that room" {
   play(() => {
     (move, ids) = three_delivered()
-    _ = send(move, move.ann, 1, "Kitchen")
-    move.give_to(ids[0], "Kitchen")
-    expect move.box(ids[0]).stage is :wrong_room and move.box(ids[0]).seen_in == "Kitchen"
+    _ = send(move, move.ann, 1, "kitchen")
+    move.give_to(ids[0], "kitchen")
+    expect move.box(ids[0]).stage is :wrong_room and move.box(ids[0]).seen_in == "kitchen"
   })
 }
 
 test "a removed room is refused" {
   play(() => {
     (move, ids) = three_delivered()
-    move.remove_room("Kitchen")
-    expect send(move, move.ann, 1, "Kitchen") fails e
+    move.remove_room("kitchen")
+    expect send(move, move.ann, 1, "kitchen") fails e
       and e.message == "That room has been removed. Choose another."
     expect move.journey(ids[0]).size == 3
   })
@@ -237,13 +237,13 @@ test "a removed room is refused" {
 test "its own room ends the sighting for good, and the confirmation stands" with test_tabs {
   is_colleague = each(false, true)
   play(() => {
-    move = Office(room_names: ["Studio", "Kitchen"])
+    move = Office()
     id = move.pack(move.ann, 1, "Studio")
     move.ann.send(Server.verdicts.confirm_found(move.standing(id)))
     before = move.ann.send(Server.box_details.get(id))
     wait(1h)
-    tab = open_form(if is_colleague { move.bo } else { move.coordinator }, "Kitchen")
-    said = ["Kitchen", "Studio"].map(room => {
+    tab = open_form(if is_colleague { move.bo } else { move.coordinator }, "kitchen")
+    said = ["kitchen", "Studio"].map(room => {
       tab.type("Room it's in", room)
       enter(tab, 1)
     })
@@ -251,7 +251,7 @@ test "its own room ends the sighting for good, and the confirmation stands" with
     expect move.journey(id) == ["Packed: ann", "Confirmed found: ann"]
     expect move.ann.send(Server.box_details.get(id)) == before
     if is_colleague {
-      expect said == ["Kitchen", "Studio"].map(room => {
+      expect said == ["kitchen", "Studio"].map(room => {
         "Thank you. The owner of box 1 can see that it's in {room}. Only they or the coordinator can confirm it found."
       })
     } else {
@@ -265,11 +265,11 @@ test "its own room ends the sighting for good, and the confirmation stands" with
 
 test "a sighting that comes after its own room still counts" {
   play(() => {
-    move = Office(room_names: ["Studio", "Kitchen"])
+    move = Office()
     id = move.pack(move.ann, 1, "Studio")
     move.ann.send(Server.verdicts.confirm_found(move.standing(id)))
-    for room in ["Studio", "Kitchen"] { move.see(1, room) }
+    for room in ["Studio", "kitchen"] { move.see(1, room) }
     move.ann.send(Server.verdicts.report_missing(move.standing(id)))
-    expect move.box(id).seen_in == "Kitchen" and to_fetch(move) == ["Kitchen (1)"]
+    expect move.box(id).seen_in == "kitchen" and to_fetch(move) == ["kitchen (1)"]
   })
 }

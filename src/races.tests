@@ -5,7 +5,7 @@ import tasks
 import server/scenarios { Reply, wait }
 import ./box_details
 import ./boxes { Label }
-import ./fetching { new_office, to_fetch }
+import ./fetching { to_fetch }
 import ./hauls { first_room_shown, numbers_on }
 import ./loads { Closing }
 import ./logins { invited }
@@ -135,13 +135,13 @@ test "two searchers who tick rooms off at once both keep their ticks" {
 test "case 8: of two movers who take a room's boxes at once, each is told what they didn't get" {
   race = Race(2)
   play(() => {
-    move = new_office()
+    move = Office()
     ids = [1, 2, 3, 4, 5].map(number => move.pack(move.ann, number, "Studio"))
-    move.deliver(ids.map(id => (copy id, Text("Kitchen"))))
+    move.deliver(ids.map(id => (copy id, Text("kitchen"))))
     (movers, shown) = ([copy move.mo, invited("mi", :mover).0], first_room_shown(move))
     numbers = [move.start_load(), move.start_load()]
     requests =
-      numbers.map(it => Server.hauls.take_all(move.room_id("Kitchen"), shown, :open_load(it)))
+      numbers.map(it => Server.hauls.take_all(move.room_id("kitchen"), shown, :open_load(it)))
     replies = race.run(i => movers[i].post_call(requests[i]))
 
     taken = numbers.map(load => numbers_on(move, load))
@@ -159,13 +159,13 @@ test "case 8: of two movers who take a room's boxes at once, each is told what t
 test "if one mover takes a room's boxes as another closes the load, one of them is refused" {
   race = Race(2)
   play(() => {
-    move = new_office()
+    move = Office()
     for number in [1, 2] {
-      move.report_elsewhere(move.pack(move.ann, number, "Studio"), "Kitchen")
+      move.report_elsewhere(move.pack(move.ann, number, "Studio"), "kitchen")
     }
 
     (shown, load) = (first_room_shown(move), move.start_load())
-    taking = Server.hauls.take_all(move.room_id("Kitchen"), shown, :open_load(load))
+    taking = Server.hauls.take_all(move.room_id("kitchen"), shown, :open_load(load))
     closing = Server.loads.close(Seen.of(Closing { load, unrecorded: [] }))
     replies = race.run(i => {
       if i == 0 { move.mo.post_call(taking) } else { move.coordinator.post_call(closing) }
@@ -197,7 +197,7 @@ test "a box that's given to another room as its old one is sent isn't confirmed 
     label = Label { number: 1, room_id: move.room_id("Studio") }
     giving = Server.boxes.relabel(ids[0], Edit.of(label, Label {
       ..label,
-      room_id: move.room_id("Kitchen"),
+      room_id: move.room_id("kitchen"),
     }))
 
     sending = Server.sightings.report(1, move.room_id("Studio"))
@@ -208,7 +208,7 @@ test "a box that's given to another room as its old one is sent isn't confirmed 
     box = move.box(ids[0])
     expect replies[1].status() == 200
     if replies[0].status() == 200 {
-      expect box.room.name == "Kitchen" and box.stage is :wrong_room and box.seen_in == "Studio"
+      expect box.room.name == "kitchen" and box.stage is :wrong_room and box.seen_in == "Studio"
     } else {
       expect box.room.name == "Studio" and box.stage is :found
     }

@@ -179,8 +179,7 @@ test "rooms that differ only by a zero or an accent tie in the order of the list
     lost = move.pack(move.ann, 9, "Studio")
     var drops: List<(Text, Text)> = [(lost, "Studio")]
     for i, name in as_added {
-      details = rooms.RoomDetails { name, floor: "" }
-      move.room_ids[name] = move.coordinator.send(Server.rooms.add(details))
+      move.add_room(name)
       drops.push((move.pack(move.bo, i + 1, name), name))
     }
 
