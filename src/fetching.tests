@@ -11,42 +11,19 @@ import ./verdicts
 
 with scenarios
 
-// Each room on the list, and its boxes' numbers.
-pub fn to_fetch(move: Office) -> List<Text> {
-  move.mo.send(Server.fetching.list()).map(pickup => {
-    "{pickup.room.name} ({pickup.boxes.map(stray => "{stray.number}").join(", ")})"
-  })
-}
-
 // What placed each box on the list, and who said so.
 fn clues(move: Office) -> List<Text> {
   strays = move.mo.send(Server.fetching.list()).flat_map(pickup => copy pickup.boxes)
   strays.map(stray => "{stray.clue.name} by {stray.said_by}")
 }
 
-// Case 1, which cases 2 to 5 start from. It returns the ids of boxes 1 to 3.
-fn find_a_box_in_the_atrium(move: Office) -> List<Text> {
-  ids: List<Text> = [
-    move.pack(move.ann, 1, "Studio"),
-    move.pack(move.bo, 2, "Atrium"),
-    move.pack(move.bo, 3, "Atrium"),
-  ]
-
-  move.deliver([(ids[0], "Studio"), (ids[1], "Atrium"), (ids[2], "Atrium")])
-  tab = move.ann.open_tab("/box/{ids[0]}")
-  tab.click("It's missing: box 1")
-  expect move.box(ids[0]).stage is :missing and to_fetch(move).is_empty()
-  tab.click("It's here: Atrium")
-  ids
-}
-
 test "case 1: a box that's found elsewhere is to fetch, on its owner's word" with test_tabs {
   play(() => {
     move = Office()
-    ids = find_a_box_in_the_atrium(move)
+    ids = move.find_a_box_in_the_atrium()
     expect move.box(ids[0]).stage is :elsewhere
     expect move.mo.send(Server.searches.missing()).is_empty()
-    expect to_fetch(move) == ["Atrium (1)"] and clues(move) == ["found by ann"]
+    expect move.to_fetch() == ["Atrium (1)"] and clues(move) == ["found by ann"]
     expect not move.is_complete("Studio")
   })
 }
@@ -54,11 +31,11 @@ test "case 1: a box that's found elsewhere is to fetch, on its owner's word" wit
 test "case 2: a tick takes it off the list, and its owner still has to confirm it" with test_tabs {
   play(() => {
     move = Office()
-    (id, load) = (copy find_a_box_in_the_atrium(move)[0], move.start_load())
+    (id, load) = (copy move.find_a_box_in_the_atrium()[0], move.start_load())
     move.tick(id, load)
-    expect move.box(id).stage is :on_cart and to_fetch(move).is_empty()
+    expect move.box(id).stage is :on_cart and move.to_fetch().is_empty()
     move.untick(id, load)
-    expect move.box(id).stage is :elsewhere and to_fetch(move) == ["Atrium (1)"]
+    expect move.box(id).stage is :elsewhere and move.to_fetch() == ["Atrium (1)"]
 
     move.tick(id, load)
     move.leave(id, load, "Studio")
@@ -73,7 +50,7 @@ test "case 2: a tick takes it off the list, and its owner still has to confirm i
 test "case 3: who is refused, and a companion's search is unchanged" with test_tabs {
   play(() => {
     move = Office()
-    ids = find_a_box_in_the_atrium(move)
+    ids = move.find_a_box_in_the_atrium()
     seen = move.standing(ids[0])
     for call in [
       Server.verdicts.report_elsewhere(seen, move.room_id("kitchen")),
@@ -86,7 +63,7 @@ test "case 3: who is refused, and a companion's search is unchanged" with test_t
     expect move.ann.send(Server.verdicts.report_elsewhere(seen, move.room_id("Studio"))) fails e
       and e.kind is :invalid
     expect move.ann.send(Server.fetching.list()) fails e and e.kind is :forbidden
-    expect to_fetch(move) == ["Atrium (1)"]
+    expect move.to_fetch() == ["Atrium (1)"]
 
     move.bo.send(Server.verdicts.report_missing(move.standing(ids[1])))
     search = move.bo.send(Server.box_details.get(ids[1])).search else panic("it's missing")
@@ -97,16 +74,16 @@ test "case 3: who is refused, and a companion's search is unchanged" with test_t
 test "case 4: a sighting outranks a find, until the next find ends it" with test_tabs {
   play(() => {
     move = Office()
-    id = copy find_a_box_in_the_atrium(move)[0]
+    id = copy move.find_a_box_in_the_atrium()[0]
     move.see(1, "kitchen")
-    expect to_fetch(move) == ["kitchen (1)"] and clues(move) == ["seen by bo"]
+    expect move.to_fetch() == ["kitchen (1)"] and clues(move) == ["seen by bo"]
 
     move.ann.send(Server.verdicts.report_elsewhere(move.standing(id), move.room_id("Room 2")))
-    expect to_fetch(move) == ["Room 2 (1)"] and move.box(id).seen_in is none
+    expect move.to_fetch() == ["Room 2 (1)"] and move.box(id).seen_in is none
     expect move.remove_room("Room 2") fails e and e.message.starts_with("Room 2 can't be removed")
 
     move.ann.send(Server.verdicts.take_back(move.standing(id)))
-    expect move.box(id).stage is :delivered and to_fetch(move).is_empty()
+    expect move.box(id).stage is :delivered and move.to_fetch().is_empty()
     move.remove_room("Room 2")
   })
 }
@@ -114,11 +91,11 @@ test "case 4: a sighting outranks a find, until the next find ends it" with test
 test "case 5: a box that's given to the room where it was found is delivered" with test_tabs {
   play(() => {
     move = Office()
-    ids = find_a_box_in_the_atrium(move)
+    ids = move.find_a_box_in_the_atrium()
     label = Label { number: 1, room_id: move.room_id("Studio") }
     change = Edit.of(label, Label { ..label, room_id: move.room_id("Atrium") })
     _ = move.ann.send(Server.boxes.relabel(ids[0], change))
-    expect move.box(ids[0]).stage is :delivered and to_fetch(move).is_empty()
+    expect move.box(ids[0]).stage is :delivered and move.to_fetch().is_empty()
 
     for id in ids[1..] {
       move.bo.send(Server.verdicts.confirm_found(move.standing(id)))
@@ -135,14 +112,14 @@ test "case 6: a missing box is only listed where it has been seen" {
     move = Office()
     ids = [11, 10, 9].map(number => move.pack(move.ann, number, "Studio"))
     move.deliver([(ids[0], "Room 2"), (ids[1], "Room 10"), (ids[2], "Room 10")])
-    expect to_fetch(move) == ["Room 2 (11)", "Room 10 (9, 10)"]
+    expect move.to_fetch() == ["Room 2 (11)", "Room 10 (9, 10)"]
     move.report_missing(ids[1])
-    expect to_fetch(move) == ["Room 2 (11)", "Room 10 (9)"]
+    expect move.to_fetch() == ["Room 2 (11)", "Room 10 (9)"]
     move.see(10, "kitchen")
-    expect to_fetch(move) == ["kitchen (10)", "Room 2 (11)", "Room 10 (9)"]
+    expect move.to_fetch() == ["kitchen (10)", "Room 2 (11)", "Room 10 (9)"]
     expect clues(move) == ["seen by bo", "left by mo", "left by mo"]
     move.see(10, "Studio")
-    expect to_fetch(move) == ["Room 2 (11)", "Room 10 (9)"] and move.box(ids[1]).stage is :missing
+    expect move.to_fetch() == ["Room 2 (11)", "Room 10 (9)"] and move.box(ids[1]).stage is :missing
   })
 }
 
@@ -153,7 +130,7 @@ test "once a sighting's room is removed, the box is listed by what else is known
     move.report_elsewhere(id, "Atrium")
     move.see(1, "kitchen")
     move.remove_room("kitchen")
-    expect to_fetch(move) == ["Atrium (1)"]
+    expect move.to_fetch() == ["Atrium (1)"]
   })
 }
 
@@ -164,7 +141,7 @@ test "a sighting that came after a find outlasts it" {
     move.report_elsewhere(id, "Atrium")
     move.see(1, "kitchen")
     move.take_back(id)
-    expect to_fetch(move) == ["kitchen (1)"]
+    expect move.to_fetch() == ["kitchen (1)"]
   })
 }
 

@@ -3,7 +3,6 @@ import test_server { NetworkMode }
 import test_tabs { BrowserTab, css }
 import server/scenarios { becomes_true, wait }
 import ./boxes
-import ./fetching { to_fetch }
 import ./load_sheets
 import ./logins { sign_in_by_form, signed_in }
 import ./main { play }
@@ -12,16 +11,6 @@ import ./verdicts
 import ./account
 
 with scenarios
-
-// What a screen shows now under the first room on the list.
-pub fn first_room_shown(move: Office) -> List<ShownBox> {
-  strays = move.mo.send(Server.fetching.list())[0].boxes
-  strays.map(stray => ShownBox { id: stray.id, number: stray.number })
-}
-
-pub fn numbers_on(move: Office, load: Int) -> List<Int> {
-  move.mo.send(Server.load_sheets.get(load)).riders.map(rider => Int(rider.box.number))
-}
 
 fn take_from_kitchen(move: Office, shown: List<ShownBox>, onto: Onto) -> Haul {
   move.mo.send(Server.hauls.take_all(move.room_id("kitchen"), shown, onto))
@@ -35,7 +24,7 @@ fn leave_three_in_the_kitchen(move: Office) -> List<Text> {
   move.deliver([(ids[0], "kitchen"), (ids[1], "kitchen")])
   move.tick(ids[2], move.start_load())
   move.leave(ids[2], 2, "kitchen")
-  expect move.start_load() == 3 and to_fetch(move) == ["kitchen (20, 21, 22)"]
+  expect move.start_load() == 3 and move.to_fetch() == ["kitchen (20, 21, 22)"]
   ids
 }
 
@@ -44,20 +33,20 @@ test "case 7: only the boxes that were shown are taken, and none if the load has
   play(() => {
     move = Office()
     ids = leave_three_in_the_kitchen(move)
-    shown = first_room_shown(move)
+    shown = move.first_room_shown()
     move.confirm(ids[1])
     move.see(23, "kitchen")
     if is_closed {
       move.close(3)
       expect take_from_kitchen(move, shown, :open_load(3)) fails e
         and e.message == "Load 3 has been closed, so its boxes can't change."
-      expect numbers_on(move, 3).is_empty() and to_fetch(move) == ["kitchen (20, 22, 23)"]
+      expect move.numbers_on(3).is_empty() and move.to_fetch() == ["kitchen (20, 22, 23)"]
       return
     }
 
     expect reasons(take_from_kitchen(move, shown, :open_load(3)))
       == ["Box 21 has been confirmed found.", "Box 22 is already on load 2, which is still open."]
-    expect numbers_on(move, 3) == [20] and to_fetch(move) == ["kitchen (22, 23)"]
+    expect move.numbers_on(3) == [20] and move.to_fetch() == ["kitchen (22, 23)"]
   })
 }
 
@@ -66,7 +55,7 @@ test "a box that has moved, gone missing, come home or been removed since is ski
     move = Office()
     ids = [1, 2, 3, 4, 5].map(number => move.pack(move.ann, number, "Studio"))
     for id in ids { move.report_elsewhere(id, "kitchen") }
-    shown = first_room_shown(move)
+    shown = move.first_room_shown()
     move.see(1, "Atrium")
     move.report_missing(ids[1])
     move.give_to(ids[2], "kitchen")
@@ -82,7 +71,7 @@ test "a box that has moved, gone missing, come home or been removed since is ski
       "Box 4 has been removed.",
     ]
 
-    expect numbers_on(move, haul.load) == [5]
+    expect move.numbers_on(haul.load) == [5]
     expect move.mo.send(Server.load_sheets.get(haul.load)).load.cart == "Blue dolly"
   })
 }
@@ -94,20 +83,20 @@ test "each box gets one ordinary tick, however often it's asked for, which can b
     move.report_elsewhere(ids[0], "kitchen")
     move.see(2, "kitchen")
     wait(1s)
-    (shown, load) = (first_room_shown(move), move.start_load())
+    (shown, load) = (move.first_room_shown(), move.start_load())
     _ = take_from_kitchen(move, shown + shown, :open_load(load))
-    expect to_fetch(move).is_empty()
+    expect move.to_fetch().is_empty()
 
     // It's listed again while it's still on the load.
     move.see(1, "kitchen")
-    expect reasons(take_from_kitchen(move, first_room_shown(move), :open_load(load)))
+    expect reasons(take_from_kitchen(move, move.first_room_shown(), :open_load(load)))
       == ["Box 1 is already on load 1, which is still open."]
     for id in ids {
       expect move.journey(id).count(step => step == "Ticked onto load 1: mo") == 1
     }
 
     move.untick(ids[1], load)
-    expect numbers_on(move, load) == [1] and to_fetch(move) == ["kitchen (1, 2)"]
+    expect move.numbers_on(load) == [1] and move.to_fetch() == ["kitchen (1, 2)"]
   })
 }
 
@@ -116,7 +105,7 @@ test "staff can't take boxes, even their own" {
   play(() => {
     move = Office()
     _ = leave_three_in_the_kitchen(move)
-    taking = Server.hauls.take_all(move.room_id("kitchen"), first_room_shown(move), onto)
+    taking = Server.hauls.take_all(move.room_id("kitchen"), move.first_room_shown(), onto)
     expect move.ann.send(taking) fails e and e.kind is :forbidden
   })
 }
@@ -142,7 +131,7 @@ test "case 7 on a screen: the mover is told why each box was skipped" with test_
       == ["Box 21 has been confirmed found.", "Box 22 is already on load 2, which is still open."]
 
     tab.click("Done")
-    expect tab.texts(css(".stray .carton")) == ["22", "23"] and numbers_on(move, 3) == [20]
+    expect tab.texts(css(".stray .carton")) == ["22", "23"] and move.numbers_on(3) == [20]
   })
 }
 
@@ -162,7 +151,7 @@ test "a mover whose load has closed is told so, and can start another" with test
     expect tab.is_visible("Keep this to 40 characters.")
     tab.type("Which cart", "Blue dolly")
     tab.click("Start a load")
-    expect numbers_on(move, 4) == [20, 21] and tab.is_disabled("Take them all from kitchen")
+    expect move.numbers_on(4) == [20, 21] and tab.is_disabled("Take them all from kitchen")
     tab.click("Open load 4")
     expect tab.address() == "/loads/4" and tab.has_text(css("hgroup"), "Blue dolly · mo")
   })
@@ -211,7 +200,7 @@ test "a mover who presses Back before the answer is told on Loads what was skipp
     }
 
     tab.click("Done")
-    expect tab.count(css("dialog")) == 0 and numbers_on(move, 1) == [1]
+    expect tab.count(css("dialog")) == 0 and move.numbers_on(1) == [1]
   })
 }
 
@@ -274,6 +263,6 @@ test "a mover who has left isn't interrupted if nothing was skipped" with test_t
     tab.click("Start a load")
     tab.back()
     wait(5s)
-    expect tab.count(css("dialog")) == 0 and numbers_on(move, 1) == [1]
+    expect tab.count(css("dialog")) == 0 and move.numbers_on(1) == [1]
   })
 }

@@ -2,7 +2,6 @@ import server/scenarios { wait }
 import ./box_details
 import ./main { play }
 import ./office { Office }
-import ./sightings
 
 with scenarios
 
@@ -29,7 +28,7 @@ test "a sighting and a report are listed at the time that they were made" {
     move = Office()
     (id, load) = (move.pack(move.ann, 1, "Studio"), move.start_load())
     move.tick(id, load)
-    _ = move.bo.send(Server.sightings.report(1, move.room_id("kitchen")))
+    move.see(1, "kitchen")
     wait(1m)
     move.report_missing(id)
     wait(1m)

@@ -19,7 +19,7 @@ test "a box goes onto a cart and into a room, and its stage follows" {
     // A tick that's taken back leaves no trace.
     second = move.start_load()
     move.tick(id, second)
-    move.mo.send(Server.loads.set_aboard(id, second, false))
+    move.untick(id, second)
     expect move.box(id).stage is :wrong_room and move.box(id).load == 1
 
     move.tick(id, second)
@@ -39,7 +39,7 @@ test "a box can't go on a second load until its first is closed, even once it's 
     expect move.tick(id, second) fails e and e.message == refusal
 
     // Unticking it from the wrong load doesn't free it.
-    move.mo.send(Server.loads.set_aboard(id, second, false))
+    move.untick(id, second)
     move.leave(id, first, "Atrium")
     expect move.tick(id, second) fails e and e.message == refusal
     move.close(first)
@@ -55,7 +55,7 @@ test "a screen that's behind can't overwrite a room, untick its box or close ove
     expect move.close(load) fails e and e.message.contains("has just changed this load")
     move.leave(id, load, "Studio")
     expect move.leave(id, load, "Atrium") fails e and e.message.contains("where box 1 was left")
-    expect move.mo.send(Server.loads.set_aboard(id, load, false)) fails e
+    expect move.untick(id, load) fails e
       and e.message == "Box 1 has been left in a room. Undo that first."
     expect move.box(id).left_in == "Studio"
   })
@@ -72,7 +72,7 @@ test "a closed load's boxes can't change, but a forgotten room can still be reco
 
     refusal = "Load 1 has been closed, so its boxes can't change."
     expect move.tick(other, load) fails e and e.message == refusal
-    expect move.mo.send(Server.loads.set_aboard(id, load, false)) fails e and e.message == refusal
+    expect move.untick(id, load) fails e and e.message == refusal
     expect move.leave(other, load, "Studio") fails e and e.message == "Box 2 isn't on load 1."
     move.leave(id, load, "Studio")
     expect move.box(id).stage is :delivered

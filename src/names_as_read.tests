@@ -4,9 +4,10 @@ import test_tabs { BrowserTab, css, open_blank_tab }
 import server/scenarios { wait }
 import ./logins { invited, sign_in_by_form }
 import ./main { play }
+import ./odd_spellings { Gap, Unseen }
 import ./office { Office }
 import ./records { BoxNumber }
-import ./rooms { Gap, Unseen }
+import ./rooms
 
 with scenarios
 

@@ -1,15 +1,19 @@
-// A small office for scenes to play in.
+// A small office for scenes to play in, and the steps and questions that several subjects' tests
+// share.
 import calls { Edit, Seen }
 import server/scenarios { TestClient }
+import ./box_details
 import ./boxes { Label, ListedBox }
+import ./fetching
+import ./hauls { ShownBox }
+import ./load_sheets
 import ./loads { Closing, Drop }
 import ./logins { invited, joined, signed_in }
+import ./progress
 import ./records { BoxNumber, Floor, RoomName }
 import ./rooms { RoomDetails }
+import ./sightings { Outcome }
 import ./verdicts { Standing }
-import ./box_details
-import ./progress
-import ./sightings
 
 // Mo is a mover, and Ann and Bo are staff.
 pub data Office {
@@ -96,6 +100,25 @@ pub fn Office.deliver(self, drops: List<(Text, Text)>) {
   @close(load)
 }
 
+// ## What Mo sees
+
+pub fn Office.numbers_on(self, load: Int) -> List<Int> {
+  @mo.send(Server.load_sheets.get(load)).riders.map(rider => Int(rider.box.number))
+}
+
+// Each room on "To fetch", and its boxes' numbers.
+pub fn Office.to_fetch(self) -> List<Text> {
+  @mo.send(Server.fetching.list()).map(pickup => {
+    "{pickup.room.name} ({pickup.boxes.map(stray => "{stray.number}").join(", ")})"
+  })
+}
+
+// The boxes that "To fetch" shows now under its first room.
+pub fn Office.first_room_shown(self) -> List<ShownBox> {
+  strays = @mo.send(Server.fetching.list())[0].boxes
+  strays.map(stray => ShownBox { id: stray.id, number: stray.number })
+}
+
 // ## What the coordinator does
 
 pub fn Office.standing(self, id: Str) -> Seen<Standing> {
@@ -139,8 +162,34 @@ pub fn Office.journey(self, id: Str) -> List<Text> {
   @coordinator.send(Server.box_details.get(id)).journey.map(step => "{step.what}: {step.who}")
 }
 
-// ## What Bo does
+// ## "Seen a box?"
 
-pub fn Office.see(self, number: BoxNumber, room: Str) {
-  _ = @bo.send(Server.sightings.report(number, @room_id(room)))
+pub fn Office.see_as(self, sender: TestClient, number: BoxNumber, room: Str) -> Outcome {
+  sender.send(Server.sightings.report(number, @room_id(room)))
+}
+
+// Bo sends the form.
+pub fn Office.see(self, number: BoxNumber, room: Str) { _ = @see_as(@bo, number, room) }
+
+// ## Starting points
+
+// Load 1 leaves three boxes in their own rooms, and this returns their ids. Boxes 1 and 2 are
+// Ann's, for the Studio, and 3 is Bo's, for the Atrium.
+pub fn Office.deliver_three(self) -> List<Text> {
+  ids: List<Text> = [@pack(@ann, 1, "Studio"), @pack(@ann, 2, "Studio"), @pack(@bo, 3, "Atrium")]
+  @deliver([(ids[0], "Studio"), (ids[1], "Studio"), (ids[2], "Atrium")])
+  ids
+}
+
+// Load 1 is recorded as leaving Ann's box 1 in the Studio, and Bo's 2 and 3 in the Atrium, where
+// each belongs. On her own screen, Ann reports hers missing and then finds it in the Atrium. This
+// returns the three ids.
+pub fn Office.find_a_box_in_the_atrium(self) -> List<Text> {
+  ids: List<Text> = [@pack(@ann, 1, "Studio"), @pack(@bo, 2, "Atrium"), @pack(@bo, 3, "Atrium")]
+  @deliver([(ids[0], "Studio"), (ids[1], "Atrium"), (ids[2], "Atrium")])
+  tab = @ann.open_tab("/box/{ids[0]}")
+  tab.click("It's missing: box 1")
+  expect @box(ids[0]).stage is :missing and @to_fetch().is_empty()
+  tab.click("It's here: Atrium")
+  ids
 }

@@ -2,33 +2,12 @@
 import test_tabs { BrowserTab, css }
 import server/scenarios { TestClient, becomes_true, wait }
 import ./box_details
-import ./fetching { to_fetch }
-import ./hauls { numbers_on }
 import ./main { play }
 import ./office { Office }
-import ./records { BoxNumber }
 import ./searches
-import ./sightings { Outcome }
 import ./verdicts
 
 with scenarios
-
-// Every case starts from here. It returns the ids of boxes 1 to 3.
-pub fn three_delivered() -> (Office, List<Text>) {
-  move = Office()
-  ids: List<Text> = [
-    move.pack(move.ann, 1, "Studio"),
-    move.pack(move.ann, 2, "Studio"),
-    move.pack(move.bo, 3, "Atrium"),
-  ]
-
-  move.deliver([(ids[0], "Studio"), (ids[1], "Studio"), (ids[2], "Atrium")])
-  (move, ids)
-}
-
-fn send(move: Office, sender: TestClient, number: BoxNumber, room: Str) -> Outcome {
-  sender.send(Server.sightings.report(number, move.room_id(room)))
-}
 
 fn open_form(sender: TestClient, room: Str) -> BrowserTab {
   tab = sender.open_tab("/stray")
@@ -51,7 +30,8 @@ fn is_ready_for_next(move: Office, tab: BrowserTab, room: Str) -> Bool {
 
 test "case 1: the coordinator chooses a room once, and sends each box in it" with test_tabs {
   play(() => {
-    (move, ids) = three_delivered()
+    move = Office()
+    ids = move.deliver_three()
     tab = open_form(move.coordinator, "Studio")
     for (number, said) in [
       (1, "Box 1 is confirmed found in Studio."),
@@ -66,7 +46,7 @@ test "case 1: the coordinator chooses a room once, and sends each box in it" wit
       expect move.journey(id)[3..] == ["Confirmed found: Coordinator"]
     }
 
-    expect move.is_complete("Studio") and to_fetch(move) == ["Studio (3)"]
+    expect move.is_complete("Studio") and move.to_fetch() == ["Studio (3)"]
     expect move.box(ids[2]).stage is :delivered and move.box(ids[2]).seen_in == "Studio"
 
     // The next room stays chosen in its turn.
@@ -78,15 +58,16 @@ test "case 1: the coordinator chooses a room once, and sends each box in it" wit
 
 test "case 2: its own room ends a report and a sighting, and taking that back revives neither" {
   play(() => {
-    (move, ids) = three_delivered()
+    move = Office()
+    ids = move.deliver_three()
     move.ann.send(Server.verdicts.report_missing(move.standing(ids[0])))
     move.see(1, "kitchen")
-    expect to_fetch(move) == ["kitchen (1)"]
+    expect move.to_fetch() == ["kitchen (1)"]
 
-    expect send(move, move.ann, 1, "Studio") is :confirmed
+    expect move.see_as(move.ann, 1, "Studio") is :confirmed
     expect move.box(ids[0]).stage is :found and move.box(ids[0]).seen_in is none
     expect move.journey(ids[0])[3..] == ["Confirmed found: ann"]
-    expect move.mo.send(Server.searches.missing()).is_empty() and to_fetch(move).is_empty()
+    expect move.mo.send(Server.searches.missing()).is_empty() and move.to_fetch().is_empty()
 
     move.ann.send(Server.verdicts.take_back(move.standing(ids[0])))
     expect move.box(ids[0]).stage is :delivered and move.box(ids[0]).seen_in is none
@@ -96,10 +77,11 @@ test "case 2: its own room ends a report and a sighting, and taking that back re
 
 test "case 3: its own room replaces a find elsewhere" {
   play(() => {
-    (move, ids) = three_delivered()
+    move = Office()
+    ids = move.deliver_three()
     move.ann.send(Server.verdicts.report_elsewhere(move.standing(ids[1]), move.room_id("kitchen")))
-    expect send(move, move.ann, 2, "Studio") is :confirmed
-    expect move.box(ids[1]).stage is :found and to_fetch(move).is_empty()
+    expect move.see_as(move.ann, 2, "Studio") is :confirmed
+    expect move.box(ids[1]).stage is :found and move.to_fetch().is_empty()
     move.remove_room("kitchen")
     expect not move.is_complete("Studio")
   })
@@ -107,17 +89,18 @@ test "case 3: its own room replaces a find elsewhere" {
 
 test "case 4: the first confirmation stands, whoever sends the box's own room" with test_tabs {
   play(() => {
-    (move, ids) = three_delivered()
+    move = Office()
+    ids = move.deliver_three()
     move.ann.send(Server.verdicts.confirm_found(move.standing(ids[0])))
     before = move.ann.send(Server.box_details.get(ids[0]))
     wait(1h)
     expect enter(open_form(move.coordinator, "Studio"), 1)
       == "Box 1 was already confirmed found, so nothing has changed."
     for sender in [move.coordinator, move.ann, move.mo] {
-      expect send(move, sender, 1, "Studio") is :already_confirmed
+      expect move.see_as(sender, 1, "Studio") is :already_confirmed
     }
 
-    expect send(move, move.bo, 1, "Studio") is :undisclosed
+    expect move.see_as(move.bo, 1, "Studio") is :undisclosed
     expect move.ann.send(Server.box_details.get(ids[0])) == before
     expect move.journey(ids[0])[3..] == ["Confirmed found: ann"]
   })
@@ -125,30 +108,33 @@ test "case 4: the first confirmation stands, whoever sends the box's own room" w
 
 test "case 5: it goes by where the box belongs when the form is sent" with test_tabs {
   play(() => {
-    (move, ids) = three_delivered()
+    move = Office()
+    ids = move.deliver_three()
     tab = open_form(move.coordinator, "Studio")
     move.give_to(ids[1], "kitchen")
     expect enter(tab, 2) == "Box 2 is marked as seen in Studio, but belongs in another room."
     expect move.box(ids[1]).stage is :wrong_room and move.box(ids[1]).seen_in == "Studio"
-    expect to_fetch(move) == ["Studio (2)"]
+    expect move.to_fetch() == ["Studio (2)"]
   })
 }
 
 test "case 6: a box that's confirmed on an open load stays on it, with no room recorded" {
   play(() => {
-    (move, _) = three_delivered()
+    move = Office()
+    _ = move.deliver_three()
     (id, load) = (move.pack(move.ann, 4, "Studio"), move.start_load())
     move.tick(id, load)
-    expect send(move, move.ann, 4, "Studio") is :confirmed
+    expect move.see_as(move.ann, 4, "Studio") is :confirmed
     box = move.box(id)
     expect box.stage is :found and box.load == 2 and box.is_load_open and box.left_in is none
-    expect numbers_on(move, load) == [4]
+    expect move.numbers_on(load) == [4]
   })
 }
 
 test "case 7: a refused number stays, with its room, to be corrected" with test_tabs {
   play(() => {
-    (move, ids) = three_delivered()
+    move = Office()
+    ids = move.deliver_three()
     tab = open_form(move.ann, "Studio")
     expect enter(tab, 99) == "" and tab.is_visible("There's no box 99. Check the number on it.")
     expect tab.value("Number on the box") == "99"
@@ -166,7 +152,8 @@ test "case 7: a refused number stays, with its room, to be corrected" with test_
 
 test "a confirmation whose reply is lost is still told as new" with test_tabs {
   play(() => {
-    (move, _) = three_delivered()
+    move = Office()
+    _ = move.deliver_three()
     tab = open_form(move.ann, "Studio")
     tab.set_network(:lost_reply(1))
     _ = enter(tab, 1)
@@ -177,7 +164,8 @@ test "a confirmation whose reply is lost is still told as new" with test_tabs {
 
 test "if the chosen room is removed, no other takes its place" with test_tabs {
   play(() => {
-    (move, ids) = three_delivered()
+    move = Office()
+    ids = move.deliver_three()
     tab = open_form(move.ann, "kitchen")
     _ = enter(tab, 2)
     move.remove_room("kitchen")
@@ -189,11 +177,12 @@ test "if the chosen room is removed, no other takes its place" with test_tabs {
 
 test "from a mover or a colleague, a box's own room is still a sighting" with test_tabs {
   play(() => {
-    (move, ids) = three_delivered()
+    move = Office()
+    ids = move.deliver_three()
     move.report_missing(ids[0])
     expect enter(open_form(move.mo, "Studio"), 1)
       == "Box 1 is marked as seen in Studio, where it belongs. Only its owner or the coordinator can confirm it found."
-    expect send(move, move.bo, 2, "Studio") is :undisclosed
+    expect move.see_as(move.bo, 2, "Studio") is :undisclosed
     expect move.box(ids[0]).stage is :missing and move.box(ids[1]).stage is :delivered
     expect move.journey(ids[0]).last() == "Seen in Studio: mo"
     expect move.journey(ids[1]).last() == "Seen in Studio: bo"
@@ -202,21 +191,23 @@ test "from a mover or a colleague, a box's own room is still a sighting" with te
 
 test "another room is a sighting even from the owner, and doesn't undo a confirmation" {
   play(() => {
-    (move, ids) = three_delivered()
+    move = Office()
+    ids = move.deliver_three()
     move.confirm(ids[1])
     for number in [1, 2] {
-      expect send(move, move.ann, number, "kitchen") is :seen_astray
+      expect move.see_as(move.ann, number, "kitchen") is :seen_astray
     }
 
-    expect move.box(ids[0]).stage is :delivered and to_fetch(move) == ["kitchen (1)"]
+    expect move.box(ids[0]).stage is :delivered and move.to_fetch() == ["kitchen (1)"]
     expect move.journey(ids[1])[3..] == ["Confirmed found: Coordinator", "Seen in kitchen: ann"]
   })
 }
 
 test "a sighting stays a sighting if the box is then given to that room" {
   play(() => {
-    (move, ids) = three_delivered()
-    _ = send(move, move.ann, 1, "kitchen")
+    move = Office()
+    ids = move.deliver_three()
+    _ = move.see_as(move.ann, 1, "kitchen")
     move.give_to(ids[0], "kitchen")
     expect move.box(ids[0]).stage is :wrong_room and move.box(ids[0]).seen_in == "kitchen"
   })
@@ -224,9 +215,10 @@ test "a sighting stays a sighting if the box is then given to that room" {
 
 test "a removed room is refused" {
   play(() => {
-    (move, ids) = three_delivered()
+    move = Office()
+    ids = move.deliver_three()
     move.remove_room("kitchen")
-    expect send(move, move.ann, 1, "kitchen") fails e
+    expect move.see_as(move.ann, 1, "kitchen") fails e
       and e.message == "That room has been removed. Choose another."
     expect move.journey(ids[0]).size == 3
   })
@@ -259,7 +251,7 @@ test "its own room ends the sighting for good, and the confirmation stands" with
     }
 
     move.ann.send(Server.verdicts.report_missing(move.standing(id)))
-    expect move.box(id).seen_in is none and to_fetch(move).is_empty()
+    expect move.box(id).seen_in is none and move.to_fetch().is_empty()
   })
 }
 
@@ -270,6 +262,6 @@ test "a sighting that comes after its own room still counts" {
     move.ann.send(Server.verdicts.confirm_found(move.standing(id)))
     for room in ["Studio", "kitchen"] { move.see(1, room) }
     move.ann.send(Server.verdicts.report_missing(move.standing(id)))
-    expect move.box(id).seen_in == "kitchen" and to_fetch(move) == ["kitchen (1)"]
+    expect move.box(id).seen_in == "kitchen" and move.to_fetch() == ["kitchen (1)"]
   })
 }

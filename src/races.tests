@@ -5,16 +5,14 @@ import tasks
 import server/scenarios { Reply, wait }
 import ./box_details
 import ./boxes { Label }
-import ./fetching { to_fetch }
-import ./hauls { first_room_shown, numbers_on }
 import ./loads { Closing }
 import ./logins { invited }
 import ./main { play }
 import ./office { Office }
-import ./own_room { three_delivered }
 import ./searches { Spot }
 import ./sightings
 import ./verdicts
+import ./hauls
 
 with scenarios
 
@@ -138,14 +136,14 @@ test "case 8: of two movers who take a room's boxes at once, each is told what t
     move = Office()
     ids = [1, 2, 3, 4, 5].map(number => move.pack(move.ann, number, "Studio"))
     move.deliver(ids.map(id => (copy id, Text("kitchen"))))
-    (movers, shown) = ([copy move.mo, invited("mi", :mover).0], first_room_shown(move))
+    (movers, shown) = ([copy move.mo, invited("mi", :mover).0], move.first_room_shown())
     numbers = [move.start_load(), move.start_load()]
     requests =
       numbers.map(it => Server.hauls.take_all(move.room_id("kitchen"), shown, :open_load(it)))
     replies = race.run(i => movers[i].post_call(requests[i]))
 
-    taken = numbers.map(load => numbers_on(move, load))
-    expect (taken[0] + taken[1]).sorted() == [1, 2, 3, 4, 5] and to_fetch(move).is_empty()
+    taken = numbers.map(load => move.numbers_on(load))
+    expect (taken[0] + taken[1]).sorted() == [1, 2, 3, 4, 5] and move.to_fetch().is_empty()
     for i, reply in replies {
       expect reply.status() == 200
       for number in 1..=5 {
@@ -164,14 +162,14 @@ test "if one mover takes a room's boxes as another closes the load, one of them 
       move.report_elsewhere(move.pack(move.ann, number, "Studio"), "kitchen")
     }
 
-    (shown, load) = (first_room_shown(move), move.start_load())
+    (shown, load) = (move.first_room_shown(), move.start_load())
     taking = Server.hauls.take_all(move.room_id("kitchen"), shown, :open_load(load))
     closing = Server.loads.close(Seen.of(Closing { load, unrecorded: [] }))
     replies = race.run(i => {
       if i == 0 { move.mo.post_call(taking) } else { move.coordinator.post_call(closing) }
     })
 
-    expect numbers_on(move, load).size == if race.winner(replies) == 0 { 2 } else { 0 }
+    expect move.numbers_on(load).size == if race.winner(replies) == 0 { 2 } else { 0 }
   })
 }
 
@@ -179,7 +177,8 @@ test "of three people who send a box's own room at once, one confirms it, and no
   set_time_limit(5m)
   race = Race(3)
   play(() => {
-    (move, ids) = three_delivered()
+    move = Office()
+    ids = move.deliver_three()
     senders = [copy move.ann, copy move.coordinator, copy move.mo]
     sending = Server.sightings.report(1, move.room_id("Studio"))
     replies = race.run(i => senders[i].post_call(sending))
@@ -193,7 +192,8 @@ test "of three people who send a box's own room at once, one confirms it, and no
 test "a box that's given to another room as its old one is sent isn't confirmed for the new one" {
   race = Race(2)
   play(() => {
-    (move, ids) = three_delivered()
+    move = Office()
+    ids = move.deliver_three()
     label = Label { number: 1, room_id: move.room_id("Studio") }
     giving = Server.boxes.relabel(ids[0], Edit.of(label, Label {
       ..label,

@@ -2,6 +2,7 @@ import test_tabs { css }
 import server/scenarios
 import ./logins { joined, signed_in }
 import ./main { play }
+import ./odd_spellings { Gap, Unseen }
 import ./office { Office }
 import ./ranking { Traveler }
 
@@ -62,24 +63,6 @@ test "a space or a character that doesn't show can't make a name into a new one"
     expect move.coordinator.send(Server.rooms.add(unseen)) fails e
       and e.message == "Enter the room's name."
   })
-}
-
-// A page draws each of these as one space.
-pub table Gap | text: Str {
-  space       | " "
-  double      | "  "
-  tab         | "\t"
-  no_break    | "\u{a0}"
-  split       | " \u{200b} "
-}
-
-// It draws these as nothing.
-pub table Unseen | text: Str {
-  nothing        | ""
-  zero_width     | "\u{200b}"
-  soft_hyphen    | "\u{ad}"
-  direction_mark | "\u{200e}"
-  order_mark     | "\u{feff}"
 }
 
 test "a name is sorted and taken as it reads" (gap: Gap, first: Unseen, second: Unseen) {

@@ -1,7 +1,6 @@
 import test_tabs { css }
 import server/scenarios { becomes_true, wait }
 import ./box_details
-import ./loads
 import ./main { play }
 import ./office { Office }
 
@@ -117,7 +116,7 @@ test "a box that goes back onto a load that it was taken off has no rooms ticked
     move.report_missing(lost)
     move.ann.send(Server.searches.set_searched(Spot { box_id: lost, load, room_id }, true))
 
-    move.mo.send(Server.loads.set_aboard(lost, load, false))
+    move.untick(lost, load)
     move.deliver([(lost, "Atrium")])
     move.tick(lost, load)
     expect rooms_to_search(move, lost) == ["kitchen"]

@@ -1,10 +1,8 @@
-import calls { Seen }
 import test_tabs { css }
 import server/scenarios { move_clock, wait }
 import ./main { play }
 import ./office { Office }
 import ./verdicts
-import ./loads
 
 with scenarios
 
@@ -36,14 +34,14 @@ test "a sighting stops showing once the box is loaded, or the room is removed" {
   play(() => {
     move = Office()
     id = move.pack(move.ann, 1, "Studio")
-    _ = move.bo.send(Server.sightings.report(1, move.room_id("kitchen")))
+    move.see(1, "kitchen")
     wait(1s)
     move.deliver([(id, "Studio")])
     expect move.box(id).seen_in is none
 
-    _ = move.bo.send(Server.sightings.report(1, move.room_id("Atrium")))
+    move.see(1, "Atrium")
     expect move.box(id).seen_in == "Atrium"
-    move.coordinator.send(Server.rooms.remove(Seen.of(move.bo.send(Server.rooms.list())[0])))
+    move.remove_room("Atrium")
     expect move.box(id).seen_in is none
   })
 }
@@ -54,10 +52,7 @@ test "a sighting ends when its box is found, and doesn't come back with a new ve
     move = Office()
     (id, other) = (move.pack(move.ann, 1, "Studio"), move.pack(move.bo, 2, "Studio"))
     move.report_missing(id)
-    for number in [1, 2] {
-      _ = move.mo.send(Server.sightings.report(number, move.room_id("kitchen")))
-    }
-
+    for number in [1, 2] { _ = move.see_as(move.mo, number, "kitchen") }
     tab = move.ann.open_tab("/box/{id}")
     expect tab.texts(css(".sighting")) == ["Seen in kitchen"]
 
@@ -75,7 +70,7 @@ test "a sighting of a found box only shows if the confirmation is taken back" {
     move = Office()
     id = move.pack(move.ann, 1, "Studio")
     move.confirm(id)
-    _ = move.bo.send(Server.sightings.report(1, move.room_id("kitchen")))
+    move.see(1, "kitchen")
     expect move.box(id).seen_in is none
     move.ann.send(Server.verdicts.take_back(move.standing(id)))
     expect move.box(id).seen_in == "kitchen"
@@ -87,12 +82,12 @@ test "a load ends only the sightings before it, even if the clock is put back" {
   play(() => {
     move = Office()
     (id, load) = (move.pack(move.ann, 1, "Studio"), move.start_load())
-    _ = move.bo.send(Server.sightings.report(1, move.room_id("kitchen")))
+    move.see(1, "kitchen")
     move_clock(step)
     move.tick(id, load)
     expect move.box(id).seen_in is none
     move_clock(step)
-    _ = move.bo.send(Server.sightings.report(1, move.room_id("Atrium")))
+    move.see(1, "Atrium")
     expect move.box(id).seen_in == "Atrium"
   })
 }
@@ -101,9 +96,10 @@ test "a tick that's taken back doesn't end a sighting" {
   play(() => {
     move = Office()
     (id, load) = (move.pack(move.ann, 1, "Studio"), move.start_load())
-    _ = move.bo.send(Server.sightings.report(1, move.room_id("kitchen")))
+    move.see(1, "kitchen")
     wait(1s)
-    for is_aboard in [true, false] { move.mo.send(Server.loads.set_aboard(id, load, is_aboard)) }
+    move.tick(id, load)
+    move.untick(id, load)
     expect move.box(id).seen_in == "kitchen"
   })
 }
