@@ -1,8 +1,7 @@
-// The cases of the ticket "Bring stray boxes home", and the list of boxes to fetch.
-import calls { Edit }
+// "To fetch": which boxes it lists, under which room, and what its screen says. hauls.tests has
+// "Take them all".
 import test_tabs { css }
 import server/scenarios { becomes_true }
-import ./box_details
 import ./boxes { Label }
 import ./main { play }
 import ./office { Office }
@@ -17,7 +16,7 @@ fn clues(move: Office) -> List<Text> {
   strays.map(stray => "{stray.clue.name} by {stray.said_by}")
 }
 
-test "case 1: a box that's found elsewhere is to fetch, on its owner's word" with test_tabs {
+test "a box that's found elsewhere is to fetch, on its owner's word" with test_tabs {
   play(() => {
     move = Office()
     ids = move.find_a_box_in_the_atrium()
@@ -28,7 +27,7 @@ test "case 1: a box that's found elsewhere is to fetch, on its owner's word" wit
   })
 }
 
-test "case 2: a tick takes it off the list, and its owner still has to confirm it" with test_tabs {
+test "a tick takes a box off the list, and its owner still has to confirm it" with test_tabs {
   play(() => {
     move = Office()
     (id, load) = (copy move.find_a_box_in_the_atrium()[0], move.start_load())
@@ -47,31 +46,7 @@ test "case 2: a tick takes it off the list, and its owner still has to confirm i
   })
 }
 
-test "case 3: who is refused, and a companion's search is unchanged" with test_tabs {
-  play(() => {
-    move = Office()
-    ids = move.find_a_box_in_the_atrium()
-    seen = move.standing(ids[0])
-    for call in [
-      Server.verdicts.report_elsewhere(seen, move.room_id("kitchen")),
-      Server.verdicts.take_back(seen),
-    ] {
-      expect move.bo.send(call) fails e and e.kind is :not_found
-      expect move.mo.send(call) fails e and e.kind is :forbidden
-    }
-
-    expect move.ann.send(Server.verdicts.report_elsewhere(seen, move.room_id("Studio"))) fails e
-      and e.kind is :invalid
-    expect move.ann.send(Server.fetching.list()) fails e and e.kind is :forbidden
-    expect move.to_fetch() == ["Atrium (1)"]
-
-    move.bo.send(Server.verdicts.report_missing(move.standing(ids[1])))
-    search = move.bo.send(Server.box_details.get(ids[1])).search else panic("it's missing")
-    expect search.rooms.map(it => "{it.room.name}: {it.companions}") == ["Atrium: 1", "Studio: 1"]
-  })
-}
-
-test "case 4: a sighting outranks a find, until the next find ends it" with test_tabs {
+test "a sighting outranks a find, until the next find ends it" with test_tabs {
   play(() => {
     move = Office()
     id = copy move.find_a_box_in_the_atrium()[0]
@@ -88,26 +63,7 @@ test "case 4: a sighting outranks a find, until the next find ends it" with test
   })
 }
 
-test "case 5: a box that's given to the room where it was found is delivered" with test_tabs {
-  play(() => {
-    move = Office()
-    ids = move.find_a_box_in_the_atrium()
-    label = Label { number: 1, room_id: move.room_id("Studio") }
-    change = Edit.of(label, Label { ..label, room_id: move.room_id("Atrium") })
-    _ = move.ann.send(Server.boxes.relabel(ids[0], change))
-    expect move.box(ids[0]).stage is :delivered and move.to_fetch().is_empty()
-
-    for id in ids[1..] {
-      move.bo.send(Server.verdicts.confirm_found(move.standing(id)))
-    }
-
-    expect not move.is_complete("Atrium")
-    move.ann.send(Server.verdicts.confirm_found(move.standing(ids[0])))
-    expect move.is_complete("Atrium")
-  })
-}
-
-test "case 6: a missing box is only listed where it has been seen" {
+test "a missing box is only listed where it has been seen" {
   play(() => {
     move = Office()
     ids = [11, 10, 9].map(number => move.pack(move.ann, number, "Studio"))
@@ -134,16 +90,7 @@ test "once a sighting's room is removed, the box is listed by what else is known
   })
 }
 
-test "a sighting that came after a find outlasts it" {
-  play(() => {
-    move = Office()
-    id = move.pack(move.ann, 1, "Studio")
-    move.report_elsewhere(id, "Atrium")
-    move.see(1, "kitchen")
-    move.take_back(id)
-    expect move.to_fetch() == ["kitchen (1)"]
-  })
-}
+// ## Through the page
 
 test "the screen says all about each box, and follows other people's changes" with test_tabs {
   play(() => {
@@ -184,7 +131,10 @@ test "the screen says all about each box, and follows other people's changes" wi
 
 test "staff aren't offered the list, and are refused it" with test_tabs {
   play(() => {
-    tab = Office().ann.open_tab("/")
+    move = Office()
+    _ = move.find_a_box_in_the_atrium()
+    expect move.ann.send(Server.fetching.list()) fails e and e.kind is :forbidden
+    tab = move.ann.open_tab("/")
     expect tab.is_visible("Seen a box?") and not tab.is_visible("To fetch")
     tab.visit("/fetch")
     expect tab.is_visible("That's only for movers and the coordinator.")

@@ -1,7 +1,9 @@
 // A box that its owner or the coordinator finds in a room that isn't its own.
+import calls { Edit }
 import test_tabs { css }
 import server/scenarios { kill, move_clock, start }
 import ./box_details
+import ./boxes { Label }
 import ./main { play }
 import ./office { Office }
 import ./searches { Spot }
@@ -78,6 +80,25 @@ test "a box isn't found elsewhere in its own room, in one that has gone, or once
   })
 }
 
+test "a find stands if a colleague or a mover would change it, or its owner names its own room"
+    with test_tabs {
+  play(() => {
+    move = Office()
+    seen = move.standing(move.find_a_box_in_the_atrium()[0])
+    for call in [
+      Server.verdicts.report_elsewhere(seen, move.room_id("kitchen")),
+      Server.verdicts.take_back(seen),
+    ] {
+      expect move.bo.send(call) fails e and e.kind is :not_found
+      expect move.mo.send(call) fails e and e.kind is :forbidden
+    }
+
+    expect move.ann.send(Server.verdicts.report_elsewhere(seen, move.room_id("Studio"))) fails e
+      and e.kind is :invalid
+    expect move.to_fetch() == ["Atrium (1)"]
+  })
+}
+
 test "a screen that's behind can't replace a find that it hasn't shown" {
   play(() => {
     move = Office()
@@ -106,6 +127,25 @@ test "a box that's given to the room where it was found is delivered, until it's
     expect move.box(id).stage is :delivered and not move.is_complete("Atrium")
     move.give_to(id, "Studio")
     expect move.box(id).stage is :elsewhere
+  })
+}
+
+test "a box that's given to the room where it was found still needs confirming" with test_tabs {
+  play(() => {
+    move = Office()
+    ids = move.find_a_box_in_the_atrium()
+    label = Label { number: 1, room_id: move.room_id("Studio") }
+    change = Edit.of(label, Label { ..label, room_id: move.room_id("Atrium") })
+    _ = move.ann.send(Server.boxes.relabel(ids[0], change))
+    expect move.box(ids[0]).stage is :delivered and move.to_fetch().is_empty()
+
+    for id in ids[1..] {
+      move.bo.send(Server.verdicts.confirm_found(move.standing(id)))
+    }
+
+    expect not move.is_complete("Atrium")
+    move.ann.send(Server.verdicts.confirm_found(move.standing(ids[0])))
+    expect move.is_complete("Atrium")
   })
 }
 

@@ -1,3 +1,4 @@
+// "Take them all": which boxes are taken or skipped, and what the mover is told.
 import calls { Seen }
 import test_server { NetworkMode }
 import test_tabs { BrowserTab, css }
@@ -18,7 +19,8 @@ fn take_from_kitchen(move: Office, shown: List<ShownBox>, onto: Onto) -> Haul {
 
 fn reasons(haul: Haul) -> List<Text> { haul.skipped.map(it => copy it.reason) }
 
-// The start of case 7, which returns the ids of boxes 20 to 23. Load 3 is open and empty.
+// Boxes 20 and 21 are left in the kitchen by load 1, which is closed, and 22 by load 2, which is
+// still open. Box 23 hasn't moved, and load 3 is open and empty. Returns the four ids.
 fn leave_three_in_the_kitchen(move: Office) -> List<Text> {
   ids: List<Text> = [20, 21, 22, 23].map(number => move.pack(move.ann, number, "Studio"))
   move.deliver([(ids[0], "kitchen"), (ids[1], "kitchen")])
@@ -28,7 +30,7 @@ fn leave_three_in_the_kitchen(move: Office) -> List<Text> {
   ids
 }
 
-test "case 7: only the boxes that were shown are taken, and none if the load has closed" {
+test "only the boxes that were shown are taken, and none if the load has closed" {
   is_closed = each(false, true)
   play(() => {
     move = Office()
@@ -112,7 +114,7 @@ test "staff can't take boxes, even their own" {
 
 // ## Through the page
 
-test "case 7 on a screen: the mover is told why each box was skipped" with test_tabs {
+test "the mover is told why each box was skipped" with test_tabs {
   play(() => {
     move = Office()
     ids = leave_three_in_the_kitchen(move)

@@ -1,5 +1,4 @@
-// Long names, on a phone and on wider screens. The cases are from the ticket "Five faults that
-// mislead the movers".
+// Long names, on a phone and on wider screens. Each can be read whole, and covers no button.
 import test_tabs { BrowserTab, css }
 import server/scenarios { wait }
 import ./main { play }
@@ -14,7 +13,7 @@ const accounts: Text = "Accounts Payable and Receivable"
 const payroll: Text = "Human Resources and Payroll, second floor of the east wing B"
 const widest: Text = "WWWWWWWWWWWWWWWWWWWWWWWWWWWWWWWWWWWWWWWWWWWWWWWWWWWWWWWWWWWW"
 
-test "case 1: a tap on a long room name doesn't undo its drop-off" with test_tabs {
+test "a tap on a long room name doesn't undo its drop-off" with test_tabs {
   width = each(390, 340)
   play(() => {
     move = Office(room_names: ["Studio", "Kitchen", accounts])
@@ -41,7 +40,7 @@ test "case 1: a tap on a long room name doesn't undo its drop-off" with test_tab
   })
 }
 
-test "case 2: with rooms of 60 characters, nobody's screens scroll sideways" with test_tabs {
+test "with rooms of 60 characters, nobody's screens scroll sideways" with test_tabs {
   set_time_limit(2m)
   play(() => {
     move = Office(room_names: ["Studio", "Kitchen", payroll, widest])

@@ -1,5 +1,4 @@
-// Searches and lists go by how a name reads. The cases are from the ticket "Five faults that
-// mislead the movers".
+// Searches and lists go by how a name reads. rooms.tests has the rooms whose names read the same.
 import test_tabs { BrowserTab, css, open_blank_tab }
 import server/scenarios { wait }
 import ./logins { invited, sign_in_by_form }
@@ -30,7 +29,9 @@ fn found_by(tab: BrowserTab, field: Str, typed: Str) -> Text {
 
 fn numbers_shown(tab: BrowserTab) -> Text { tab.texts(css("main .carton")).join(" ") }
 
-test "case 6: a room is found as it reads, on the list to fetch and on a checklist" with test_tabs {
+// ## Searching
+
+test "a room is found as it reads, on the list to fetch and on a checklist" with test_tabs {
   play(() => {
     (move, _) = five_packed()
     for number in [1, 2] { move.see(number, "Room  3") }
@@ -104,7 +105,7 @@ fn sorted_both_ways(tab: BrowserTab, column: Str) -> List<Text> {
   })
 }
 
-test "case 7: the table of all boxes sorts rooms in name order, or its reverse" with test_tabs {
+test "the table of all boxes sorts rooms in name order, or its reverse" with test_tabs {
   play(() => {
     (move, drops) = five_packed()
     move.deliver(drops)

@@ -130,7 +130,7 @@ test "two searchers who tick rooms off at once both keep their ticks" {
   })
 }
 
-test "case 8: of two movers who take a room's boxes at once, each is told what they didn't get" {
+test "of two movers who take a room's boxes at once, each is told what they didn't get" {
   race = Race(2)
   play(() => {
     move = Office()

@@ -3,6 +3,7 @@ import server/scenarios { becomes_true, wait }
 import ./box_details
 import ./main { play }
 import ./office { Office }
+import ./verdicts
 
 with scenarios
 
@@ -87,6 +88,17 @@ test "only a box's latest load counts, and its search starts afresh" {
     move.confirm(lost)
     expect rooms_to_search(move, lost).is_empty()
     expect move.ann.send(ticking) fails e and e.message == "Box 1 isn't missing now."
+  })
+}
+
+test "a companion that's found elsewhere still counts for the room where it was left"
+    with test_tabs {
+  play(() => {
+    move = Office()
+    lost = copy move.find_a_box_in_the_atrium()[1]
+    move.bo.send(Server.verdicts.report_missing(move.standing(lost)))
+    search = move.bo.send(Server.box_details.get(lost)).search else panic("it's missing")
+    expect search.rooms.map(it => "{it.room.name}: {it.companions}") == ["Atrium: 1", "Studio: 1"]
   })
 }
 
