@@ -4,6 +4,7 @@ import ./logins { joined }
 import ./main { play }
 import ./office { Office }
 import ./box_details
+import ./searches
 
 with scenarios
 
@@ -82,6 +83,27 @@ test "an owner edits a box and its note, and then removes it" with test_tabs {
   })
 }
 
+test "a box that's removed leaves nothing behind, even for the next with its number"
+    with test_tabs {
+  play(() => {
+    move = Office(room_names: ["Studio", "Kitchen"])
+    move.confirm(move.pack(move.ann, 1, "Studio"))
+    lost = move.pack(move.ann, 2, "Studio")
+    move.report_missing(lost)
+    move.see(2, "Kitchen")
+    expect not move.is_complete("Studio") and move.to_fetch() == ["Kitchen (2)"]
+
+    tab = move.ann.open_tab("/box/{lost}")
+    for step in ["Remove", "Remove it"] { tab.click(step) }
+    expect move.is_complete("Studio")
+    expect move.mo.send(Server.searches.missing()).is_empty() and move.to_fetch().is_empty()
+
+    id = move.pack(move.bo, 2, "Studio")
+    expect move.box(id).stage is :packed and move.box(id).seen_in is none
+    expect move.journey(id) == ["Packed: bo"]
+  })
+}
+
 test "a mover can see a box but not change it, and other staff can do neither" with test_tabs {
   play(() => {
     move = Office()
@@ -132,6 +154,28 @@ test "the crew's table has everyone's boxes, and can be searched" with test_tabs
     expect scenarios.becomes_true(2s, () => tab.texts(css("td .carton")) == ["10"])
     expect tab.texts(css("tbody td")) == ["10", "ann", "Studio", "In the wrong room", "Atrium", "1"]
     expect move.ann.send(Server.boxes.list()) fails e and e.kind is :forbidden
+  })
+}
+
+test "the crew's table sorts boxes that weren't left anywhere last, and filters by any room's name"
+    with test_tabs {
+  play(() => {
+    sales = "Sales, east: 1|2"
+    move = Office(room_names: ["Studio", "Kitchen", sales])
+    ids = [1, 2, 3].map(number => move.pack(move.ann, number, "Studio"))
+    _ = move.pack(move.ann, 4, sales)
+    move.deliver([(ids[1], "Studio"), (ids[2], "Kitchen")])
+    tab = move.mo.open_tab("/boxes")
+    for order in ["3 2 1 4", "2 3 1 4"] {
+      tab.click(css("th button", text: "Left in"))
+      expect tab.texts(css("td .carton")).join(" ") == order
+    }
+
+    tab.click("Filter by Belongs in")
+    tab.click(css(":popover-open label", showing: sales))
+    expect tab.texts(css("td .carton")) == ["4"]
+    tab.reload()
+    expect tab.texts(css("td .carton")) == ["4"]
   })
 }
 

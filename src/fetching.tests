@@ -129,6 +129,18 @@ test "the screen says all about each box, and follows other people's changes" wi
   })
 }
 
+test "a search that matches no room says so, and the heading still counts the whole list"
+    with test_tabs {
+  play(() => {
+    move = Office(room_names: ["Studio", "Kitchen"])
+    move.deliver([(move.pack(move.ann, 1, "Studio"), "Studio")])
+    move.see(1, "Kitchen")
+    tab = move.mo.open_tab("/fetch")
+    tab.type("Find a room", "Studio")
+    expect tab.is_visible("No room on the list matches that.") and tab.is_visible("1 box in 1 room")
+  })
+}
+
 test "staff aren't offered the list, and are refused it" with test_tabs {
   play(() => {
     move = Office()

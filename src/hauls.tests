@@ -159,6 +159,29 @@ test "a mover whose load has closed is told so, and can start another" with test
   })
 }
 
+test "if every box is skipped, one message says so, and the new load stays open" with test_tabs {
+  play(() => {
+    move = Office(room_names: ["Studio", "Kitchen"])
+    id = move.pack(move.ann, 1, "Studio")
+    move.report_elsewhere(id, "Kitchen")
+    tab = move.mo.open_tab("/fetch")
+    tab.click("Take them all from Kitchen")
+    move.confirm(id)
+    tab.click("Start a load")
+    expect tab.count(css("dialog")) == 1
+    expect tab.texts(css(".haul :is(h2, p)")) == [
+      "0 boxes ticked onto load 1",
+      "Skipped 1 from Kitchen:",
+      "Box 1 has been confirmed found.",
+    ]
+
+    tab.click("Done")
+    expect tab.count(css("dialog")) == 0
+    tab.click("Loads")
+    expect tab.texts(css(".tiles :is(a, strong)")) == ["Load 1", "No boxes yet"]
+  })
+}
+
 test "boxes are taken once and the mover is told, even if the reply is lost or he doesn't wait"
     with test_tabs {
   play(() => {
@@ -175,7 +198,7 @@ test "boxes are taken once and the mover is told, even if the reply is lost or h
   })
 }
 
-// ## Leaving before the answer
+// ## How long a message stays
 
 // Mo goes to "To fetch", and presses "Take them all" for boxes 1 and 2. Ann then confirms box 2.
 fn press_for_two_boxes(move: Office, tab: BrowserTab) {
@@ -266,5 +289,20 @@ test "a mover who has left isn't interrupted if nothing was skipped" with test_t
     tab.back()
     wait(5s)
     expect tab.count(css("dialog")) == 0 and move.numbers_on(1) == [1]
+  })
+}
+
+test "if nothing was skipped, leaving ends the message, and coming back doesn't revive it"
+    with test_tabs {
+  play(() => {
+    move = Office(room_names: ["Studio", "Kitchen"])
+    move.report_elsewhere(move.pack(move.ann, 1, "Studio"), "Kitchen")
+    tab = move.mo.open_tab("/loads")
+    for step in ["To fetch", "Take them all from Kitchen", "Start a load"] { tab.click(step) }
+    expect tab.texts(css("dialog h2")) == ["1 box ticked onto load 1"]
+    tab.back()
+    expect tab.texts(css("h1")) == ["Loads"] and tab.count(css("dialog")) == 0
+    tab.forward()
+    expect tab.texts(css("h1")) == ["To fetch"] and tab.count(css("dialog")) == 0
   })
 }

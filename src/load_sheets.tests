@@ -29,6 +29,21 @@ test "a mover starts a load, finds boxes and ticks them onto it" with test_tabs 
   })
 }
 
+test "a checklist only offers a delivered box to a search, even if it has been seen astray"
+    with test_tabs {
+  play(() => {
+    move = Office(room_names: ["Studio", "Kitchen"])
+    move.deliver([(move.pack(move.ann, 1, "Studio"), "Studio")])
+    move.see(1, "Kitchen")
+    tab = move.mo.open_tab("/loads/{move.start_load()}")
+    expect tab.is_visible("No boxes are waiting to be moved.")
+    tab.type("Find a box", "9")
+    expect tab.is_visible("No box matches that.")
+    tab.type("Find a box", "1")
+    expect tab.texts(css(".ticks .carton")) == ["1"]
+  })
+}
+
 test "a mover who is beaten to a box is told where it is, and the tick goes back" with test_tabs {
   play(() => {
     move = Office()

@@ -1,7 +1,9 @@
-import test_tabs { open_tab }
+import test_tabs { css, open_tab }
 import server/scenarios { anonymous, checkpoint }
+import ./boxes
 import ./logins { id_of, invited, mailed_code, signed_in }
 import ./main { play }
+import ./office { Office }
 import ./reset
 
 test "the coordinator invites a mover, makes them staff, and disables them"
@@ -24,6 +26,37 @@ test "the coordinator invites a mover, makes them staff, and disables them"
     office.click("Change ann@example.com")
     office.click("Disable")
     expect ann.send(Server.account.me()) fails e and e.kind is :signed_out
+  })
+}
+
+test "a withdrawn invitation leaves the list, and its link stops working"
+    with scenarios, test_tabs {
+  play(() => {
+    (tab, since) = (signed_in("coordinator").open_tab("/people"), checkpoint())
+    tab.type("Their name", "Cy")
+    tab.type("Their email", "cy@example.com")
+    tab.click("Invite")
+    code = mailed_code("cy", since)
+    for step in ["Change cy@example.com", "Withdraw the invitation"] { tab.click(step) }
+    expect tab.texts(css(".list small")) == ["coordinator@example.com"]
+    expect anonymous().send(Server.reset.set_password(code, "a-password")) fails e
+      and e.message == "This link has been used or has expired."
+  })
+}
+
+test "someone who's disabled can't sign in, and has their boxes again once they're enabled"
+    with scenarios, test_tabs {
+  play(() => {
+    move = Office(room_names: ["Studio", "Kitchen"])
+    _ = move.pack(move.ann, 1, "Studio")
+    tab = move.coordinator.open_tab("/people")
+    for step in ["Change ann@example.com", "Disable"] { tab.click(step) }
+    expect anonymous().send(Server.account.sign_in("ann@example.com", "a-password")) fails e
+      and e.message == "That account has been disabled."
+    expect move.mo.open_tab("/boxes").texts(css("tbody td"))[..2] == ["1", "ann"]
+
+    for step in ["Change ann@example.com", "Enable"] { tab.click(step) }
+    expect signed_in("ann").send(Server.boxes.mine()).map(row => Int(row.box.number)) == [1]
   })
 }
 

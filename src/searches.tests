@@ -61,6 +61,36 @@ test "people who search together see each other's ticks, and the order stays" wi
   })
 }
 
+test "an owner who has searched every room is sent to the movers, and can withdraw the report"
+    with test_tabs {
+  play(() => {
+    move = Office(room_names: ["Studio", "Kitchen", "Finance"])
+    ids = [1, 2, 3, 4].map(number => move.pack(move.ann, number, "Studio"))
+    move.deliver([
+      (ids[0], "Studio"),
+      (ids[1], "Kitchen"),
+      (ids[2], "Kitchen"),
+      (ids[3], "Finance"),
+    ])
+    tab = move.ann.open_tab("/box/{ids[0]}")
+    tab.click("It's missing: box 1")
+    expect tab.texts(css(".leads :is(h3, strong)"))
+      == ["Kitchen", "2 companions", "Finance", "1 companion"]
+
+    advice = "Every room has been searched. Ask the movers about load 1."
+    for room in ["Kitchen", "Finance"] {
+      expect not tab.is_visible(advice)
+      tab.click("Searched {room}")
+    }
+
+    expect tab.is_visible(advice)
+    tab.click("Withdraw the report")
+    expect tab.texts(css(".stage")) == ["Delivered"]
+    expect tab.texts(css(".journey strong")) == ["Packed", "Ticked onto load 1", "Left in Studio"]
+    expect move.mo.open_tab("/missing").is_visible("Nothing is missing.")
+  })
+}
+
 fn rooms_to_search(move: Office, id: Str) -> List<Text> {
   search = move.ann.send(Server.box_details.get(id)).search else return []
   search.rooms.filter(lead => lead.searched_by is none).map(lead => "{lead.room.name}")
