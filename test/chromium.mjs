@@ -1,10 +1,14 @@
 // Drives one tab of Chromium, as a slow phone, through its debugging pipe.
 import assert from "node:assert/strict";
 import { spawn, spawnSync } from "node:child_process";
+import { writeFileSync } from "node:fs";
 import { setTimeout as sleep } from "node:timers/promises";
 import { isDeepStrictEqual } from "node:util";
+import { login, withServer } from "./built_server.mjs";
 
-export const chromium = ["chromium", "chromium-browser", "google-chrome"].find(
+export const labeled = (label) => `[aria-label="${label}"]`;
+
+const chromium = ["chromium", "chromium-browser", "google-chrome"].find(
   (name) => spawnSync(name, ["--version"]).status === 0,
 );
 
@@ -79,6 +83,24 @@ class Tab {
     });
   }
 
+  // Signs in as the coordinator, on the way to a screen.
+  async signInAt(path) {
+    await this.visit(path);
+    await this.type("[name=email]", login.email);
+    await this.type("[name=password]", login.password);
+    await this.click("form .primary");
+  }
+
+  // A long list only draws the rows in sight, so this keeps scrolling until the one is there.
+  scrollDownTo(selector) {
+    return this.waitFor(selector, (all) => (scrollTo(0, document.body.scrollHeight), all.length), 1);
+  }
+
+  async expectFewDrawn(rows) {
+    const drawn = await this.query(rows, (all) => all.length);
+    assert.ok(drawn < 100, `${drawn} rows are drawn, and not just those in sight`);
+  }
+
   // Times each step, and checks that it leaves the page no wider than the phone.
   async takeSteps(steps) {
     for (const [name, step] of Object.entries(steps)) {
@@ -91,7 +113,7 @@ class Tab {
 }
 
 // Fails if the page throws or logs an error.
-export async function withTab(work) {
+async function withTab(work) {
   const flags = [
     "--headless",
     "--remote-debugging-pipe",
@@ -121,4 +143,14 @@ export async function withTab(work) {
     browser.kill();
     await ended;
   }
+}
+
+// Starts the built server, fills it by `setUp`, and takes the steps in one tab. The script is
+// skipped if there's no Chromium.
+export async function workScreens(setUp, steps) {
+  if (!chromium) return writeFileSync(process.env.SKIP_FILE, "Chromium isn't on the PATH.");
+  await withServer(async () => {
+    await setUp();
+    await withTab((tab) => tab.takeSteps(steps));
+  });
 }

@@ -2,36 +2,21 @@
 // Works "To fetch" in Chromium with 2,000 boxes on it, in 100 rooms and then in one. It then confirms
 // them all by their numbers, and times each step.
 import assert from "node:assert/strict";
-import { writeFileSync } from "node:fs";
-import { call, login, withServer } from "./built_server.mjs";
-import { chromium, withTab } from "./chromium.mjs";
-
-const range = (first, last) => Array.from({ length: last - first + 1 }, (_, i) => first + i);
-const labeled = (label) => `[aria-label="${label}"]`;
-const rooms = []; // their ids, by number
-
-async function forEveryBox(work) {
-  for (const batch of range(0, 99)) {
-    await Promise.all(range(batch * 20 + 1, batch * 20 + 20).map(work));
-  }
-}
+import { labeled, workScreens } from "./chromium.mjs";
+import { addRooms, forEveryBox, pack, range, rooms, see } from "./large_office.mjs";
 
 // Every box belongs in room 100, and box N has been seen in room N % 100.
 async function scatterTheOffice() {
-  for (const n of range(0, 100)) {
-    rooms[n] = await call("rooms/add", { details: { name: `Room ${n}`, floor: "" } });
-  }
+  await addRooms(101);
   await forEveryBox(async (number) => {
-    await call("boxes/add", { label: { number, room_id: rooms[100] }, contents: "" });
-    await call("sightings/report", { number, room_id: rooms[number % 100] });
+    await pack(number, 100);
+    await see(number, number % 100);
   });
 }
 
 async function scrollToBox(tab, number) {
-  const scrollDown = (all) => (scrollTo(0, document.body.scrollHeight), all.length);
-  await tab.waitFor(labeled(`Box ${number}, for Room 100`), scrollDown, 1);
-  const drawn = await tab.query(".stray", (all) => all.length);
-  assert.ok(drawn < 100, `${drawn} rows are drawn, and not just those in sight`);
+  await tab.scrollDownTo(labeled(`Box ${number}, for Room 100`));
+  await tab.expectFewDrawn(".stray");
 }
 
 async function takeAll(tab, room) {
@@ -49,10 +34,7 @@ async function sendNumber(tab, number, answer) {
 
 const steps = {
   async "sign in, and see the list"(tab) {
-    await tab.visit("/fetch");
-    await tab.type("[name=email]", login.email);
-    await tab.type("[name=password]", login.password);
-    await tab.click("form .primary");
+    await tab.signInAt("/fetch");
     await tab.expectTexts("h1 + p", ["2,000 boxes in 100 rooms"]);
   },
   "scroll to the last room's last box": (tab) => scrollToBox(tab, 1999),
@@ -68,7 +50,7 @@ const steps = {
   },
   async "follow 2,000 sightings in one room"(tab) {
     await tab.type(labeled("Find a room"), "Room");
-    await forEveryBox((number) => call("sightings/report", { number, room_id: rooms[0] }));
+    await forEveryBox((number) => see(number, 0));
     await tab.expectTexts("h1 + p", ["2,000 boxes in 1 room"]);
   },
   "scroll to its last box": (tab) => scrollToBox(tab, 2000),
@@ -88,19 +70,11 @@ const steps = {
   },
   async "send all 2,000"(tab) {
     await forEveryBox(async (number) => {
-      const outcome = await call("sightings/report", { number, room_id: rooms[100] });
-      assert.equal(outcome, number <= 10 ? "already_confirmed" : "confirmed");
+      assert.equal(await see(number, 100), number <= 10 ? "already_confirmed" : "confirmed");
     });
     await tab.click('nav [href="/rooms"]');
     await tab.expectTexts("h1 + p", ["1 of 1 complete"]);
   },
 };
 
-if (chromium) {
-  await withServer(async () => {
-    await scatterTheOffice();
-    await withTab((tab) => tab.takeSteps(steps));
-  });
-} else {
-  writeFileSync(process.env.SKIP_FILE, "Chromium isn't on the PATH.");
-}
+await workScreens(scatterTheOffice, steps);

@@ -2,28 +2,20 @@
 // Moves a large office through the built server, and checks the longest lists that it sends.
 import assert from "node:assert/strict";
 import { call, withServer } from "./built_server.mjs";
+import { addRooms, batches, carry, pack, reportFirstMissing, startLoad } from "./large_office.mjs";
 
-const [roomCount, boxCount, boxesPerLoad] = [100, 2000, 20];
-
-async function packAndDeliver(number, room_id, load) {
-  const box_id = await call("boxes/add", { label: { number, room_id }, contents: "x".repeat(500) });
-  await call("loads/set_aboard", { box_id, load, is_aboard: true });
-  await call("loads/record_room", { seen: { load, box_id, room_id: null }, room_id });
-}
-
+// Box N belongs in room N % 100, and has the longest note. Each of 100 loads delivers 20.
 async function moveTheOffice() {
-  const rooms = [];
-  for (let i = 0; i < roomCount; i++) {
-    rooms.push(await call("rooms/add", { details: { name: `Room ${i}`, floor: "" } }));
+  await addRooms(100);
+  for (const numbers of batches) {
+    const load = await startLoad();
+    const packAndCarry = async (n) => {
+      await pack(n, n % 100, "x".repeat(500));
+      await carry(n, load, n % 100);
+    };
+    await Promise.all(numbers.map(packAndCarry));
   }
-  for (let first = 1; first <= boxCount; first += boxesPerLoad) {
-    const load = await call("loads/start", { cart: "" });
-    const numbers = Array.from({ length: boxesPerLoad }, (_, i) => first + i);
-    await Promise.all(numbers.map((n) => packAndDeliver(n, rooms[n % roomCount], load)));
-  }
-  for (const row of (await call("boxes/mine")).slice(0, 100)) {
-    await call("verdicts/report_missing", { seen: row.standing });
-  }
+  await reportFirstMissing(100);
 }
 
 async function checkList(name, length) {
@@ -34,9 +26,9 @@ async function checkList(name, length) {
 
 await withServer(async () => {
   await moveTheOffice();
-  await checkList("boxes/list", boxCount);
-  await checkList("load_sheets/candidates", boxCount);
-  await checkList("load_sheets/list", boxCount / boxesPerLoad);
-  await checkList("progress/by_room", roomCount);
+  await checkList("boxes/list", 2000);
+  await checkList("load_sheets/candidates", 2000);
+  await checkList("load_sheets/list", 100);
+  await checkList("progress/by_room", 100);
   await checkList("searches/missing", 100);
 });

@@ -1,53 +1,32 @@
 #!/usr/bin/env node
 // Works the crew's screens in Chromium, halfway through a move of 2,000 boxes, and times each step.
-import assert from "node:assert/strict";
-import { writeFileSync } from "node:fs";
-import { call, login, withServer } from "./built_server.mjs";
-import { chromium, withTab } from "./chromium.mjs";
-
-const range = (first, last) => Array.from({ length: last - first + 1 }, (_, i) => first + i);
-const labeled = (label) => `[aria-label="${label}"]`;
-const [rooms, boxes] = [[], []]; // their ids, by number
+import { call } from "./built_server.mjs";
+import { labeled, workScreens } from "./chromium.mjs";
+import {
+  addRooms, batches, carry, pack, range, reportFirstMissing, rooms, startLoad,
+} from "./large_office.mjs";
 
 // Box N belongs in room N % 100. Loads 1 to 50 have delivered the first 1,000, of which the first
 // 100 are missing, and load 51 is empty.
 async function moveHalfTheOffice() {
-  for (const n of range(0, 99)) {
-    rooms[n] = await call("rooms/add", { details: { name: `Room ${n}`, floor: "" } });
-  }
-  for (const batch of range(0, 99)) {
-    const numbers = range(batch * 20 + 1, batch * 20 + 20);
-    await Promise.all(numbers.map(pack));
+  await addRooms(100);
+  for (const [batch, numbers] of batches.entries()) {
+    await Promise.all(numbers.map((n) => pack(n, n % 100)));
     if (batch < 50) await deliver(numbers);
   }
-  for (const row of (await call("boxes/mine")).slice(0, 100)) {
-    await call("verdicts/report_missing", { seen: row.standing });
-  }
-  await call("loads/start", { cart: "" });
-}
-
-async function pack(number) {
-  const label = { number, room_id: rooms[number % 100] };
-  boxes[number] = await call("boxes/add", { label, contents: "" });
+  await reportFirstMissing(100);
+  await startLoad();
 }
 
 async function deliver(numbers) {
-  const load = await call("loads/start", { cart: "" });
-  const carry = async (n) => {
-    const seen = { load, box_id: boxes[n], room_id: null };
-    await call("loads/set_aboard", { box_id: boxes[n], load, is_aboard: true });
-    await call("loads/record_room", { seen, room_id: rooms[n % 100] });
-  };
-  await Promise.all(numbers.map(carry));
+  const load = await startLoad();
+  await Promise.all(numbers.map((n) => carry(n, load, n % 100)));
   await call("loads/close", { seen: { load, unrecorded: [] } });
 }
 
 const steps = {
   async "sign in, and see the rooms"(tab) {
-    await tab.visit("/rooms");
-    await tab.type("[name=email]", login.email);
-    await tab.type("[name=password]", login.password);
-    await tab.click("form .primary");
+    await tab.signInAt("/rooms");
     await tab.expectTexts(".legend dt", ["Delivered", "Packed", "Missing"]);
     await tab.expectTexts(".legend dd", ["900", "1000", "100"]);
     await tab.expectCount(".pieces a", 2000);
@@ -63,12 +42,10 @@ const steps = {
   async "open the checklist"(tab) {
     await tab.click('[href="/loads/51"]');
     await tab.expectCount(labeled("Box 1"), 1);
-    const drawn = await tab.query(".ticks li", (all) => all.length);
-    assert.ok(drawn < 100, `${drawn} of its 1,100 rows are drawn, and not just those in sight`);
+    await tab.expectFewDrawn(".ticks li"); // of its 1,100
   },
   async "scroll to its last box, and tick it"(tab) {
-    const scrollDown = (all) => (scrollTo(0, document.body.scrollHeight), all.length);
-    await tab.waitFor(labeled("Box 2000"), scrollDown, 1);
+    await tab.scrollDownTo(labeled("Box 2000"));
     await tab.click(labeled("Box 2000"));
     await tab.expectTexts("[role=tab]", ["Load the cart (1)", "Drop off (0 of 1)"]);
   },
@@ -120,11 +97,4 @@ const steps = {
   },
 };
 
-if (chromium) {
-  await withServer(async () => {
-    await moveHalfTheOffice();
-    await withTab((tab) => tab.takeSteps(steps));
-  });
-} else {
-  writeFileSync(process.env.SKIP_FILE, "Chromium isn't on the PATH.");
-}
+await workScreens(moveHalfTheOffice, steps);
