@@ -306,3 +306,58 @@ test "if nothing was skipped, leaving ends the message, and coming back doesn't 
     expect tab.texts(css("h1")) == ["To fetch"] and tab.count(css("dialog")) == 0
   })
 }
+
+// ## An answer that comes after an outage
+
+// Box 1 is to fetch from the kitchen, and box 2 from the Atrium. Mo takes the kitchen's onto a new
+// load, but loses his signal before the answer. He gives up waiting, and presses "Take them all"
+// for the Atrium. `skips` says which of the two boxes are confirmed found just before they're asked
+// for.
+fn go_on_without_an_answer(move: Office, skips: [Bool]) -> BrowserTab {
+  ids = [1, 2].map(number => move.pack(move.ann, number, "Studio"))
+  move.report_elsewhere(ids[0], "kitchen")
+  move.report_elsewhere(ids[1], "Atrium")
+  tab = move.mo.open_tab("/fetch")
+  tab.click("Take them all from kitchen")
+  if skips[0] { move.confirm(ids[0]) }
+  tab.set_network(:lost_reply(1))
+  tab.click("Start a load")
+  tab.set_network(:offline)
+  wait(40s)
+  for step in ["Cancel", "Take them all from Atrium"] { tab.click(step) }
+  if skips[1] { move.confirm(ids[1]) }
+  tab
+}
+
+test "each answer gets a message, which waits only for an earlier one of its own kind"
+    with test_tabs {
+  set_time_limit(2m)
+  skips = [each(false, true), each(false, true)]
+  play(() => {
+    tab = go_on_without_an_answer(Office(), skips)
+    tab.click("Start a load")
+    tab.set_network(:ok)
+    wait(1m)
+
+    taken = skips.map(is_skipped => if is_skipped { "0 boxes" } else { "1 box" })
+    said: List<Text> = ["{taken[0]} ticked onto load 1", "{taken[1]} ticked onto load 2"]
+    shown = tab.texts(css("dialog h2"))
+    expect shown.sorted() == if skips[0] == skips[1] { said[..1].sorted() } else { said.sorted() }
+    front = tab.texts(css("dialog:focus-within h2"))
+    tab.press("escape")
+    expect tab.texts(css("dialog h2")) == said.filter(it => not front.has(it))
+    tab.click("Done")
+    expect tab.count(css("dialog")) == 0
+  })
+}
+
+test "an answer closes the next room's choice of load only if it skipped nothing" with test_tabs {
+  skips = each(false, true)
+  play(() => {
+    tab = go_on_without_an_answer(Office(), [skips, false])
+    tab.set_network(:ok)
+    wait(1m)
+    tab.click("Done")
+    expect tab.is_visible("Take 1 box from Atrium") == skips
+  })
+}
