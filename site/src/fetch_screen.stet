@@ -3,7 +3,7 @@ import icons { Icon }
 import ../../share/room_names { is_found_by }
 import ../../src/fetching { Clue, Pickup, Stray }
 import ./box_parts { Carton, FragileMark, StageBadge }
-import ./haul_dialogs { ChooseLoadDialog, Outcome, OutcomeDialog }
+import ./haul_messages { TakeThemAll }
 import ./layout { Shell }
 
 view FetchScreen(edit search: Text = "") at "/fetch" in Shell {
@@ -18,9 +18,6 @@ view FetchScreen(edit search: Text = "") at "/fetch" in Shell {
   // This is a copy from when the button was pressed, so a box that's listed later isn't taken
   // unseen.
   var taking: Pickup? = none
-
-  // On a slow network, a second may come before the first is read.
-  var outcomes: List<Outcome> = []
 
   <title>"To fetch"</title>
   <main class="flow narrow">
@@ -51,19 +48,7 @@ view FetchScreen(edit search: Text = "") at "/fetch" in Shell {
         <PickupSection pickup={pickup} on.take={@taking = pickup}/>
       }
     </div>
-    if @taking is some(pickup) {
-      <ChooseLoadDialog
-        pickup={pickup}
-        on.close={@taking = none}
-        on.take={
-          @taking = none
-          @outcomes.push(value)
-        }
-      />
-    }
-    if @outcomes.first() is some(outcome) {
-      <OutcomeDialog outcome={outcome} on.close={_ = @outcomes.remove(0)}/>
-    }
+    <TakeThemAll taking={edit @taking}/>
   </main>
 }
 

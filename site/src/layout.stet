@@ -7,13 +7,13 @@ import widgets/menus
 import widgets/toasts
 import widgets/tooltips
 import ../../src/account { Me }
-import ./haul_dialogs { UnreadSkips }
+import ./haul_messages { SkipMessages }
 import ./sign_in { SignInAgain }
 
 // Goes around every screen.
 pub view Layout(children: view()) {
   <title>"Moving Day"</title>
-  if Server.session_ended { <SignInAgain/> } else { <UnreadSkips/> }
+  if Server.session_ended { <SignInAgain/> } else { <SkipMessages/> }
 
   // An invisible screen keeps its typing and its scroll position.
   <div class.signed-out={Server.session_ended}>children()</div>
