@@ -45,8 +45,8 @@ pub data Box {
   verdict: Verdict = :awaited,
   searched: List<SearchedRoom> = [],
 
-  // How many of its trips began after its verdict. Only a find depends on this. Times wouldn't do,
-  // since the clock may stand still or be put back.
+  // How many of its trips began after its verdict. Only a find depends on this, and sightings.stet
+  // says why.
   ticks_since_verdict: Size = 0,
 }
 

@@ -4,9 +4,8 @@ import calls { Seen }
 import server/backend { Tx, User }
 import ./access
 import ./records { Box, BoxNumber, Placing, Stamp }
-import ./roles { Role }
 import ./rooms
-import ./sighting_rule { is_handled, is_untouched, keeps_movers_records }
+import ./sighting_rule
 import ./state { State, stamp }
 import ./verdicts { Standing }
 
@@ -27,84 +26,69 @@ export mutation report(
   number: BoxNumber,
   room_id: Text,
 ) -> Outcome {
+  // The rule: what's accepted, what becomes of each box, and what the sender is told.
   spec is_known = any id: Text { (old db).boxes.row(id)?.number == number }
   claim succeeds == (is_known and (old db).rooms.row(room_id) is not none)
   claim if succeeds {
     every id: Text {
       if (old db).boxes.row(id)?.number == number {
-        is_handled(old db, db, user, stamp(old tx), id, room_id, result)
+        sighting_rule.is_handled(old db, db, user, stamp(old tx), id, room_id, result)
       } else {
-        is_untouched(old db, db, id)
+        sighting_rule.is_untouched(old db, db, id)
       }
     }
   }
 
-  claim keeps_movers_records(old db, db)
-
-  // No box is confirmed found, or loses its report, unless it's in its own room.
-  claim every id: Text {
-    if (old db).boxes.row(id) is some(was) and was.room_id != room_id {
-      db.boxes.row(id)?.verdict == was.verdict
-    }
-  }
-
-  // Once a box is seen in its own room, no earlier sighting is left to send anyone elsewhere.
+  // The harms that must never happen, even if that rule is wrong.
+  claim sighting_rule.keeps_movers_records(old db, db)
+  claim sighting_rule.keeps_verdicts_of_other_rooms(old db, db, room_id)
   claim if succeeds {
-    every id: Text {
-      if (old db).boxes.row(id) is some(was)
-          and was.number == number
-          and was.room_id == room_id
-          and db.sightings.row(id) is some(left) {
-        left.room_id == room_id
-          and left.stamp.user_id == old tx.user_id
-          and left.stamp.at >= old tx.now
-      }
-    }
-  }
-
-  // Staff can't use the form to find out where a colleague's box belongs, or whether it's found.
-  claim if succeeds and user.role < Role.mover.rank {
-    every id: Text {
-      if (old db).boxes.row(id) is some(was) and was.number == number and was.owner_id != user.id {
-        result is :undisclosed
-      }
-    }
+    sighting_rule.leaves_no_earlier_sighting(old db, db, stamp(old tx), number, room_id)
   }
 
   (box_id, box) = db.boxes.find(it => it.number, number)
     else fail calls.invalid("There's no box {number}. Check the number on it.", field: "number")
   rooms.check_exists(db, room_id)
 
-  outcome = outcome_of(
-    room_id == box.room_id,
-    box.verdict is :found(_),
-    db.sightings.has(box_id),
-    access.is_in_charge(user, box),
-  )
-
-  if outcome is :confirmed {
+  is_own_room = room_id == box.room_id
+  outcome: Outcome = if is_own_room and box.verdict is :found(_) {
+    if db.sightings.has(box_id) {
+      db.sightings.remove(box_id)
+      :sighting_ended
+    } else {
+      :already_confirmed
+    }
+  } else if is_own_room and access.is_in_charge(user, box) {
     verdicts.confirm_found(user, edit db, edit tx, Seen.of(Standing(box_id, box)))
-  } else if outcome is :sighting_ended {
-    db.sightings.remove(box_id)
-  } else if outcome is not :already_confirmed {
-    // It follows the box's latest tick, even if the clock has been put back since.
-    at: Moment = if box.trips.last() is some(trip) { max(trip.loaded.at, tx.now) } else { tx.now }
-    db.sightings.put(box_id, Placing { room_id, stamp: Stamp { user_id: tx.user_id, at } })
+    :confirmed
+  } else {
+    db.sightings.put(box_id, Placing { room_id, stamp: after_latest_tick(box, stamp(tx)) })
+    if is_own_room { :seen_in_own_room } else { :seen_astray }
   }
 
   if access.may_see(user, box) { outcome } else { :undisclosed }
 }
 
-table outcome_of(is_own_room: Bool, is_found: Bool, was_seen: Bool, is_in_charge: Bool) -> Outcome {
-  false | _     | _     | _     => :seen_astray
-  true  | true  | false | _     => :already_confirmed
-  true  | true  | true  | _     => :sighting_ended
-  true  | false | _     | true  => :confirmed
-  true  | false | _     | false => :seen_in_own_room
+// ## Sightings, finds and ticks
+//
+// A tick onto a load ends an earlier sighting and overrides an earlier find, and undoing the tick
+// brings either back. So each needs to know which came first, though the clock may stand still or
+// be put back.
+//
+// A sighting goes by the clock, since it's saved apart from its box with only a room and a stamp.
+// The next two functions keep those times in the order of events. The price is that a tick removes
+// a sighting for good if the clock hasn't moved on since.
+//
+// A find can't pay that price, since only the box's owner or the coordinator may take it back. So
+// it goes by a count of the ticks that followed it, which is the box's `ticks_since_verdict`.
+
+// A new sighting is never dated before its box's latest tick.
+fn after_latest_tick(box: Box, sent: Stamp) -> Stamp {
+  trip = box.trips.last() else return sent
+  Stamp { ..sent, at: max(trip.loaded.at, sent.at) }
 }
 
-// A tick ends a sighting by being later, so unticking brings it back. But if the clock has stood
-// still or been put back, the sighting has to go.
+// A new tick removes a sighting that isn't dated before it. One that is just stops being current.
 pub fn end_by_tick(edit db: State, box_id: Str, ticked_at: Moment) {
   if db.sightings.get(box_id) is some(sighting) and sighting.stamp.at >= ticked_at {
     db.sightings.remove(box_id)
