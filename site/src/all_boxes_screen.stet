@@ -1,76 +1,11 @@
 // Every box in the move, for the crew to search, sort and filter.
-import fields
-import format { Levels, Writer }
 import extra/data_table { DataTable, FilterOption, Query }
-import ../../share/room_names { as_it_reads }
-import ../../src/boxes { ListedBox }
+import ../../share/room_names
+import ../../src/boxes
 import ../../src/stages { Stage }
+import ./box_lines { in_name_order, lines_of }
 import ./box_parts { Carton, StageBadge }
 import ./layout { Shell }
-
-data Line {
-  id: Text,
-  number: Int,
-  owner: Text,
-  room: RoomChoice,
-  stage: Stage,
-  left_in: RoomChoice?,
-  found_in: Text?,
-  load: Int?,
-  as_read: Names,
-}
-
-// The names in a line, as they read. They're only for the search.
-data Names { owner: Text, room: Text, left_in: Text?, found_in: Text? }
-
-Line is fields.Fields
-Names is fields.Fields
-
-// A table sorts text in the browser's order, and a choice by its place. So a room is given to it as
-// a choice, whose place is in name order.
-data RoomChoice { name: Text, place: Int }
-
-RoomChoice is fields.Fields {
-  fn put_to(self, edit out: fields.Out, _: Levels) {
-    out.put_case(format.Name { text: @name, place: @place })
-  }
-
-  // The table only calls this to learn that the field exists.
-  fn get_from<I: format.Reader of fields.In>(edit input: I, _: Levels) -> RoomChoice? {
-    RoomChoice { name: try input.text(), place: 0 }
-  }
-}
-
-fn in_name_order(names: [Text]) -> List<Text> {
-  Set.of(names).into_list().sorted_by(room_names.order_key)
-}
-
-fn lines_of(boxes: [ListedBox]) -> List<Line> {
-  names = boxes.map(box => Text(box.room.name)) + boxes.filter_map(box => copy box.left_in)
-  var choices = Map<Text, RoomChoice>()
-  for place, name in in_name_order(names) { choices[name] = RoomChoice { name, place } }
-  boxes.map(box => Line(box, choices))
-}
-
-fn Line.new(box: ListedBox, choices: Map<Text, RoomChoice>) -> Line {
-  ListedBox { id, number, owner, room, stage, left_in, found_in, load, .. } = box
-  Line {
-    id,
-    number,
-    owner,
-    room: choices[room.name],
-    stage,
-    left_in: left_in.map(name => copy choices[name]),
-    found_in,
-    load,
-    as_read: Names {
-      owner: as_it_reads(owner),
-      room: as_it_reads(room.name),
-      left_in: left_in.map(as_it_reads),
-      found_in: found_in.map(as_it_reads),
-    },
-  }
-}
 
 // The search, filters and order are in the address, so they're still there after Back.
 view AllBoxesScreen(
@@ -85,17 +20,11 @@ view AllBoxesScreen(
   live homes = in_name_order(@all_boxes.map(box => Text(box.room.name)))
     .map(name => FilterOption { value: name, label: name })
   live columns = [
-    data_table.column("number", "Box", width: 100),
-    data_table.column("owner", "Owner", filter: true, cell_class: "wrap", also_shows: [
-      "as_read.owner",
-    ]),
-    data_table.column("room", "Belongs in", options: @homes, cell_class: "wrap", also_shows: [
-      "as_read.room",
-    ]),
-    data_table.column("stage", "Stage", options: @stages, cell_class: "card-top", also_shows: [
-      "as_read.found_in",
-    ]),
-    data_table.column("left_in", "Left in", cell_class: "wrap", also_shows: ["as_read.left_in"]),
+    data_table.column("number", "Box", width: 100, also_shows: ["search_text"]),
+    data_table.column("owner", "Owner", filter: true, cell_class: "wrap"),
+    data_table.column("room", "Belongs in", options: @homes, cell_class: "wrap"),
+    data_table.column("stage", "Stage", options: @stages, cell_class: "card-top"),
+    data_table.column("left_in", "Left in", cell_class: "wrap"),
     data_table.column("load", "Load"),
   ]
   live lines = lines_of(@all_boxes)
