@@ -12,7 +12,7 @@ import ./logins { invited, joined, signed_in }
 import ./progress
 import ./records { BoxNumber, Floor, RoomName }
 import ./rooms { RoomDetails }
-import ./sightings { Outcome }
+import ./sightings { SightingAnswer }
 import ./verdicts { Standing }
 
 // Mo is a mover, and Ann and Bo are staff.
@@ -164,7 +164,7 @@ pub fn Office.journey(self, id: Str) -> List<Text> {
 
 // ## "Seen a box?"
 
-pub fn Office.see_as(self, sender: TestClient, number: BoxNumber, room: Str) -> Outcome {
+pub fn Office.see_as(self, sender: TestClient, number: BoxNumber, room: Str) -> SightingAnswer {
   sender.send(Server.sightings.report(number, @room_id(room)))
 }
 

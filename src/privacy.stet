@@ -9,9 +9,9 @@ import ./records { Contents }
 import ./state { State }
 
 // A refusal could give a note away too, so it's compared like a reply.
-type Outcome<T, E> = replied(T) | refused(E)
+type Response<T, E> = replied(T) | refused(E)
 
-fn outcome<T, E>(call: fn() -> T fails E) -> Outcome<T, E> {
+fn response_to<T, E>(call: fn() -> T fails E) -> Response<T, E> {
   :replied(call() catch failure { return :refused(failure) })
 }
 
@@ -30,9 +30,9 @@ pub fn details_hide_notes(
 ) -> ProofOnly<Bool> fails nothing {
   claim result
 
-  before = outcome(() => box_details.get(user, db, asked_id))
+  before = response_to(() => box_details.get(user, db, asked_id))
   rewrite_anothers_note(edit db, user, box_id, text)
-  after = outcome(() => box_details.get(user, db, asked_id))
+  after = response_to(() => box_details.get(user, db, asked_id))
   proof_only(identical(before, after))
 }
 
@@ -44,9 +44,9 @@ pub fn own_list_hides_notes(
 ) -> ProofOnly<Bool> fails nothing {
   claim result
 
-  before = outcome(() => boxes.mine(user, db))
+  before = response_to(() => boxes.mine(user, db))
   rewrite_anothers_note(edit db, user, box_id, text)
-  after = outcome(() => boxes.mine(user, db))
+  after = response_to(() => boxes.mine(user, db))
   proof_only(identical(before, after))
 }
 
@@ -63,8 +63,8 @@ pub fn editing_hides_notes(
   var as_it_was = copy db
 
   // allow(lost-edit): only the reply matters, and each call needs its own state to edit.
-  before = outcome(() => boxes.set_contents(user, edit as_it_was, asked_id, change))
+  before = response_to(() => boxes.set_contents(user, edit as_it_was, asked_id, change))
   rewrite_anothers_note(edit db, user, box_id, text)
-  after = outcome(() => boxes.set_contents(user, edit db, asked_id, change))
+  after = response_to(() => boxes.set_contents(user, edit db, asked_id, change))
   proof_only(identical(before, after))
 }

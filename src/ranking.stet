@@ -1,5 +1,5 @@
 // Ranks the rooms to search for a missing box. Its companions are the other boxes on its load.
-import ../share/room_names
+import ../share/names_as_read
 
 // A box on a load, and the name of the room that it was left in, if that was recorded.
 pub data Traveler { number: Int, left_in: Text? }
@@ -28,7 +28,7 @@ pub fn rank(missing: Int, load: [Traveler]) -> List<Lead> {
   claim every i in 1..result.size { may_come_before(result[i - 1], result[i]) }
 
   leads = tally(missing, load).map((room, companions) => Lead { room, companions })
-  leads.sorted_by(lead => (-lead.companions, room_names.order_key(lead.room)))
+  leads.sorted_by(lead => (-lead.companions, names_as_read.order_key(lead.room)))
 }
 
 fn tally(missing: Int, load: [Traveler]) -> Map<Text, Size> {
@@ -62,10 +62,10 @@ spec fn may_come_before(first: Lead, second: Lead) -> Bool {
 // If two names sort alike, as Room 01 and Room 1 do, their spelling decides. What can't be seen
 // only counts if they read exactly the same.
 pub spec fn is_in_name_order(first: Text, second: Text) -> Bool {
-  if room_names.sort_key(first) != room_names.sort_key(second) {
-    room_names.sort_key(first) < room_names.sort_key(second)
-  } else if room_names.as_it_reads(first) != room_names.as_it_reads(second) {
-    room_names.as_it_reads(first) < room_names.as_it_reads(second)
+  if names_as_read.sort_key(first) != names_as_read.sort_key(second) {
+    names_as_read.sort_key(first) < names_as_read.sort_key(second)
+  } else if names_as_read.as_it_reads(first) != names_as_read.as_it_reads(second) {
+    names_as_read.as_it_reads(first) < names_as_read.as_it_reads(second)
   } else {
     first < second
   }

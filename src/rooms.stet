@@ -2,7 +2,7 @@
 import calls { Edit, Seen }
 import unicode
 import server/backend { Staff, Tx, User }
-import ../share/room_names
+import ../share/names_as_read
 import ./records { Floor, Room, RoomName }
 import ./state { State }
 
@@ -53,7 +53,7 @@ pub fn in_name_order(db: State) -> List<ListedRoom> {
   claim result.all_distinct(room => room.id)
 
   listed = db.rooms.all().to_list().map(((id, room)) => ListedRoom(id, room))
-  listed.sorted_by(room => room_names.order_key(room.name))
+  listed.sorted_by(room => names_as_read.order_key(room.name))
 }
 
 export query list(_: User, db: State) -> List<ListedRoom> { in_name_order(db) }
@@ -92,12 +92,12 @@ fn details_of(db: State, id: Str) -> RoomDetails {
 }
 
 fn save(edit db: State, id: Str, details: RoomDetails) {
-  if room_names.as_it_reads(details.name).is_empty() {
+  if names_as_read.as_it_reads(details.name).is_empty() {
     fail calls.invalid("Enter the room's name.", field: "name")
   }
 
   for (other_id, other) in db.rooms.all().to_list() {
-    if other_id != id and room_names.read_the_same(other.name, details.name) {
+    if other_id != id and names_as_read.read_the_same(other.name, details.name) {
       fail calls.invalid("There's already a room called {other.name}.", field: "name")
     }
   }

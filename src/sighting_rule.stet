@@ -3,7 +3,7 @@ import server/backend { User }
 import ./edit_rule { changes_only }
 import ./records { Stamp }
 import ./roles { Role }
-import ./sightings { Outcome }
+import ./sightings { SightingAnswer }
 import ./state { State }
 
 // ## The rule
@@ -16,7 +16,7 @@ pub spec fn is_handled(
   sent: Stamp,
   id: Text,
   room_id: Text,
-  told: Outcome,
+  told: SightingAnswer,
 ) -> Bool {
   box = before.boxes.row(id) else return false
   is_owner = box.owner_id == user.id

@@ -11,7 +11,7 @@ import ./verdicts { Standing }
 
 // Someone who may not see the box always gets `undisclosed`, since each of the others would tell
 // them whether it belongs in that room or has been found.
-pub type Outcome =
+pub type SightingAnswer =
   | confirmed
   | already_confirmed  // and nothing has changed
   | sighting_ended     // of a box that was already confirmed
@@ -25,7 +25,7 @@ export mutation report(
   edit tx: Tx,
   number: BoxNumber,
   room_id: Text,
-) -> Outcome {
+) -> SightingAnswer {
   // The rule: what's accepted, what becomes of each box, and what the sender is told.
   spec is_known = any id: Text { (old db).boxes.row(id)?.number == number }
   claim succeeds == (is_known and (old db).rooms.row(room_id) is not none)
@@ -51,7 +51,7 @@ export mutation report(
   rooms.check_exists(db, room_id)
 
   is_own_room = room_id == box.room_id
-  outcome: Outcome = if is_own_room and box.verdict is :found(_) {
+  answer: SightingAnswer = if is_own_room and box.verdict is :found(_) {
     if db.sightings.has(box_id) {
       db.sightings.remove(box_id)
       :sighting_ended
@@ -66,7 +66,7 @@ export mutation report(
     if is_own_room { :seen_in_own_room } else { :seen_astray }
   }
 
-  if access.may_see(user, box) { outcome } else { :undisclosed }
+  if access.may_see(user, box) { answer } else { :undisclosed }
 }
 
 // ## Sightings, finds and ticks

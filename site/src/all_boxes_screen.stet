@@ -1,6 +1,6 @@
 // Every box in the move, for the crew to search, sort and filter.
 import extra/data_table { DataTable, FilterOption, Query }
-import ../../share/room_names
+import ../../share/names_as_read
 import ../../src/boxes
 import ../../src/stages { Stage }
 import ./box_lines { in_name_order, lines_of }
@@ -31,7 +31,7 @@ view AllBoxesScreen(
 
   // The table splits a search into words by itself, and has to keep a space that's just been typed.
   live query = Query {
-    search: room_names.visible_part(@search),
+    search: names_as_read.visible_part(@search),
     filter: @filter,
     sort: @sort,
     page: @page,

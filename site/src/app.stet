@@ -17,8 +17,8 @@ import ./people_screen
 import ./reset_screens
 import ./room_screen
 import ./rooms_screen
+import ./seen_a_box_screen
 import ./sign_in { Welcome }
-import ./stray_screen
 
 // The page's settings, which an ordinary app leaves as they are.
 const config = site.Config {}

@@ -2,7 +2,7 @@
 // in the browser's order. These make it search by how names read, and sort rooms in name order.
 import fields
 import format { Levels, Writer }
-import ../../share/room_names
+import ../../share/names_as_read { as_it_reads }
 import ../../src/boxes { ListedBox }
 import ../../src/stages { Stage }
 
@@ -39,13 +39,13 @@ fn Line.new(box: ListedBox, rooms: Map<Text, SortedRoom>) -> Line {
     left_in: left_in.map(name => copy rooms[name]),
     found_in,
     load,
-    search_text: room_names.as_it_reads("{owner} {room.name} {left_in else ""} {found_in else ""}"),
+    search_text: as_it_reads("{owner} {room.name} {left_in else ""} {found_in else ""}"),
   }
 }
 
 // Each name comes once.
 pub fn in_name_order(names: [Text]) -> List<Text> {
-  Set.of(names).into_list().sorted_by(room_names.order_key)
+  Set.of(names).into_list().sorted_by(names_as_read.order_key)
 }
 
 // A room, and its place in name order.

@@ -1,6 +1,6 @@
 // The crew's list of boxes that are in the wrong rooms.
 import icons { Icon }
-import ../../share/room_names { is_found_by }
+import ../../share/names_as_read { is_found_by }
 import ../../src/fetching { Clue, Pickup, Stray }
 import ./box_parts { Carton, FragileMark, StageBadge }
 import ./haul_messages { TakeThemAll }

@@ -1,5 +1,5 @@
 // The checklist from which a mover ticks boxes onto a load.
-import ../../share/room_names { as_it_reads, is_found_by }
+import ../../share/names_as_read { as_it_reads, is_found_by }
 import ../../src/boxes { ListedBox }
 import ../../src/load_sheets { Candidate }
 import ../../src/loads

@@ -1,22 +1,23 @@
 // Where someone stands in a room and sends the number of each box that they see there.
 import ../../src/records { BoxNumber }
 import ../../src/rooms
-import ../../src/sightings { Outcome }
+import ../../src/sightings { SightingAnswer }
 import ./box_parts { RoomOptions }
 import ./layout { Shell }
 
-data Sent { number: BoxNumber, room: Text, outcome: Outcome }
+data Sent { number: BoxNumber, room: Text, answer: SightingAnswer }
 
-view StrayScreen() at "/stray" in Shell {
+// Its address is from when it was called "Seen a stray?", and stays so that old links work.
+view SeenABoxScreen() at "/stray" in Shell {
   live all_rooms = await Server.rooms.list()
   var last_room_id = ""
   var last_sent: Sent? = none
 
   fn report(number: BoxNumber, room_id: Text) {
     room = Text(@all_rooms.first_where(it => it.id == room_id)?.name else "that room")
-    outcome = await Server.sightings.report(number, room_id)
+    answer = await Server.sightings.report(number, room_id)
     @last_room_id = room_id
-    @last_sent = Sent { number, room, outcome }
+    @last_sent = Sent { number, room, answer }
   }
 
   <title>"Seen a box?"</title>
@@ -63,8 +64,8 @@ view StrayScreen() at "/stray" in Shell {
       if @last_sent is some(sent) {
         <p
           class="alert"
-          class.success={sent.outcome is :confirmed}
-          class.warning={sent.outcome is :seen_astray}
+          class.success={sent.answer is :confirmed}
+          class.warning={sent.answer is :seen_astray}
         >
           {what_happened(sent)}
         </p>
@@ -74,8 +75,8 @@ view StrayScreen() at "/stray" in Shell {
 }
 
 fn what_happened(sent: Sent) -> Text {
-  Sent { number, room, outcome } = sent
-  match outcome {
+  Sent { number, room, answer } = sent
+  match answer {
     :confirmed => "Box {number} is confirmed found in {room}."
     :already_confirmed => "Box {number} was already confirmed found, so nothing has changed."
     :sighting_ended =>

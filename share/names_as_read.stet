@@ -1,5 +1,5 @@
-// How rooms' names are compared. A name is saved and drawn as it was typed, but compared as it
-// reads. A search treats any other text in the same way.
+// How the names of rooms, floors and people are searched, and how rooms are sorted and told apart.
+// A name is saved and drawn as it was typed, but compared as it reads.
 import text_search
 import unicode
 import extra/text_order
