@@ -21,7 +21,7 @@
 ### Sightings
 A sighting is someone's word, on "Seen a box?", that a box is in a room.
 - A sighting ends for good when its box is confirmed found, is found elsewhere or is seen again, since only the latest is kept. Its own room ends an earlier sighting whoever sends it, even if the box is already confirmed found.
-- A tick onto a load ends a sighting too, but undoing the tick brings it back. A sighting also stops showing if its room is removed. A drop-off doesn't end one, since movers may record a room long after they were there, and nor does reporting the box missing or taking back what was said.
+- A tick onto a load ends a sighting too, but undoing the tick brings it back, unless the clock stood still or was put back between the sighting and the tick. A sighting also stops showing if its room is removed. A drop-off doesn't end one, since movers may record a room long after they were there, and nor does reporting the box missing or taking back what was said.
 - Giving a room that isn't the box's own never confirms it found.
 - Sending the form changes no other box, and none of the movers' records.
 
@@ -76,7 +76,7 @@ A sighting is someone's word, on "Seen a box?", that a box is in a room.
 - Any room but the box's own can be named. "It's here", beside a room to search, names that room, or confirms the box found if the room is its own.
 - The box shows as "Found elsewhere", with the room. Its missing report and searched ticks end, and the movers' records don't change.
 - Naming a room again, reporting the box missing, confirming it found or taking it back replaces what was said. Until then, the journey shows it. Taking it back revives no report.
-- Only a later tick onto a load overrides it, and not an earlier tick or a drop-off. "Later" goes by the order of events, whatever the clock says.
+- A later tick onto a load overrides it until that tick is undone, but an earlier tick or a drop-off doesn't. "Later" goes by the order of events, whatever the clock says.
 - If the box is given to the room where it was found, it shows as Delivered, and still needs confirming.
 
 ### To fetch
