@@ -7,10 +7,10 @@ import ./loads { Closing, Drop }
 import ./logins { invited, joined, signed_in }
 import ./main { play }
 import ./office { Office }
+import ./people
 import ./rooms { RoomDetails }
 import ./searches { Spot }
 import ./verdicts
-import ./people
 
 // This finds every export by itself. It fails if one lets someone see or change what's another's,
 // or use what's only for a higher role.

@@ -1,9 +1,9 @@
 import test_tabs { css }
 import server/scenarios
+import ./box_details
 import ./logins { joined }
 import ./main { play }
 import ./office { Office }
-import ./box_details
 import ./searches
 
 with scenarios

@@ -2,10 +2,10 @@
 import test_tabs { css }
 import server/scenarios
 import ./boxes { Label }
+import ./loads
 import ./logins { invited }
 import ./main { play }
 import ./office { Cast, Office }
-import ./loads
 
 const room_names: List<Text> = [
   "Design studio", "Finance", "Kitchen", "Room 2.04", "Room 2.11", "Library", "Reception",

@@ -3,13 +3,13 @@ import calls { Seen }
 import test_server { NetworkMode }
 import test_tabs { BrowserTab, css }
 import server/scenarios { becomes_true, wait }
+import ./account
 import ./boxes
 import ./load_sheets
 import ./logins { sign_in_by_form, signed_in }
 import ./main { play }
 import ./office { Office }
 import ./verdicts
-import ./account
 
 with scenarios
 

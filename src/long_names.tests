@@ -1,11 +1,11 @@
 // Long names, on a phone and on wider screens. Each can be read whole, and covers no button.
 import test_tabs { BrowserTab, css }
 import server/scenarios { wait }
+import ./loads
 import ./main { play }
 import ./office { Cast, Office }
 import ./records { BoxNumber, CartName }
 import ./searches { Spot }
-import ./loads
 
 with scenarios
 

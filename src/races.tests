@@ -5,6 +5,7 @@ import tasks
 import server/scenarios { Reply, wait }
 import ./box_details
 import ./boxes { Label }
+import ./hauls
 import ./loads { Closing }
 import ./logins { invited }
 import ./main { play }
@@ -12,7 +13,6 @@ import ./office { Office }
 import ./searches { Spot }
 import ./sightings
 import ./verdicts
-import ./hauls
 
 with scenarios
 

@@ -88,7 +88,7 @@ fn after_latest_tick(box: Box, sent: Stamp) -> Stamp {
   Stamp { ..sent, at: max(trip.loaded.at, sent.at) }
 }
 
-// A new tick removes a sighting that isn't dated before it. One that is just stops being current.
+// A new tick removes a sighting that isn't dated before it. `current` only hides an earlier one.
 pub fn end_by_tick(edit db: State, box_id: Str, ticked_at: Moment) {
   if db.sightings.get(box_id) is some(sighting) and sighting.stamp.at >= ticked_at {
     db.sightings.remove(box_id)
